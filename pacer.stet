@@ -2,7 +2,13 @@
 
 pub module
 
+import ./core/planning
 import ./core/rates
 
 pub type Rate = rates.Rate
 pub type Pace = rates.Pace
+pub type Display = planning.Display
+pub type PartsPerMillion = planning.PartsPerMillion
+pub type Settings = planning.Settings
+pub type Method = planning.Method
+pub type Plan = planning.Plan

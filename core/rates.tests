@@ -1,4 +1,4 @@
-const game_boy = Rate { count: 4_194_304, seconds: 70_224 }
+import ./fixtures { game_boy }
 
 test "a ticker spreads its spare nanoseconds out" {
   var ticker = Ticker.new(Rate { count: 60 }.pace(), 0), times = List<Int>()

@@ -1,0 +1,14 @@
+// Consoles and displays that several modules' tests use.
+import ./planning { Display }
+import ./rates { Rate }
+
+pub const nes = Rate { count: 39_375_000, seconds: 655_171 }     // 60.0988 Hz
+pub const game_boy = Rate { count: 4_194_304, seconds: 70_224 }  // 59.7275 Hz
+
+pub fn hz(count: u32) -> Rate { Rate { count } }
+
+pub fn fixed(count: u32) -> Display { Display.fixed(hz(count)) }
+
+pub fn variable(slowest: u32, fastest: u32) -> Display {
+  Display { slowest: hz(slowest), fastest: hz(fastest) }
+}

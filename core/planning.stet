@@ -1,0 +1,118 @@
+// Chooses how to fit a console's frame rate to a display.
+import ./rates { Factor, Pace, Rate }
+
+const million = 1_000_000
+
+// The range of rates at which a display can refresh.
+pub data Display { slowest: Rate, fastest: Rate }
+  where i128(slowest.count) * fastest.seconds <= i128(fastest.count) * slowest.seconds,
+    "the slowest rate can't be above the fastest"
+
+pub fn Display.fixed(rate: Rate) -> Display { Display { slowest: rate, fastest: rate } }
+
+pub type PartsPerMillion = Int where 0 <= it <= million
+
+pub data Settings {
+  console: Rate,
+  display: Display,
+  // How much faster or slower the console may be run. 5_000 is half a percent.
+  tolerance: PartsPerMillion,
+  // Whether neighboring frames may be mixed, if no speed within the tolerance fits the display.
+  may_blend: Bool = false,
+}
+
+// With `exact` and `speed_change`, a frame lasts a whole number of refreshes, or a refresh a whole
+// number of frames. With `blend` and `repeat`, the console keeps its true speed, and `repeat` shows
+// the newest frame at each refresh, so that some frames last longer than others or are dropped.
+pub type Method = exact | speed_change | blend | repeat
+
+pub data Plan {
+  method: Method,
+  // How fast the console is run.
+  frames: Pace,
+  // How fast the display refreshes while frames are on time.
+  refreshes: Pace,
+  // Whether the display holds a refresh back for a late frame, as far as its range allows.
+  waits_for_frames: Bool,
+}
+
+// Prefers the console's true speed, then the smallest speed change, then blending, then repeating.
+pub fn Settings.plan(self) -> Plan {
+  claim is_tolerable(result.frames, @console, @tolerance)
+  claim if result.method is not :speed_change { is_tolerable(result.frames, @console, 0) }
+
+  fit = nearest_fit(@console, @display)
+  change = speed_change(fit.frames, @console)
+  if change.amount * million <= change.out_of * @tolerance {
+    return Plan {
+      method: if change.amount == 0 { :exact } else { :speed_change },
+      frames: fit.frames,
+      refreshes: fit.refreshes,
+      waits_for_frames: fit.frames.is_at_most(@display.fastest.pace())
+        and not @display.fastest.pace().is_at_most(@display.slowest.pace()),
+    }
+  }
+
+  // From two frames a refresh upward, a mix of two neighbors no longer covers the time between
+  // refreshes, and holding two buffers on screen would only hold the console up.
+  can_blend = not @display.fastest.pace(times: 2).is_at_most(@console.pace())
+  Plan {
+    method: if @may_blend and can_blend { :blend } else { :repeat },
+    frames: @console.pace(),
+    refreshes: @display.fastest.pace(),
+    waits_for_frames: false,
+  }
+}
+
+// Whether a pace differs from the console's rate by at most that many millionths of the rate.
+spec fn is_tolerable(pace: Pace, console: Rate, tolerance: Int) -> Bool {
+  true_speed = console.count * pace.seconds
+  speed = pace.count * console.seconds
+  true_speed * (1_000_000 - tolerance) <= speed * 1_000_000 <= true_speed * (1_000_000 + tolerance)
+}
+
+// A pace for the console and one for the display, of which one is a multiple of the other.
+type Fit { frames: Pace, refreshes: Pace }
+
+fn nearest_fit(console: Rate, display: Display) -> Fit {
+  Display { slowest, fastest } = display
+  if not console.pace().is_at_most(fastest.pace()) {
+    frames = whole_times(fastest, into: console)
+    slower = Fit { frames: fastest.pace(times: frames), refreshes: fastest.pace() }
+    faster = Fit { frames: fastest.pace(times: frames + 1), refreshes: fastest.pace() }
+    return nearer(slower, faster, console)
+  }
+
+  // Find the fewest refreshes for each frame that aren't too slow for the display.
+  var refreshes = whole_times(console, into: slowest)
+  if refreshes == 0 or not slowest.pace().is_at_most(console.pace(times: refreshes)) {
+    refreshes += 1
+  }
+
+  if console.pace(times: refreshes).is_at_most(fastest.pace()) {
+    return Fit { frames: console.pace(), refreshes: console.pace(times: refreshes) }
+  }
+
+  // The display's range lies between two multiples of the console's rate.
+  slower = Fit { frames: fastest.pace(over: refreshes), refreshes: fastest.pace() }
+  faster = Fit { frames: slowest.pace(over: refreshes - 1), refreshes: slowest.pace() }
+  nearer(slower, faster, console)
+}
+
+fn whole_times(rate: Rate, into: Rate) -> Int {
+  Int(i128(into.count) * rate.seconds / (i128(rate.count) * into.seconds))
+}
+
+fn nearer(slower: Fit, faster: Fit, console: Rate) -> Fit {
+  down = speed_change(slower.frames, console).amount * faster.frames.seconds
+  up = speed_change(faster.frames, console).amount * slower.frames.seconds
+  if down <= up { slower } else { faster }
+}
+
+// How far a pace is from the console's rate, as a fraction of that rate.
+type Change { amount: i128, out_of: i128 }
+
+fn speed_change(pace: Pace, console: Rate) -> Change {
+  out_of = i128(console.count) * pace.seconds
+  Change { amount: (i128(pace.count) * console.seconds - out_of).abs(), out_of }
+}
