@@ -2,6 +2,7 @@
 
 pub module
 
+import ./core/buffers
 import ./core/planning
 import ./core/rates
 
@@ -12,3 +13,9 @@ pub type PartsPerMillion = planning.PartsPerMillion
 pub type Settings = planning.Settings
 pub type Method = planning.Method
 pub type Plan = planning.Plan
+
+pub type BufferIndex = buffers.BufferIndex
+pub type Source = buffers.Source
+pub type Mix = buffers.Mix
+pub type Picture = buffers.Picture
+pub type Counts = buffers.Counts
