@@ -3,9 +3,11 @@
 pub module
 
 import ./core/buffers
+import ./core/pacing
 import ./core/planning
 import ./core/rates
 
+pub type Nanoseconds = rates.Nanoseconds
 pub type Rate = rates.Rate
 pub type Pace = rates.Pace
 pub type Display = planning.Display
@@ -19,3 +21,27 @@ pub type Source = buffers.Source
 pub type Mix = buffers.Mix
 pub type Picture = buffers.Picture
 pub type Counts = buffers.Counts
+
+pub type Pacer = pacing.Pacer
+pub type Start = pacing.Start
+pub type Refresh = pacing.Refresh
+
+// All that happened in a run, in order.
+pub data Report { plan: Plan, starts: List<Start>, refreshes: List<Refresh>, counts: Counts }
+
+// Paces one frame for each of the `costs`, which say how long the frames take to make. The run ends
+// once the last frame has the screen to itself.
+pub fn run(settings: Settings, costs: [Nanoseconds]) -> Report {
+  var pacer = Pacer.new(settings), starts = List<Start>(), refreshes = List<Refresh>()
+  loop {
+    refresh = pacer.next_refresh(start => {
+      cost = try costs.get(start.frame)
+      starts.push(start)
+      cost
+    }) else break
+
+    refreshes.push(refresh)
+  }
+
+  Report { plan: pacer.plan, starts, refreshes, counts: pacer.counts() }
+}

@@ -1,5 +1,5 @@
 // Chooses how to fit a console's frame rate to a display.
-import ./rates { Factor, Pace, Rate }
+import ./rates { Nanoseconds, Pace, Rate }
 
 const million = 1_000_000
 
@@ -19,6 +19,10 @@ pub data Settings {
   tolerance: PartsPerMillion,
   // Whether neighboring frames may be mixed, if no speed within the tolerance fits the display.
   may_blend: Bool = false,
+  // How long before its turn on screen a frame is started. The default is one frame. Less cuts the
+  // delay, but a frame that takes longer than this is late. More rides out slower frames, as far as
+  // three buffers allow.
+  lead: Nanoseconds? = none,
 }
 
 // With `exact` and `speed_change`, a frame lasts a whole number of refreshes, or a refresh a whole

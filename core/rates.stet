@@ -6,6 +6,9 @@ internal const nanoseconds_per_second = 1_000_000_000
 // one below 1 Hz could soon overflow them.
 internal const max_hertz = 1_000_000
 
+// A length of time. The limit, of 36 years, leaves room to add a few of them to the clock.
+pub type Nanoseconds = Int where 0 <= it <= 1 << 60
+
 // `count` frames or refreshes every `seconds` seconds. A console's is usually its clock's frequency
 // over its cycles per frame, so a Game Boy's is `Rate { count: 4_194_304, seconds: 70_224 }`.
 pub data Rate { count: u32, seconds: u32 = 1 }

@@ -1,0 +1,96 @@
+// Runs the console, the buffers and the display together, on a simulated clock that counts
+// nanoseconds from the start of the first frame.
+import ./buffers { BufferIndex, Chain, Counts, Picture, Times, buffer_count }
+import ./planning { Plan, Settings }
+import ./rates { Nanoseconds, Ticker }
+
+// The console starts to make a frame, and may write to this buffer until the frame is finished.
+pub data Start { at: Int, frame: Int, buffer: BufferIndex }
+
+// The display shows this picture from this time until the next refresh.
+pub data Refresh { at: Int, picture: Picture }
+
+pub type Pacer {
+  pub readonly plan: Plan,
+  lead: Nanoseconds,
+  chain: Chain,
+  // When the next frame should start. It's due on screen `lead` later.
+  timetable: Ticker,
+  display: Ticker,
+  // The console is idle from this time on.
+  console_free: Int = 0,
+  // The time of the latest start or refresh.
+  now: Int = 0,
+  has_ended: Bool = false,
+}
+
+pub fn Pacer.new(settings: Settings) -> Pacer {
+  plan = settings.plan()
+  timetable = Ticker.new(plan.frames, 0)
+  lead: Nanoseconds = settings.lead else timetable.period
+
+  // The display's first refresh is when the first frame is due, which keeps the two in step.
+  Pacer { plan, lead, chain: Chain.new(), timetable, display: Ticker.new(plan.refreshes, lead) }
+}
+
+// Runs up to the display's next refresh, and returns it. `draw` is called for each frame that
+// starts on the way. It returns how long that frame takes to make, or none if the console has no
+// more frames. The result is none once the last frame has had the screen to itself.
+pub fn Pacer.next_refresh<E>(edit self, draw: fn(Start) -> Nanoseconds? fails E) -> Refresh?
+    fails E {
+  while @next_start() is some(start) {
+    if draw(start) is some(cost) { @add_frame(start.at, cost) } else { @has_ended = true }
+  }
+
+  is_settled = @chain.size == @chain.showing and @chain.showing <= 1
+  if @has_ended and is_settled { none } else { @refresh() }
+}
+
+// What's on screen now.
+pub fn Pacer.picture(self) -> Picture { @chain.picture() }
+
+pub fn Pacer.counts(self) -> Counts { @chain.counts() }
+
+// Returns the console's next start, unless the display refreshes first. The console wins a tie, so
+// that a frame that takes no time needs no lead.
+fn Pacer.next_start(edit self) -> Start? {
+  claim @picture() == (old self).picture()
+  claim if result is some(start) { not @picture().reads(start.buffer) }
+
+  at = max(@timetable.at, max(@console_free, @now))
+  if @has_ended or at > @display.at { return none }
+
+  if @chain.size == buffer_count {
+    // A waiting frame is only given up if the next refresh is sure to pass it over.
+    is_passed_over = @chain.showing < 2 and @has_arrived(@chain.showing + 1, @display.at)
+    if not is_passed_over { return none }
+    @chain.drop_oldest_waiting()
+  }
+
+  source = @chain.next_source()
+  Start { at, frame: source.frame, buffer: source.buffer }
+}
+
+fn Pacer.add_frame(edit self, started: Int, cost: Nanoseconds) {
+  @now = started
+  @console_free = started + cost
+  @chain.add(Times { started, ready: @console_free, due: @timetable.at + @lead })
+  @timetable.tick()
+}
+
+// Shows the newest frame that has arrived, or else repeats the one that's on screen.
+fn Pacer.refresh(edit self) -> Refresh {
+  @now = @display.at
+  @display.tick()
+
+  var position = @chain.showing - 1
+  while position + 1 < @chain.size and @has_arrived(position + 1, @now) { position += 1 }
+  if position >= 0 { @chain.show(position, 0) }
+  Refresh { at: @now, picture: @chain.picture() }
+}
+
+// Whether the frame at a position in the chain is finished and due by some time.
+fn Pacer.has_arrived(self, position: Int, at: Int) -> Bool {
+  times = @chain.times(position)
+  times.ready <= at and times.due <= at
+}

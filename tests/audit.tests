@@ -1,0 +1,99 @@
+// Checks a report against the rules in NOTES.md. It works from the starts and refreshes alone, and
+// calls none of the package's code.
+import pacer { Nanoseconds, Pace, Picture, Report, Settings, Source }
+
+pub fn audit(settings: Settings, costs: [Nanoseconds], report: Report) {
+  expect report.starts.map(start => start.frame) == List.filled_by(costs.size, n => n)
+  audit_buffers(costs, report)
+  audit_order(report)
+  audit_speed(settings, costs, report)
+  audit_counts(report)
+  audit_display(settings, report)
+}
+
+pub fn sources(picture: Picture) -> List<Source> {
+  match picture {
+    :blank => []
+    :single(source) => [source]
+    :mix(mix) => [mix.older, mix.newer]
+  }
+}
+
+// When a clock that runs at this pace makes its nth tick, rounded down.
+pub fn tick_time(pace: Pace, n: Int) -> Int {
+  Int(i128(n) * 1_000_000_000 * pace.seconds / pace.count)
+}
+
+// A frame that's on screen was finished in that buffer, and nothing else is started there until the
+// next refresh.
+fn audit_buffers(costs: [Nanoseconds], report: Report) {
+  var overwritten = List.filled(costs.size, Int.max_value()), holder = Map<Int, Int>()
+  for start in report.starts {
+    if holder.get(start.buffer) is some(frame) { overwritten[frame] = start.at }
+    holder[start.buffer] = start.frame
+  }
+
+  for i, refresh in report.refreshes {
+    until = report.refreshes.get(i + 1)?.at else Int.max_value()
+    for source in sources(refresh.picture) {
+      start = report.starts[source.frame]
+      expect start.buffer == source.buffer
+      expect start.at + costs[source.frame] <= refresh.at
+      expect until <= overwritten[source.frame]
+    }
+  }
+}
+
+fn audit_order(report: Report) {
+  frames =
+    report.refreshes.flat_map(refresh => sources(refresh.picture).map(source => source.frame))
+  expect frames.is_sorted()
+  expect frames.last() == report.starts.last()?.frame
+
+  is_lit = report.refreshes.map(refresh => refresh.picture is not :blank)
+  expect is_lit.is_sorted()
+}
+
+// The console makes one frame at a time, and neither it nor the picture gets ahead of a console
+// that runs as fast as the tolerance allows.
+fn audit_speed(settings: Settings, costs: [Nanoseconds], report: Report) {
+  for n in 1..costs.size {
+    expect report.starts[n].at >= report.starts[n - 1].at + costs[n - 1]
+  }
+
+  for start in report.starts { expect start.at >= soonest(settings, start.frame) }
+  for refresh in report.refreshes {
+    for source in sources(refresh.picture) {
+      expect refresh.at - report.refreshes[0].at >= soonest(settings, source.frame)
+    }
+  }
+}
+
+fn soonest(settings: Settings, frame: Int) -> Int {
+  top_speed = i128(settings.console.count) * (1_000_000 + settings.tolerance)
+  Int(i128(frame) * 1_000_000_000 * 1_000_000 * settings.console.seconds / top_speed)
+}
+
+fn audit_counts(report: Report) {
+  var alone = Set<Int>(), seen = Set<Int>()
+  for refresh in report.refreshes {
+    if refresh.picture is :single(source) { alone.add(source.frame) }
+    for source in sources(refresh.picture) { seen.add(source.frame) }
+  }
+
+  counts = report.counts
+  expect counts.made == report.starts.size and counts.waiting == 0
+  expect counts.shown == alone.size
+  expect counts.blended == seen.size - alone.size
+  expect counts.dropped == report.starts.size - seen.size
+}
+
+// Each gap is within the display's limits, give or take the rounding to a whole nanosecond.
+fn audit_display(settings: Settings, report: Report) {
+  (slowest, fastest) = (settings.display.slowest, settings.display.fastest)
+  for i in 1..report.refreshes.size {
+    gap = i128(report.refreshes[i].at - report.refreshes[i - 1].at)
+    expect (gap + 1) * fastest.count > i128(fastest.seconds) * 1_000_000_000
+    expect (gap - 1) * slowest.count < i128(slowest.seconds) * 1_000_000_000
+  }
+}
