@@ -3,6 +3,7 @@
 import ./buffers { BufferIndex, Chain, Counts, Picture, Times, buffer_count }
 import ./planning { Plan, Settings }
 import ./rates { Nanoseconds, Ticker }
+import ./refreshing { Refresher }
 
 // The console starts to make a frame, and may write to this buffer until the frame is finished.
 pub data Start { at: Int, frame: Int, buffer: BufferIndex }
@@ -16,7 +17,7 @@ pub type Pacer {
   chain: Chain,
   // When the next frame should start. It's due on screen `lead` later.
   timetable: Ticker,
-  display: Ticker,
+  display: Refresher,
   // The console is idle from this time on.
   console_free: Int = 0,
   // The time of the latest start or refresh.
@@ -30,7 +31,8 @@ pub fn Pacer.new(settings: Settings) -> Pacer {
   lead: Nanoseconds = settings.lead else timetable.period
 
   // The display's first refresh is when the first frame is due, which keeps the two in step.
-  Pacer { plan, lead, chain: Chain.new(), timetable, display: Ticker.new(plan.refreshes, lead) }
+  display = Refresher.new(settings.display, plan, lead)
+  Pacer { plan, lead, chain: Chain.new(), timetable, display }
 }
 
 // Runs up to the display's next refresh, and returns it. `draw` is called for each frame that
@@ -58,11 +60,11 @@ fn Pacer.next_start(edit self) -> Start? {
   claim if result is some(start) { not @picture().reads(start.buffer) }
 
   at = max(@timetable.at, max(@console_free, @now))
-  if @has_ended or at > @display.at { return none }
+  if @has_ended or at > @refresh_time() { return none }
 
   if @chain.size == buffer_count {
     // A waiting frame is only given up if the next refresh is sure to pass it over.
-    is_passed_over = @chain.showing < 2 and @has_arrived(@chain.showing + 1, @display.at)
+    is_passed_over = @chain.showing < 2 and @has_arrived(@chain.showing + 1, @display.earliest)
     if not is_passed_over { return none }
     @chain.drop_oldest_waiting()
   }
@@ -78,10 +80,16 @@ fn Pacer.add_frame(edit self, started: Int, cost: Nanoseconds) {
   @timetable.tick()
 }
 
+fn Pacer.refresh_time(self) -> Int {
+  if @chain.showing == @chain.size { return @display.next_time(@now, @timetable.at + @lead, none) }
+  next = @chain.times(@chain.showing)
+  @display.next_time(@now, next.due, next.ready)
+}
+
 // Shows the newest frame that has arrived, or else repeats the one that's on screen.
 fn Pacer.refresh(edit self) -> Refresh {
-  @now = @display.at
-  @display.tick()
+  @now = @refresh_time()
+  @display.record_refresh(@now)
 
   var position = @chain.showing - 1
   while position + 1 < @chain.size and @has_arrived(position + 1, @now) { position += 1 }

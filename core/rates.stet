@@ -26,6 +26,14 @@ internal fn Rate.pace(self, times: Factor = 1, over: Factor = 1) -> Pace {
   Pace { count: Int(@count) * times, seconds: Int(@seconds) * over }
 }
 
+internal fn Rate.period_rounded_down(self) -> Int {
+  Int(@seconds) * nanoseconds_per_second / @count
+}
+
+internal fn Rate.period_rounded_up(self) -> Int {
+  (Int(@seconds) * nanoseconds_per_second).ceil_div(@count)
+}
+
 pub fn Pace.hertz(self) -> F64 { F64(@count) / F64(@seconds) }
 
 internal fn Pace.is_at_most(self, other: Pace) -> Bool {
