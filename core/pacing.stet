@@ -14,6 +14,8 @@ pub data Refresh { at: Int, picture: Picture }
 pub type Pacer {
   pub readonly plan: Plan,
   lead: Nanoseconds,
+  // How long a frame takes to fade in, from when it's due. It's 0 unless the plan is to blend.
+  fade: Int,
   chain: Chain,
   // When the next frame should start. It's due on screen `lead` later.
   timetable: Ticker,
@@ -32,7 +34,11 @@ pub fn Pacer.new(settings: Settings) -> Pacer {
 
   // The display's first refresh is when the first frame is due, which keeps the two in step.
   display = Refresher.new(settings.display, plan, lead)
-  Pacer { plan, lead, chain: Chain.new(), timetable, display }
+
+  // A fade of one refresh gives each frame exactly its share of the light, and mixes no more
+  // pictures than that takes. It can't be longer than a frame, or three frames would overlap.
+  fade = if plan.method is :blend { min(timetable.period, display.period()) } else { 0 }
+  Pacer { plan, lead, fade, chain: Chain.new(), timetable, display }
 }
 
 // Runs up to the display's next refresh, and returns it. `draw` is called for each frame that
@@ -86,19 +92,27 @@ fn Pacer.refresh_time(self) -> Int {
   @display.next_time(@now, next.due, next.ready)
 }
 
-// Shows the newest frame that has arrived, or else repeats the one that's on screen.
+// Shows the newest frame that has arrived, or else the newest that's on screen already, and mixes
+// in the one after it if that's fading in.
 fn Pacer.refresh(edit self) -> Refresh {
   @now = @refresh_time()
   @display.record_refresh(@now)
 
   var position = @chain.showing - 1
   while position + 1 < @chain.size and @has_arrived(position + 1, @now) { position += 1 }
-  if position >= 0 { @chain.show(position, 0) }
+  if position >= 0 { @chain.show(position, @weight(position + 1)) }
   Refresh { at: @now, picture: @chain.picture() }
 }
 
-// Whether the frame at a position in the chain is finished and due by some time.
+// Whether the frame at a position in the chain is finished and has faded in by some time.
 fn Pacer.has_arrived(self, position: Int, at: Int) -> Bool {
   times = @chain.times(position)
-  times.ready <= at and times.due <= at
+  times.ready <= at and times.due + @fade <= at
+}
+
+// How far a frame that hasn't arrived has faded in, in 256ths.
+fn Pacer.weight(self, position: Int) -> u8 {
+  if position == @chain.size { return 0 }
+  times = @chain.times(position)
+  if times.ready > @now or times.due >= @now { 0 } else { u8((@now - times.due) * 256 / @fade) }
 }

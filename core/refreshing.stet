@@ -26,6 +26,8 @@ internal fn Refresher.new(display: Display, plan: Plan, first_refresh: Int) -> R
   }
 }
 
+internal fn Refresher.period(self) -> Int { @beat.period }
+
 // When to refresh next, given when the next frame is due and when it's ready. That's none if it
 // hasn't been started. Waiting until a frame is ready needs no foresight, so a real display could
 // do the same.
