@@ -3,6 +3,7 @@
 pub module
 
 import ./core/buffers
+import ./core/measuring
 import ./core/pacing
 import ./core/planning
 import ./core/rates
@@ -25,9 +26,16 @@ pub type Counts = buffers.Counts
 pub type Pacer = pacing.Pacer
 pub type Start = pacing.Start
 pub type Refresh = pacing.Refresh
+pub type Figures = measuring.Figures
 
 // All that happened in a run, in order.
-pub data Report { plan: Plan, starts: List<Start>, refreshes: List<Refresh>, counts: Counts }
+pub data Report {
+  plan: Plan,
+  starts: List<Start>,
+  refreshes: List<Refresh>,
+  counts: Counts,
+  figures: Figures,
+}
 
 // Paces one frame for each of the `costs`, which say how long the frames take to make. The run ends
 // once the last frame has the screen to itself.
@@ -43,5 +51,5 @@ pub fn run(settings: Settings, costs: [Nanoseconds]) -> Report {
     refreshes.push(refresh)
   }
 
-  Report { plan: pacer.plan, starts, refreshes, counts: pacer.counts() }
+  Report { plan: pacer.plan, starts, refreshes, counts: pacer.counts(), figures: pacer.figures() }
 }

@@ -1,6 +1,7 @@
 // Runs the console, the buffers and the display together, on a simulated clock that counts
 // nanoseconds from the start of the first frame.
 import ./buffers { BufferIndex, Chain, Counts, Picture, Times, buffer_count }
+import ./measuring { Figures, Meter }
 import ./planning { Plan, Settings }
 import ./rates { Nanoseconds, Ticker }
 import ./refreshing { Refresher }
@@ -20,6 +21,7 @@ pub type Pacer {
   // When the next frame should start. It's due on screen `lead` later.
   timetable: Ticker,
   display: Refresher,
+  meter: Meter,
   // The console is idle from this time on.
   console_free: Int = 0,
   // The time of the latest start or refresh.
@@ -38,7 +40,15 @@ pub fn Pacer.new(settings: Settings) -> Pacer {
   // A fade of one refresh gives each frame exactly its share of the light, and mixes no more
   // pictures than that takes. It can't be longer than a frame, or three frames would overlap.
   fade = if plan.method is :blend { min(timetable.period, display.period()) } else { 0 }
-  Pacer { plan, lead, fade, chain: Chain.new(), timetable, display }
+  Pacer {
+    plan,
+    lead,
+    fade,
+    chain: Chain.new(),
+    timetable,
+    display,
+    meter: Meter.new(timetable.period),
+  }
 }
 
 // Runs up to the display's next refresh, and returns it. `draw` is called for each frame that
@@ -58,6 +68,8 @@ pub fn Pacer.next_refresh<E>(edit self, draw: fn(Start) -> Nanoseconds? fails E)
 pub fn Pacer.picture(self) -> Picture { @chain.picture() }
 
 pub fn Pacer.counts(self) -> Counts { @chain.counts() }
+
+pub fn Pacer.figures(self) -> Figures { @meter.figures() }
 
 // Returns the console's next start, unless the display refreshes first. The console wins a tie, so
 // that a frame that takes no time needs no lead.
@@ -100,8 +112,21 @@ fn Pacer.refresh(edit self) -> Refresh {
 
   var position = @chain.showing - 1
   while position + 1 < @chain.size and @has_arrived(position + 1, @now) { position += 1 }
-  if position >= 0 { @chain.show(position, @weight(position + 1)) }
+  if position >= 0 {
+    weight = @weight(position + 1)
+    @measure_new_frames(position, weight)
+    @chain.show(position, weight)
+  }
+
   Refresh { at: @now, picture: @chain.picture() }
+}
+
+fn Pacer.measure_new_frames(edit self, position: Int, weight: u8) {
+  if position >= @chain.showing { @meter.record_appearance(@chain.times(position), @now) }
+  if weight > 0 {
+    older_share = @display.period() * (256 - Int(weight)) / 256
+    @meter.record_appearance(@chain.times(position + 1), @now + older_share)
+  }
 }
 
 // Whether the frame at a position in the chain is finished and has faded in by some time.

@@ -1,6 +1,6 @@
 // Checks a report against the rules in NOTES.md. It works from the starts and refreshes alone, and
 // calls none of the package's code.
-import pacer { Nanoseconds, Pace, Picture, Report, Settings, Source }
+import pacer { Figures, Nanoseconds, Pace, Picture, Report, Settings, Source }
 
 pub fn audit(settings: Settings, costs: [Nanoseconds], report: Report) {
   expect report.starts.map(start => start.frame) == List.filled_by(costs.size, n => n)
@@ -9,6 +9,7 @@ pub fn audit(settings: Settings, costs: [Nanoseconds], report: Report) {
   audit_speed(settings, costs, report)
   audit_counts(report)
   audit_display(settings, report)
+  audit_figures(report)
 }
 
 pub fn sources(picture: Picture) -> List<Source> {
@@ -95,5 +96,42 @@ fn audit_display(settings: Settings, report: Report) {
     gap = i128(report.refreshes[i].at - report.refreshes[i - 1].at)
     expect (gap + 1) * fastest.count > i128(fastest.seconds) * 1_000_000_000
     expect (gap - 1) * slowest.count < i128(slowest.seconds) * 1_000_000_000
+  }
+}
+
+// When each frame that was seen appeared, in order. A mix counts as its older frame followed by its
+// newer one, each for its share of the refresh.
+fn appearances(report: Report) -> Map<Int, Int> {
+  var appeared = Map<Int, Int>()
+  for refresh in report.refreshes {
+    if sources(refresh.picture).first() is some(source) {
+      _ = appeared.get_or_insert(source.frame, refresh.at)
+    }
+
+    if refresh.picture is :mix(mix) {
+      older_share = tick_time(report.plan.refreshes, 1) * (256 - Int(mix.weight)) / 256
+      _ = appeared.get_or_insert(mix.newer.frame, refresh.at + older_share)
+    }
+  }
+
+  appeared
+}
+
+fn audit_figures(report: Report) {
+  seen = appearances(report).entry_list()
+  delays = seen.map(entry => entry.value - report.starts[entry.key].at)
+  var judders = List<Int>()
+  for i in 1..seen.size {
+    (before, after) = (seen[i - 1], seen[i])
+    game_time = tick_time(report.plan.frames, after.key) - tick_time(report.plan.frames, before.key)
+    judders.push((after.value - before.value - game_time).abs())
+  }
+
+  expect report.figures == Figures {
+    mean_delay: delays.sum() / max(delays.size, 1),
+    worst_delay: delays.max() else 0,
+    mean_judder: judders.sum() / max(judders.size, 1),
+    worst_judder: judders.max() else 0,
+    stutters: judders.count(judder => judder * 10 > tick_time(report.plan.frames, 1) * 3),
   }
 }

@@ -1,0 +1,70 @@
+// Works out a run's delay and stutter, from when each frame appears.
+import ./buffers { Times }
+
+// Times are in nanoseconds, and are 0 until there's something to measure. Dropped frames have no
+// delay, and show up as judder in the next frame that appears. A frame that fades in counts as
+// appearing when a clean cut would have given it the same light.
+pub data Figures {
+  // From a frame's start, when the game reads its controls, until it appears.
+  mean_delay: Int,
+  worst_delay: Int,
+  // How much the real time between two frames' appearances differs from the game time between them.
+  // It's what makes smooth scrolling jerk.
+  mean_judder: Int,
+  worst_judder: Int,
+  // How many times the judder was over 30% of a frame.
+  stutters: Int,
+}
+
+// This stays clear of a quarter, a third and a half. Common displays make judder of exactly those
+// sizes, so a nanosecond's rounding would decide whether it counted.
+const stutter_percent = 30
+
+internal type Meter {
+  stutter_threshold: Int,
+  delay: Series,
+  judder: Series,
+  stutters: Int,
+  lag: Int?,
+}
+
+internal fn Meter.new(frame_period: Int) -> Meter {
+  stutter_threshold = frame_period * stutter_percent / 100
+  Meter { stutter_threshold, delay: Series {}, judder: Series {}, stutters: 0, lag: none }
+}
+
+internal fn Meter.record_appearance(edit self, frame: Times, at: Int) {
+  @delay.add(at - frame.started)
+
+  // Motion is smooth for as long as the screen lags the game by the same amount.
+  lag = at - frame.due
+  if @lag is some(previous) {
+    judder = (lag - previous).abs()
+    @judder.add(judder)
+    if judder > @stutter_threshold { @stutters += 1 }
+  }
+
+  @lag = lag
+}
+
+internal fn Meter.figures(self) -> Figures {
+  Figures {
+    mean_delay: @delay.mean(),
+    worst_delay: @delay.worst,
+    mean_judder: @judder.mean(),
+    worst_judder: @judder.worst,
+    stutters: @stutters,
+  }
+}
+
+type Series { count: Int = 0, total: Int = 0, worst: Int = 0 }
+
+fn Series.add(edit self, value: Int) {
+  @count += 1
+  @total += value
+  @worst = max(@worst, value)
+}
+
+fn Series.mean(self) -> Int {
+  if @count == 0 { 0 } else { @total / @count }
+}
