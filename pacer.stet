@@ -35,6 +35,7 @@ pub data Report {
   refreshes: List<Refresh>,
   counts: Counts,
   figures: Figures,
+  time_lost: Int,
 }
 
 // Paces one frame for each of the `costs`, which say how long the frames take to make. The run ends
@@ -51,5 +52,12 @@ pub fn run(settings: Settings, costs: [Nanoseconds]) -> Report {
     refreshes.push(refresh)
   }
 
-  Report { plan: pacer.plan, starts, refreshes, counts: pacer.counts(), figures: pacer.figures() }
+  Report {
+    plan: pacer.plan,
+    starts,
+    refreshes,
+    counts: pacer.counts(),
+    figures: pacer.figures(),
+    time_lost: pacer.time_lost(),
+  }
 }

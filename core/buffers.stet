@@ -49,7 +49,8 @@ internal spec fn Picture.follows(self, before: Picture) -> Bool {
 pub data Counts { made: Int, shown: Int, blended: Int, dropped: Int, waiting: Int }
 
 // When a frame was started, when it's finished, and when it's meant to reach the screen.
-internal data Times { started: Int, ready: Int, due: Int }
+// `game_time` is how much time has passed in the game.
+internal data Times { started: Int, ready: Int, due: Int, game_time: Int }
 
 type Slot { source: Source, times: Times, was_alone: Bool }
 
@@ -85,7 +86,7 @@ internal fn Chain.new() -> Chain {
 }
 
 fn unused_slot(buffer: BufferIndex) -> Slot {
-  times = Times { started: 0, ready: 0, due: 0 }
+  times = Times { started: 0, ready: 0, due: 0, game_time: 0 }
   Slot { source: Source { frame: 0, buffer }, times, was_alone: false }
 }
 

@@ -1,4 +1,4 @@
-const no_times = Times { started: 0, ready: 0, due: 0 }
+const no_times = Times { started: 0, ready: 0, due: 0, game_time: 0 }
 
 fn full_chain() -> Chain {
   var chain = Chain.new()

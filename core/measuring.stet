@@ -37,7 +37,7 @@ internal fn Meter.record_appearance(edit self, frame: Times, at: Int) {
   @delay.add(at - frame.started)
 
   // Motion is smooth for as long as the screen lags the game by the same amount.
-  lag = at - frame.due
+  lag = at - frame.game_time
   if @lag is some(previous) {
     judder = (lag - previous).abs()
     @judder.add(judder)

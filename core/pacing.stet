@@ -17,9 +17,12 @@ pub type Pacer {
   lead: Nanoseconds,
   // How long a frame takes to fade in, from when it's due. It's 0 unless the plan is to blend.
   fade: Int,
+  max_catch_up: Size,
   chain: Chain,
   // When the next frame should start. It's due on screen `lead` later.
   timetable: Ticker,
+  // The next frame's time in the game. It falls behind the timetable when time is lost.
+  game: Ticker,
   display: Refresher,
   meter: Meter,
   // The console is idle from this time on.
@@ -44,8 +47,10 @@ pub fn Pacer.new(settings: Settings) -> Pacer {
     plan,
     lead,
     fade,
+    max_catch_up: settings.max_catch_up,
     chain: Chain.new(),
     timetable,
+    game: timetable,
     display,
     meter: Meter.new(timetable.period),
   }
@@ -71,6 +76,9 @@ pub fn Pacer.counts(self) -> Counts { @chain.counts() }
 
 pub fn Pacer.figures(self) -> Figures { @meter.figures() }
 
+// How long the game has stood still, because the console was too far behind to catch up.
+pub fn Pacer.time_lost(self) -> Int { @timetable.at - @game.at }
+
 // Returns the console's next start, unless the display refreshes first. The console wins a tie, so
 // that a frame that takes no time needs no lead.
 fn Pacer.next_start(edit self) -> Start? {
@@ -94,12 +102,20 @@ fn Pacer.next_start(edit self) -> Start? {
 fn Pacer.add_frame(edit self, started: Int, cost: Nanoseconds) {
   @now = started
   @console_free = started + cost
-  @chain.add(Times { started, ready: @console_free, due: @timetable.at + @lead })
+  if i128(started - @next_due()) > i128(@max_catch_up) * @timetable.period {
+    // Skipping whole ticks keeps the timetable in step with the display.
+    while @next_due() < started { @timetable.tick() }
+  }
+
+  @chain.add(Times { started, ready: @console_free, due: @next_due(), game_time: @game.at })
   @timetable.tick()
+  @game.tick()
 }
 
+fn Pacer.next_due(self) -> Int { @timetable.at + @lead }
+
 fn Pacer.refresh_time(self) -> Int {
-  if @chain.showing == @chain.size { return @display.next_time(@now, @timetable.at + @lead, none) }
+  if @chain.showing == @chain.size { return @display.next_time(@now, @next_due(), none) }
   next = @chain.times(@chain.showing)
   @display.next_time(@now, next.due, next.ready)
 }

@@ -1,5 +1,6 @@
 // Runs generated consoles, displays and costs.
 import pacer { Display, Nanoseconds, PartsPerMillion, Rate, Settings }
+import ./audit { tick_time }
 import ./runs { audited_run }
 
 type Hertz = u32 where 10 <= it <= 250
@@ -17,6 +18,7 @@ type Setup {
   tolerance: PartsPerMillion,
   may_blend: Bool,
   lead: Micros?,
+  max_catch_up: u8,
 }
 
 fn Setup.settings(self) -> Settings {
@@ -28,6 +30,7 @@ fn Setup.settings(self) -> Settings {
     tolerance: @tolerance,
     may_blend: @may_blend,
     lead: @lead.map(micros => nanoseconds(micros)),
+    max_catch_up: @max_catch_up,
   }
 }
 
@@ -35,4 +38,18 @@ fn nanoseconds(micros: Micros) -> Nanoseconds { micros * 1000 }
 
 test "every run keeps the rules" (setup: Setup, costs: List<Micros>) {
   _ = audited_run(setup.settings(), costs.repeat(3).map(cost => nanoseconds(cost)))
+}
+
+test "a host that keeps up loses no time" (setup: Setup, loads: [u8; 16]) {
+  settings = Settings { ..setup.settings(), max_catch_up: 4 }
+  period = tick_time(settings.plan().frames, 1)
+  costs = loads.repeat(20).map(load => Nanoseconds(period - period * load / 255))
+  report = audited_run(settings, costs)
+  expect report.time_lost == 0
+
+  // The game is never far behind a console that runs as slowly as the tolerance allows.
+  slowest_speed = F64(settings.console.count) / 256.0 * (1.0 - F64(settings.tolerance) / 1e6)
+  for start in report.starts {
+    expect F64(start.at - report.refreshes[0].at) / 1e9 * slowest_speed <= F64(start.frame + 2)
+  }
 }

@@ -1,0 +1,49 @@
+import pacer { Nanoseconds, Settings }
+import /core/fixtures { fixed, hz, nes }
+import ./runs { audited_run, ms, sequence, steady }
+
+const fifty_on_fifty = Settings { console: hz(50), display: fixed(50), tolerance: 0 }
+
+fn with_stall(cost: Nanoseconds) -> List<Nanoseconds> { [ms, cost] + steady(100, ms) }
+
+test "a short stall is made up, by dropping frames" {
+  report = audited_run(fifty_on_fifty, with_stall(70 * ms))
+  expect sequence(report).starts_with("0 0 0 0 4 5 6")
+  expect report.time_lost == 0
+}
+
+test "after a long stall, the game resumes where it was, at its normal speed" {
+  report = audited_run(fifty_on_fifty, with_stall(2010 * ms))
+  expect report.time_lost == 1980 * ms
+  expect report.counts.dropped == 1 and report.figures.stutters == 1
+  for n in 5..102 {
+    expect report.starts[n].at - report.starts[n - 1].at == 20 * ms
+  }
+}
+
+test "time is only lost beyond the limit" {
+  // Frame 1 starts at 20 ms, and frame 2 is due at 60 ms.
+  expect audited_run(fifty_on_fifty, with_stall(120 * ms)).time_lost == 0
+  expect audited_run(fifty_on_fifty, with_stall(120 * ms + 1)).time_lost == 100 * ms
+}
+
+test "a higher limit makes up a longer stall" {
+  expect audited_run(
+    Settings { ..fifty_on_fifty, max_catch_up: 100 },
+    with_stall(2010 * ms),
+  ).time_lost == 0
+}
+
+test "the console is still in step with the display after a long stall" {
+  settings = Settings { console: nes, display: fixed(60), tolerance: 5000 }
+  report = audited_run(settings, with_stall(1234 * ms))
+  for refresh in report.refreshes.last_items(90) {
+    frame = refresh.picture.newest()?.frame else panic("the screen is blank")
+    expect refresh.at - report.starts[frame].at == 16_666_666
+  }
+}
+
+test "a host that's always too slow still has every frame shown" {
+  report = audited_run(fifty_on_fifty, steady(200, 30 * ms))
+  expect report.counts.shown == 200 and report.time_lost > 1800 * ms
+}
