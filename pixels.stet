@@ -1,0 +1,60 @@
+// Blends pixels of four 8-bit channels, in any order, two channels to each multiplication.
+
+pub module
+
+// The second pixel's share of a blend, in 256ths.
+pub type Weight = u32 where it <= 256
+
+const even_channels: u32 = 0x00ff_00ff
+
+// Rounds each channel to the nearest value. Channels are blended as they're stored, with no gamma
+// correction.
+pub inline fn blend_pixel(a: u32, b: u32, weight: Weight) -> u32 {
+  claim channel(result, 0) == weighted_sum(channel(a, 0), channel(b, 0), weight) / 256
+  claim channel(result, 1) == weighted_sum(channel(a, 1), channel(b, 1), weight) / 256
+  claim channel(result, 2) == weighted_sum(channel(a, 2), channel(b, 2), weight) / 256
+  claim channel(result, 3) == weighted_sum(channel(a, 3), channel(b, 3), weight) / 256
+
+  even = weighted_sums(a, b, weight)
+  odd = weighted_sums(a >> 8, b >> 8, weight)
+  prove channel(a >> 8, 0) == channel(a, 1) and channel(a >> 8, 2) == channel(a, 3) by bits
+  prove channel(b >> 8, 0) == channel(b, 1) and channel(b >> 8, 2) == channel(b, 3) by bits
+  high_bytes(even, odd)
+}
+
+// Blends channels 0 and 2, in the two halves of a word. A half's sum is at most 255 * 256 + 128, so
+// it never carries out of its 16 bits.
+inline fn weighted_sums(a: u32, b: u32, weight: Weight) -> u32 {
+  claim result % 0x1_0000 == weighted_sum(channel(a, 0), channel(b, 0), weight)
+  claim result / 0x1_0000 == weighted_sum(channel(a, 2), channel(b, 2), weight)
+
+  spec low = weighted_sum(channel(a, 0), channel(b, 0), weight)
+  spec high = weighted_sum(channel(a, 2), channel(b, 2), weight)
+  prove 0 <= low < 0x1_0000 and 0 <= high < 0x1_0000
+  prove (a & even_channels) == channel(a, 0) + 0x1_0000 * channel(a, 2) by bits
+  prove (b & even_channels) == channel(b, 0) + 0x1_0000 * channel(b, 2) by bits
+  prove (a & even_channels) * (256 - weight) + (b & even_channels) * weight + 0x0080_0080
+    == low + 0x1_0000 * high
+  (a & even_channels) *% (256 - weight) +% (b & even_channels) *% weight +% 0x0080_0080
+}
+
+// Divides the four sums by 256, and packs them into a pixel.
+inline fn high_bytes(even: u32, odd: u32) -> u32 {
+  claim channel(result, 0) == even % 0x1_0000 / 256 and channel(result, 2) == even / 0x1_0000 / 256
+  claim channel(result, 1) == odd % 0x1_0000 / 256 and channel(result, 3) == odd / 0x1_0000 / 256
+
+  ((even >> 8) & even_channels) | (odd & ~even_channels)
+}
+
+spec fn channel(pixel: u32, n: Int) -> Int { (pixel >> (8 * n)) & 0xff }
+
+spec fn weighted_sum(a: Int, b: Int, weight: Int) -> Int { a * (256 - weight) + b * weight + 128 }
+
+// Blends two pictures, or two rows, of the same size as `out`.
+pub simd fn blend(a: [u32], b: [u32], weight: Weight, edit out: [u32]) {
+  require a.size == out.size, b.size == out.size
+  claim every i in 0..out.size { out[i] == blend_pixel(a[i], b[i], weight) }
+  claim never allocates
+
+  for i in 0..out.size { out[i] = blend_pixel(a[i], b[i], weight) }
+}
