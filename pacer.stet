@@ -6,6 +6,7 @@ import ./core/buffers
 import ./core/measuring
 import ./core/pacing
 import ./core/planning
+import ./core/playing
 import ./core/rates
 
 pub type Nanoseconds = rates.Nanoseconds
@@ -24,6 +25,7 @@ pub type Picture = buffers.Picture
 pub type Counts = buffers.Counts
 
 pub type Pacer = pacing.Pacer
+pub type Player = playing.Player
 pub type Start = pacing.Start
 pub type Refresh = pacing.Refresh
 pub type Figures = measuring.Figures

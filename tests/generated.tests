@@ -1,5 +1,6 @@
 // Runs generated consoles, displays and costs.
-import pacer { Display, Nanoseconds, PartsPerMillion, Rate, Settings }
+import pacer { Display, Nanoseconds, PartsPerMillion, Player, Rate, Settings }
+import pacer/pixels { blend_pixel }
 import ./audit { tick_time }
 import ./runs { audited_run }
 
@@ -52,4 +53,30 @@ test "a host that keeps up loses no time" (setup: Setup, loads: [u8; 16]) {
   for start in report.starts {
     expect F64(start.at - report.refreshes[0].at) / 1e9 * slowest_speed <= F64(start.frame + 2)
   }
+}
+
+fn color(frame: Int) -> u32 { u32.wrap(frame + 1) *% 0x9e37_79b1 }
+
+test "a player's screen holds the pixels of the frames that the report names" (
+  setup: Setup,
+  micros: List<Micros>,
+) {
+  costs = micros.map(cost => nanoseconds(cost))
+  var player = Player.new(setup.settings(), 3), screen = [u32(7); 3]
+  for expected in pacer.run(setup.settings(), costs).refreshes {
+    refresh = player.next_refresh(edit screen, (frame, edit buffer) => {
+      buffer.fill(color(frame))
+      costs.get(frame)
+    })
+
+    pixel = match expected.picture {
+      :blank => u32(0)
+      :single(source) => color(source.frame)
+      :mix(mix) => blend_pixel(color(mix.older.frame), color(mix.newer.frame), mix.weight)
+    }
+
+    expect refresh == expected and screen == [pixel; 3]
+  }
+
+  expect player.next_refresh(edit screen, (_, edit _buffer) => none) is none
 }
