@@ -104,6 +104,10 @@ internal fn Chain.times(self, position: Int) -> Times {
   @slots[position].times
 }
 
+internal spec fn Chain.is_showing_finished_frames(self, at: Int) -> Bool {
+  every position in 0..@showing { @slots[position].times.ready <= at }
+}
+
 // The number and the buffer that the next frame will have.
 internal fn Chain.next_source(self) -> Source {
   require @size < buffer_count

@@ -31,6 +31,7 @@ pub type Pacer {
   now: Int = 0,
   has_ended: Bool = false,
 }
+  claim @now <= @display.latest and @chain.is_showing_finished_frames(@now)
 
 pub fn Pacer.new(settings: Settings) -> Pacer {
   plan = settings.plan()
@@ -61,7 +62,23 @@ pub fn Pacer.new(settings: Settings) -> Pacer {
 // more frames. The result is none once the last frame has had the screen to itself.
 pub fn Pacer.next_refresh<E>(edit self, draw: fn(Start) -> Nanoseconds? fails E) -> Refresh?
     fails E {
+  // No frame is started in a buffer that's on screen.
+  claim every Pacer.next_start returned found {
+    if found is some(start) { not (old self).picture().reads(start.buffer) }
+  }
+
+  // The picture only changes at a refresh, and then only to finished frames that are in order.
+  claim if succeeds and result is some(refresh) {
+    refresh.picture == @picture()
+      and refresh.picture.follows((old self).picture())
+      and @chain.is_showing_finished_frames(refresh.at)
+  } else {
+    @picture() == (old self).picture()
+  }
+
   while @next_start() is some(start) {
+    invariant @picture() == (old self).picture()
+
     if draw(start) is some(cost) { @add_frame(start.at, cost) } else { @has_ended = true }
   }
 
@@ -72,7 +89,11 @@ pub fn Pacer.next_refresh<E>(edit self, draw: fn(Start) -> Nanoseconds? fails E)
 // What's on screen now.
 pub fn Pacer.picture(self) -> Picture { @chain.picture() }
 
-pub fn Pacer.counts(self) -> Counts { @chain.counts() }
+pub fn Pacer.counts(self) -> Counts {
+  claim result.shown + result.blended + result.dropped + result.waiting == result.made
+
+  @chain.counts()
+}
 
 pub fn Pacer.figures(self) -> Figures { @meter.figures() }
 
@@ -84,6 +105,7 @@ pub fn Pacer.time_lost(self) -> Int { @timetable.at - @game.at }
 fn Pacer.next_start(edit self) -> Start? {
   claim @picture() == (old self).picture()
   claim if result is some(start) { not @picture().reads(start.buffer) }
+  claim never allocates
 
   at = max(@timetable.at, max(@console_free, @now))
   if @has_ended or at > @refresh_time() { return none }
@@ -100,6 +122,9 @@ fn Pacer.next_start(edit self) -> Start? {
 }
 
 fn Pacer.add_frame(edit self, started: Int, cost: Nanoseconds) {
+  proved require @now <= started <= @display.latest
+  claim never allocates
+
   @now = started
   @console_free = started + cost
   if i128(started - @next_due()) > i128(@max_catch_up) * @timetable.period {
@@ -123,8 +148,11 @@ fn Pacer.refresh_time(self) -> Int {
 // Shows the newest frame that has arrived, or else the newest that's on screen already, and mixes
 // in the one after it if that's fading in.
 fn Pacer.refresh(edit self) -> Refresh {
-  @now = @refresh_time()
-  @display.record_refresh(@now)
+  claim never allocates
+
+  at = @refresh_time()
+  @display.record_refresh(at)
+  @now = at
 
   var position = @chain.showing - 1
   while position + 1 < @chain.size and @has_arrived(position + 1, @now) { position += 1 }

@@ -1,17 +1,17 @@
 // Decides when the display refreshes.
 import ./planning { Display, Plan }
-import ./rates { Ticker }
+import ./rates { Nanoseconds, Ticker }
 
 // Its planned refreshes are its beat. A fixed display never leaves the beat. A variable one leaves
 // it to wait for a late frame, and then gets back to it as fast as its limits allow.
 internal type Refresher {
   beat: Ticker,
   waits_for_frames: Bool,
-  shortest_gap: Int,
-  longest_gap: Int,
+  shortest_gap: Nanoseconds,
+  longest_gap: Nanoseconds,
   // The next refresh has to be between these times.
   pub readonly earliest: Int,
-  latest: Int,
+  pub readonly latest: Int,
 }
 
 internal fn Refresher.new(display: Display, plan: Plan, first_refresh: Int) -> Refresher {
