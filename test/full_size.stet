@@ -1,0 +1,74 @@
+// Runs the built package at full size: a day of frames, a second of 4K pictures, and every pair of
+// channel values at every weight through the vector code. It prints how long each took.
+import pacer { Display, Pacer, Player, Rate, Settings }
+import pacer/pixels { Weight, blend }
+
+const game_boy = Rate { count: 4_194_304, seconds: 70_224 }
+
+const blending = Settings {
+  console: game_boy,
+  display: Display.fixed(Rate { count: 60 }),
+  tolerance: 0,
+  may_blend: true,
+}
+
+data Wrong { what: Text }
+
+fn check(holds: Bool, what: Str) {
+  if not holds { fail Wrong { what } }
+}
+
+fn pace_a_day() {
+  var pacer = Pacer.new(blending)
+  for n in 0..=24 * 3600 * 60 {
+    refresh = pacer.next_refresh(start => 4_000_000 + start.frame * 7919 % 12_000_000)
+    check(refresh?.at == 16_742_706 + n * 1_000_000_000 / 60, "the display drifted")
+  }
+
+  // A day is 5,160,456.05 of a Game Boy's frames, so the last refresh is 5% of the way into a fade.
+  check(pacer.picture().newest()?.frame == 5_160_456, "the console drifted")
+  check(pacer.counts().dropped == 0 and pacer.figures().stutters == 0, "it stuttered")
+}
+
+fn play_4k() {
+  size = 3840 * 2160
+  var player = Player.new(blending, size), screen = List.filled(size, u32(0))
+  for _ in 0..60 {
+    _ = player.next_refresh(edit screen, (frame, edit buffer) => {
+      buffer.fill(if frame % 2 == 0 { 0 } else { 0xffff_ffff })
+      5_000_000
+    })
+  }
+
+  // Refresh 59 is 188/256 of the way from frame 57, which is white, to frame 58.
+  check(screen.all(pixel => pixel == 0x4444_4444), "the last picture is wrong")
+}
+
+// Each channel's neighbors hold the opposite value, so that a carry between them would show.
+fn striped(value: Int) -> u32 { u32(value * 0x0001_0001 + (255 - value) * 0x0100_0100) }
+
+fn blend_every_value() {
+  a = List.filled_by(256 * 256, i => striped(i / 256))
+  b = List.filled_by(256 * 256, i => striped(i % 256))
+  var out = List.filled(256 * 256, u32(0))
+  for weight in 0..=256 {
+    blend(a, b, Weight(weight), edit out)
+    for i, pixel in out {
+      sum = i / 256 * (256 - weight) + i % 256 * weight
+      (even, odd) = ((sum + 128) / 256, (255 * 256 - sum + 128) / 256)
+      check(pixel == even * 0x0001_0001 + odd * 0x0100_0100, "a blended pixel is wrong")
+    }
+  }
+}
+
+fn timed(name: Str, work: fn() fails Wrong) {
+  start = Clock.monotonic()
+  work()
+  Console.print("{name}: {Clock.monotonic() - start}")
+}
+
+fn main() {
+  timed("a day of frames", pace_a_day)
+  timed("60 refreshes of 4K", play_4k)
+  timed("every blend", blend_every_value)
+}
