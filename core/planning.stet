@@ -60,9 +60,9 @@ pub fn Settings.plan(self) -> Plan {
     }
   }
 
-  // From two frames a refresh upward, a mix of two neighbors no longer covers the time between
-  // refreshes, and holding two buffers on screen would only hold the console up.
-  can_blend = not @display.fastest.pace(times: 2).is_at_most(@console.pace())
+  // While a mix is on screen, only one new frame can be made. Beyond three frames to two refreshes,
+  // that gets in the way so often that blending can judder more than dropping frames does.
+  can_blend = @console.pace().is_at_most(@display.fastest.pace(times: 3, over: 2))
   Plan {
     method: if @may_blend and can_blend { :blend } else { :repeat },
     frames: @console.pace(),

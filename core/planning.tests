@@ -25,8 +25,8 @@ test "a variable display follows the console where it can" {
 test "frames are blended or repeated when the speed can't change enough" {
   expect summary(game_boy, fixed(60), 4000) == "repeat 59.73 on 60.00"
   expect summary(game_boy, fixed(60), 4000, may_blend: true) == "blend 59.73 on 60.00"
-  expect summary(hz(119), fixed(60), 0, may_blend: true) == "blend 119.00 on 60.00"
-  expect summary(hz(121), fixed(60), 0, may_blend: true) == "repeat 121.00 on 60.00"
+  expect summary(hz(90), fixed(60), 0, may_blend: true) == "blend 90.00 on 60.00"
+  expect summary(hz(91), fixed(60), 0, may_blend: true) == "repeat 91.00 on 60.00"
 }
 
 test "a change of exactly the tolerance is allowed, in either direction" {

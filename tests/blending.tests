@@ -44,8 +44,17 @@ test "a late frame isn't mixed in before it's finished" {
 }
 
 test "holding two buffers on screen doesn't slow down a console that needs nearly all its time" {
-  (console, display) = (each(nes, game_boy, hz(50), hz(75), hz(99)), each(u32(50), 60, 144))
+  (console, display) = (each(nes, game_boy, hz(50), hz(75), hz(90), hz(99)), each(u32(50), 60, 144))
   period = Int(console.seconds) * 1_000_000_000 / console.count
   report = audited_run(blending(console, display), steady(2000, period - 1000))
   expect report.starts.all(start => start.at < (start.frame + 3) * period)
+}
+
+test "allowing blending never adds judder, when frames are on time" {
+  settings = blending(Rate { count: u32(each(2..26) * 50 + 1), seconds: 10 }, 60)
+  blended = audited_run(settings, steady(400, 2 * ms))
+  repeated = audited_run(Settings { ..settings, may_blend: false }, steady(400, 2 * ms))
+
+  // The slack is for weights, which are rounded to a 256th of a refresh.
+  expect blended.figures.mean_judder <= repeated.figures.mean_judder + 66_000
 }
