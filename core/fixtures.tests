@@ -5,6 +5,14 @@ import ./rates { Rate }
 pub const nes = Rate { count: 39_375_000, seconds: 655_171 }     // 60.0988 Hz
 pub const game_boy = Rate { count: 4_194_304, seconds: 70_224 }  // 59.7275 Hz
 
+pub const extreme_rates = [
+  Rate { count: 1 },
+  Rate { count: 1_000_000 },
+  Rate { count: 0xffff_ffff, seconds: 0xffff_fffe },
+  Rate { count: 0xffff_fffe, seconds: 4295 },
+  Rate { count: 0xffff_ffff, seconds: 4295 },
+]
+
 pub fn hz(count: u32) -> Rate { Rate { count } }
 
 pub fn fixed(count: u32) -> Display { Display.fixed(hz(count)) }

@@ -1,4 +1,4 @@
-import ./fixtures { fixed, game_boy, hz, nes, variable }
+import ./fixtures { extreme_rates, fixed, game_boy, hz, nes, variable }
 
 fn summary(console: Rate, display: Display, tolerance: Int, may_blend: Bool = false) -> Text {
   plan = Settings { console, display, tolerance, may_blend }.plan()
@@ -66,14 +66,6 @@ test "the planned refresh rate is one that the display has" (settings: Settings)
   expect settings.display.slowest.pace().is_at_most(refreshes)
   expect refreshes.is_at_most(settings.display.fastest.pace())
 }
-
-const extreme_rates = [
-  Rate { count: 1 },
-  Rate { count: 1_000_000 },
-  Rate { count: 0xffff_ffff, seconds: 0xffff_fffe },
-  Rate { count: 0xffff_fffe, seconds: 4295 },
-  Rate { count: 0xffff_ffff, seconds: 4295 },
-]
 
 test "the largest numbers don't overflow" {
   (console, a, b) = (each(extreme_rates), each(extreme_rates), each(extreme_rates))
