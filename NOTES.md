@@ -10,3 +10,16 @@
 4. Every frame that's made is counted exactly once, as shown, blended or dropped.
 5. My display is never refreshed sooner or later than its limits allow.
 6. Blending never lets one color channel spill into another.
+
+## Other rules
+- Rates are from 1 Hz to 1 MHz, and a cost or a lead is at most 36 years, since times are 64-bit counts of nanoseconds. A time is its exact value rounded down, so a gap between refreshes can miss the display's limit by less than a nanosecond.
+- Time 0 is the first frame's start, and the first refresh is one `lead` later. The screen is blank until a frame arrives, so a blended run always starts with a blank refresh.
+- A run ends when the last frame has had the screen to itself, so that frame is never dropped.
+- A frame counts as shown if it ever has the screen to itself, as blended if it only appears in mixes, and otherwise as dropped.
+- A mix is made as the display reads its two buffers, so both count as being shown. The console may then have to wait for a refresh to get a buffer, and a frame that needs most of its period can be too late to fade in. It then appears with a clean cut.
+- A waiting frame is only overwritten if the next refresh is sure to pass it over. Otherwise the console waits.
+- Of two equal speed changes, the slower speed is chosen.
+- A console that's slower than a variable display's range gets the fewest refreshes per frame that fit. One that's faster than the display can be fitted to a multiple of the display's top rate, and then only every second or third frame is shown, which isn't judder.
+- A variable display that can't be put in step with the console runs as a fixed one, at its top rate.
+- If `draw` fails, the failure is passed on, and the same frame is asked for by the next call.
+- Channels are blended as they're stored, with no gamma correction.

@@ -1,3 +1,59 @@
 # pacer
+A frame pacer that fits a console's odd refresh rate to a modern screen. A Game Boy runs at 59.7275 Hz, so on a 60 Hz display its scrolling jerks every few seconds. Give this package the console's exact rate, the display's limits and the time that each frame takes to make. It runs the console, three picture buffers and the display on a simulated clock, and returns the displayed sequence with delay and stutter figures.
 
-A frame pacer that fits a console's odd refresh rate to a modern screen.
+Add it to a Stet program with `stet add PATH/TO/THIS/FOLDER retro/pacer`.
+
+```stet
+import retro/pacer { Display, Nanoseconds, Rate, Settings }
+
+fn main() {
+  settings = Settings {
+    console: Rate { count: 4_194_304, seconds: 70_224 },  // Its clock over its cycles per frame.
+    display: Display.fixed(Rate { count: 60 }),
+    tolerance: 5_000,  // In millionths, so the speed may change by half a percent.
+  }
+
+  costs = List.filled(3600, Nanoseconds(5_000_000))  // Each frame takes 5 ms to make.
+  report = pacer.run(settings, costs)
+
+  // Prints "speed_change: 3600 shown, 0 stutters". With a tolerance of 0, there are 17 stutters.
+  Console.print("{report.plan.method}: {report.counts.shown} shown, {report.figures.stutters} stutters")
+}
+```
+
+demo/main.stet compares several consoles and displays, and draws a moving block with and without blending. Build and run it with `stet run demo/main.stet`.
+
+## How it chooses
+It uses the first method that works.
+
+| Method | When | What you see |
+|-|-|-|
+| `exact` | The display can refresh in step with the console | Even motion, at the true speed |
+| `speed_change` | It can after a change within `tolerance`. The smallest is used | Even motion, slightly faster or slower |
+| `blend` | `may_blend` is set, and the console is at most 1.5 times as fast as the display | The true speed, with a mix of two frames where a refresh straddles them |
+| `repeat` | Otherwise | The true speed, with frames repeated or dropped |
+
+A variable display is `Display { slowest, fastest }`. With the first two methods, it also waits for a late frame, as far as its limits allow. Two more settings matter when frames are slow. `lead` is how long before its turn a frame is started, which trades delay against stutter. `max_catch_up` is how many frames of lateness are made up, beyond which the game resumes at its normal speed and the report has a `time_lost`.
+
+## Calls
+| Call | What it does |
+|-|-|
+| `run(settings, costs)` | Returns every frame's start, every refresh's picture, the counts and the figures |
+| `settings.plan()` | Returns the method and the rates, without running anything |
+| `Pacer.next_refresh(draw)` | Runs one refresh at a time, in constant memory, for your own buffers |
+| `Player.next_refresh(edit screen, draw)` | The same, but it owns the buffers, and copies or blends them to your screen |
+| `blend` and `blend_pixel`, in `retro/pacer/pixels` | Mix pixels of four 8-bit channels, two channels to a multiplication |
+
+Times are in nanoseconds. *Delay* runs from a frame's start until it appears. *Judder* is how much the real time between two frames on screen differs from the game time between them, and a *stutter* is judder of over 30% of a frame.
+
+On one core of a Xeon server, pacing takes about 25 ns a refresh, and blending 1920×1080 pixels takes about 1.3 ms, where copying them takes 0.8 ms.
+
+## What's proved
+- A frame is never started in a buffer that's on screen, and a refresh only shows frames whose recorded finish time has passed.
+- A refresh never shows a frame that's older than one in the refresh before it.
+- The planned speed is within the tolerance, and is the true speed unless the method is `speed_change`.
+- The shown, blended, dropped and waiting frames always add up to the frames that were made.
+- Each channel of a blended pixel is the rounded, weighted mean of that channel alone.
+- Starting a frame, refreshing and blending don't allocate, apart from what your `draw` does.
+
+The rest is only tested, mostly by auditing whole runs of generated consoles, displays and costs. That includes that each frame's buffer and finish time are recorded correctly, that a run keeps to its planned speed and its display's limits, that the plan's speed change is the smallest, that each frame is in the right count and none is left waiting, the figures, and that `run` and `Player` pass on what the pacer decided. Rates, the tolerance and the sizes of pictures are checked at run time, and a bad one panics.
