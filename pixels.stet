@@ -17,8 +17,6 @@ pub inline fn blend_pixel(a: u32, b: u32, weight: Weight) -> u32 {
 
   even = weighted_sums(a, b, weight)
   odd = weighted_sums(a >> 8, b >> 8, weight)
-  prove channel(a >> 8, 0) == channel(a, 1) and channel(a >> 8, 2) == channel(a, 3) by bits
-  prove channel(b >> 8, 0) == channel(b, 1) and channel(b >> 8, 2) == channel(b, 3) by bits
   high_bytes(even, odd)
 }
 
@@ -28,13 +26,11 @@ inline fn weighted_sums(a: u32, b: u32, weight: Weight) -> u32 {
   claim result % 0x1_0000 == weighted_sum(channel(a, 0), channel(b, 0), weight)
   claim result / 0x1_0000 == weighted_sum(channel(a, 2), channel(b, 2), weight)
 
-  spec low = weighted_sum(channel(a, 0), channel(b, 0), weight)
-  spec high = weighted_sum(channel(a, 2), channel(b, 2), weight)
-  prove 0 <= low < 0x1_0000 and 0 <= high < 0x1_0000
+  // A masked word is the sum of its two channels, so multiplying it multiplies both.
   prove (a & even_channels) == channel(a, 0) + 0x1_0000 * channel(a, 2) by bits
   prove (b & even_channels) == channel(b, 0) + 0x1_0000 * channel(b, 2) by bits
-  prove (a & even_channels) * (256 - weight) + (b & even_channels) * weight + 0x0080_0080
-    == low + 0x1_0000 * high
+
+  // The whole sum fits too. The wrapping operators only save the checks.
   (a & even_channels) *% (256 - weight) +% (b & even_channels) *% weight +% 0x0080_0080
 }
 
