@@ -1,6 +1,6 @@
 // Checks a report against the rules in NOTES.md. It works from the starts and refreshes alone, and
 // calls none of the package's code.
-import pacer { Figures, Nanoseconds, Pace, Picture, Report, Settings, Source }
+import pacer { Figures, Nanoseconds, Pace, Picture, Plan, Report, Settings, Source }
 
 pub fn audit(settings: Settings, costs: [Nanoseconds], report: Report) {
   expect report.starts.map(start => start.frame) == List.filled_by(costs.size, n => n)
@@ -9,6 +9,7 @@ pub fn audit(settings: Settings, costs: [Nanoseconds], report: Report) {
   audit_speed(settings, costs, report)
   audit_counts(report)
   audit_display(settings, report)
+  audit_freezes(report)
   audit_figures(report)
 }
 
@@ -117,6 +118,15 @@ fn appearances(report: Report) -> Map<Int, Int> {
   appeared
 }
 
+// The planned frame period or refresh period, whichever is longer, rounded up.
+fn turn(plan: Plan) -> Int {
+  max(period_rounded_up(plan.frames), period_rounded_up(plan.refreshes))
+}
+
+fn period_rounded_up(pace: Pace) -> Int {
+  Int((i128(pace.seconds) * 1_000_000_000 + pace.count - 1) / pace.count)
+}
+
 fn audit_figures(report: Report) {
   seen = appearances(report).entry_list()
   delays = seen.map(entry => entry.value - report.starts[entry.key].at)
@@ -124,7 +134,8 @@ fn audit_figures(report: Report) {
   for i in 1..seen.size {
     (before, after) = (seen[i - 1], seen[i])
     game_time = tick_time(report.plan.frames, after.key) - tick_time(report.plan.frames, before.key)
-    judders.push((after.value - before.value - game_time).abs())
+    real_time = after.value - before.value
+    judders.push(max((real_time - game_time).abs(), real_time - turn(report.plan)))
   }
 
   expect report.figures == Figures {
@@ -134,4 +145,20 @@ fn audit_figures(report: Report) {
     worst_judder: judders.max() else 0,
     stutters: judders.count(judder => judder * 10 > tick_time(report.plan.frames, 1) * 3),
   }
+}
+
+// There's a stutter for each picture that stays up more than 30% of a frame beyond its turn. This
+// only watches the screen, and knows nothing of judder or game time.
+fn audit_freezes(report: Report) {
+  var changes = report.refreshes.filter(refresh => refresh.picture is not :blank)
+  changes.dedup_by(refresh => refresh.picture)
+
+  frames = report.plan.frames
+  var freezes = 0
+  for i in 1..changes.size {
+    overstay = i128(changes[i].at - changes[i - 1].at - turn(report.plan))
+    if overstay * frames.count > i128(frames.seconds) * 300_000_000 { freezes += 1 }
+  }
+
+  expect report.figures.stutters >= freezes
 }
