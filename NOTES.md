@@ -10,12 +10,14 @@
 4. Every frame that's made is counted exactly once, as shown, blended or dropped.
 5. My display is never refreshed sooner or later than its limits allow.
 6. Blending never lets one color channel spill into another.
+7. A picture that stays up more than 30% of a frame beyond its turn, before the next frame appears, is always counted as a stutter.
 
 ## Other rules
 - Rates are from 1 Hz to 1 MHz, and a cost or a lead is at most 36 years, since times are 64-bit counts of nanoseconds. A time is its exact value rounded down, so a gap between refreshes can miss the display's limit by less than a nanosecond.
 - Time 0 is the first frame's start, and the first refresh is one `lead` later. The screen is blank until a frame arrives, so a blended run always starts with a blank refresh.
 - A run ends when the last frame has had the screen to itself, so that frame is never dropped.
 - A frame counts as shown if it ever has the screen to itself, as blended if it only appears in mixes, and otherwise as dropped.
+- Two frames that appear one after the other give one judder and at most one stutter, however long the screen froze between them. A frame that fades in appears when a clean cut would have given it the same light.
 - A mix is made as the display reads its two buffers, so both count as being shown. The console may then have to wait for a refresh to get a buffer, and a frame that needs most of its period can be too late to fade in. It then appears with a clean cut.
 - A waiting frame is only overwritten if the next refresh is sure to pass it over. Otherwise the console waits.
 - Of two equal speed changes, the slower speed is chosen.

@@ -44,7 +44,7 @@ A variable display is `Display { slowest, fastest }`. With the first two methods
 | `Player.next_refresh(edit screen, draw)` | The same, but it owns the buffers, and copies or blends them to your screen |
 | `blend` and `blend_pixel`, in `retro/pacer/pixels` | Mix pixels of four 8-bit channels, two channels to a multiplication |
 
-Times are in nanoseconds. *Delay* runs from a frame's start until it appears. *Judder* is how much the real time between two frames on screen differs from the game time between them, and a *stutter* is judder of over 30% of a frame.
+Times are in nanoseconds. *Delay* runs from a frame's start until it appears. *Judder* is how much the real time between two frames on screen differs from the game time between them, or how much longer it is than one turn, if that's more. A *turn* is the planned frame period or the planned refresh period, whichever is longer, rounded up. A *stutter* is judder of over 30% of a frame.
 
 On one core of a Xeon server, pacing takes about 25 ns a refresh, and blending 1920×1080 pixels takes about 1.3 ms, where copying them takes 0.8 ms.
 

@@ -8,8 +8,9 @@ pub data Figures {
   // From a frame's start, when the game reads its controls, until it appears.
   mean_delay: Int,
   worst_delay: Int,
-  // How much the real time between two frames' appearances differs from the game time between them.
-  // It's what makes smooth scrolling jerk.
+  // How much the real time between two frames' appearances differs from the game time between them,
+  // or how much longer it is than a turn, if that's more. A turn is the planned period of a frame
+  // or of a refresh, whichever is longer. Judder is what makes smooth scrolling jerk or freeze.
   mean_judder: Int,
   worst_judder: Int,
   // How many times the judder was over 30% of a frame.
@@ -22,29 +23,34 @@ const stutter_percent = 30
 
 internal type Meter {
   stutter_threshold: Int,
+  // How long a picture may stay up without judder.
+  turn: Int,
   delay: Series,
   judder: Series,
   stutters: Int,
-  lag: Int?,
+  latest: Appearance?,
 }
 
-internal fn Meter.new(frame_period: Int) -> Meter {
+type Appearance { at: Int, game_time: Int }
+
+internal fn Meter.new(frame_period: Int, turn: Int) -> Meter {
   stutter_threshold = frame_period * stutter_percent / 100
-  Meter { stutter_threshold, delay: Series {}, judder: Series {}, stutters: 0, lag: none }
+  Meter { stutter_threshold, turn, delay: Series {}, judder: Series {}, stutters: 0, latest: none }
 }
 
 internal fn Meter.record_appearance(edit self, frame: Times, at: Int) {
   @delay.add(at - frame.started)
 
-  // Motion is smooth for as long as the screen lags the game by the same amount.
-  lag = at - frame.game_time
-  if @lag is some(previous) {
-    judder = (lag - previous).abs()
+  // Motion is smooth for as long as the screen keeps pace with the game, and no picture overstays.
+  if @latest is some(previous) {
+    real_time = at - previous.at
+    game_time = frame.game_time - previous.game_time
+    judder = max((real_time - game_time).abs(), real_time - @turn)
     @judder.add(judder)
     if judder > @stutter_threshold { @stutters += 1 }
   }
 
-  @lag = lag
+  @latest = Appearance { at, game_time: frame.game_time }
 }
 
 internal fn Meter.figures(self) -> Figures {

@@ -44,6 +44,7 @@ pub fn Pacer.new(settings: Settings) -> Pacer {
   // A fade of one refresh gives each frame exactly its share of the light, and mixes no more
   // pictures than that takes. It can't be longer than a frame, or three frames would overlap.
   fade = if plan.method is :blend { min(timetable.period, display.period()) } else { 0 }
+  turn = max(plan.frames.period_rounded_up(), plan.refreshes.period_rounded_up())
   Pacer {
     plan,
     lead,
@@ -53,7 +54,7 @@ pub fn Pacer.new(settings: Settings) -> Pacer {
     timetable,
     game: timetable,
     display,
-    meter: Meter.new(timetable.period),
+    meter: Meter.new(timetable.period, turn),
   }
 }
 

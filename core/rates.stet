@@ -30,11 +30,11 @@ internal fn Rate.period_rounded_down(self) -> Int {
   Int(@seconds) * nanoseconds_per_second / @count
 }
 
-internal fn Rate.period_rounded_up(self) -> Int {
-  (Int(@seconds) * nanoseconds_per_second).ceil_div(@count)
-}
-
 pub fn Pace.hertz(self) -> F64 { F64(@count) / F64(@seconds) }
+
+internal fn Pace.period_rounded_up(self) -> Int {
+  Int((i128(@seconds) * nanoseconds_per_second + @count - 1) / @count)
+}
 
 internal fn Pace.is_at_most(self, other: Pace) -> Bool {
   i128(@count) * other.seconds <= i128(other.count) * @seconds

@@ -20,7 +20,7 @@ internal fn Refresher.new(display: Display, plan: Plan, first_refresh: Int) -> R
     waits_for_frames: plan.waits_for_frames,
     // Rounding outward lets a beat at the very edge of the range be followed exactly.
     shortest_gap: display.fastest.period_rounded_down(),
-    longest_gap: display.slowest.period_rounded_up(),
+    longest_gap: display.slowest.pace().period_rounded_up(),
     earliest: first_refresh,
     latest: first_refresh,
   }
