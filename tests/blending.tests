@@ -50,6 +50,13 @@ test "holding two buffers on screen doesn't slow down a console that needs nearl
   expect report.starts.all(start => start.at < (start.frame + 3) * period)
 }
 
+test "waiting for a mix's buffers loses no time, even with no catching up" {
+  settings = Settings { ..blending(nes, each(u32(50), 60)), max_catch_up: 0 }
+  report = audited_run(settings, steady(3600, 5 * ms))
+  expect report.time_lost == 0
+  expect 59_880 * ms <= report.starts[3599].at <= 59_950 * ms
+}
+
 test "allowing blending never adds judder, when frames are on time" {
   settings = blending(Rate { count: u32(each(2..26) * 50 + 1), seconds: 10 }, 60)
   blended = audited_run(settings, steady(400, 2 * ms))

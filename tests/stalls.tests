@@ -27,6 +27,14 @@ test "time is only lost beyond the limit" {
   expect audited_run(fifty_on_fifty, with_stall(120 * ms + 1)).time_lost == 100 * ms
 }
 
+test "with no catching up, a slow frame still loses time" {
+  settings = Settings { ..fifty_on_fifty, max_catch_up: 0 }
+  report = audited_run(settings, [ms, 50 * ms] + steady(98, ms))
+  expect sequence(report).starts_with("0 0 0 2 3 ")
+  expect report.time_lost == 20 * ms
+  expect report.figures.stutters == 1 and report.figures.worst_judder == 40 * ms
+}
+
 test "a higher limit makes up a longer stall" {
   expect audited_run(
     Settings { ..fifty_on_fifty, max_catch_up: 100 },
