@@ -30,8 +30,11 @@ pub type Pacer {
   // The time of the latest start or refresh.
   now: Int = 0,
   has_ended: Bool = false,
+  longest_cost: ProofOnly<Int> = proof_only(0),
 }
   claim @now <= @display.latest and @chain.is_showing_finished_frames(@now)
+  claim @timetable.period == @plan.frames.seconds * 1_000_000_000 / @plan.frames.count
+  claim if @longest_cost <= @timetable.period { @timetable == @game }
 
 pub fn Pacer.new(settings: Settings) -> Pacer {
   plan = settings.plan()
@@ -99,7 +102,14 @@ pub fn Pacer.counts(self) -> Counts {
 pub fn Pacer.figures(self) -> Figures { @meter.figures() }
 
 // How long the game has stood still, because the console was too far behind to catch up.
-pub fn Pacer.time_lost(self) -> Int { @timetable.at - @game.at }
+pub fn Pacer.time_lost(self) -> Int {
+  // No time is lost unless some frame took longer than the planned frame period.
+  claim if @longest_cost * @plan.frames.count <= @plan.frames.seconds * 1_000_000_000 {
+    result == 0
+  }
+
+  @timetable.at - @game.at
+}
 
 // Returns the console's next start, unless the display refreshes first. The console wins a tie, so
 // that a frame that takes no time needs no lead.
@@ -128,6 +138,7 @@ fn Pacer.add_frame(edit self, started: Int, cost: Nanoseconds) {
 
   @now = started
   @console_free = started + cost
+  @longest_cost = proof_only(max(@longest_cost, cost))
   if i128(started - @next_due()) > i128(@max_catch_up) * @timetable.period {
     // Skipping whole ticks keeps the timetable in step with the display.
     while @next_due() < started { @timetable.tick() }

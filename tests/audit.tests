@@ -7,6 +7,7 @@ pub fn audit(settings: Settings, costs: [Nanoseconds], report: Report) {
   audit_buffers(costs, report)
   audit_order(report)
   audit_speed(settings, costs, report)
+  audit_time_lost(settings, costs, report)
   audit_counts(report)
   audit_display(settings, report)
   audit_freezes(report)
@@ -74,6 +75,32 @@ fn audit_speed(settings: Settings, costs: [Nanoseconds], report: Report) {
 fn soonest(settings: Settings, frame: Int) -> Int {
   top_speed = i128(settings.console.count) * (1_000_000 + settings.tolerance)
   Int(i128(frame) * 1_000_000_000 * 1_000_000 * settings.console.seconds / top_speed)
+}
+
+// Only a slow frame loses time, and the report says how much was really lost.
+fn audit_time_lost(settings: Settings, costs: [Nanoseconds], report: Report) {
+  period = tick_time(report.plan.frames, 1)
+  if costs.all(cost => cost <= period) { expect report.time_lost == 0 }
+
+  // The time lost is a difference of rounded times, so lateness can be out by a nanosecond.
+  lead = settings.lead else period
+  limit = settings.max_catch_up * period
+  for n in 1..costs.size {
+    due = tick_time(report.plan.frames, n) + report.time_lost + lead
+    if costs[n - 1] > period {
+      expect report.starts[n - 1].at + costs[n - 1] - due <= limit + 1
+    }
+
+    // Whatever the limit, a mix can keep the console waiting for up to a frame.
+    longest_wait = if report.plan.method is :blend { period } else { 0 }
+    expect report.starts[n].at - due <= max(limit, longest_wait) + 1
+  }
+
+  // Whole frames are lost, so the one that resumes can start up to a frame before it's due.
+  if report.starts.last() is some(last) {
+    due = tick_time(report.plan.frames, last.frame) + report.time_lost + lead
+    expect due - last.at <= max(lead, period) + 1
+  }
 }
 
 fn audit_counts(report: Report) {

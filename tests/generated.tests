@@ -42,7 +42,9 @@ test "every run keeps the rules" (setup: Setup, costs: List<Micros>) {
 }
 
 test "a host that keeps up loses no time" (setup: Setup, loads: [u8; 16]) {
-  settings = Settings { ..setup.settings(), max_catch_up: 4 }
+  // Few setups both blend and forbid catching up, so each is tried that way too.
+  strict = Setup { ..setup, tolerance: 0, may_blend: true, max_catch_up: 0 }
+  settings = each(setup, strict).settings()
   period = tick_time(settings.plan().frames, 1)
   costs = loads.repeat(20).map(load => Nanoseconds(period - period * load / 255))
   report = audited_run(settings, costs)

@@ -35,6 +35,25 @@ test "with no catching up, a slow frame still loses time" {
   expect report.figures.stutters == 1 and report.figures.worst_judder == 40 * ms
 }
 
+test "a long lead doesn't hide a stall, since the buffers can't hold that many frames" {
+  settings = Settings { ..fifty_on_fifty, lead: 500 * ms }
+  report = audited_run(settings, steady(10, ms) + [300 * ms] + steady(10, ms))
+  expect report.time_lost == 240 * ms
+}
+
+test "a blended run loses the time of its stall, and no more" {
+  settings = Settings { ..fifty_on_fifty, console: nes, may_blend: true, max_catch_up: 0 }
+  report = audited_run(settings, with_stall(100 * ms))
+
+  // The stall is 6.01 frames long, of which its own period and the lead cover two.
+  expect report.time_lost == 83_196_317
+}
+
+test "a slow frame that ends in time isn't blamed for the wait for a mix's buffers" {
+  settings = Settings { ..fifty_on_fifty, console: nes, may_blend: true, max_catch_up: 0 }
+  expect audited_run(settings, with_stall(17 * ms)).time_lost == 0
+}
+
 test "a higher limit makes up a longer stall" {
   expect audited_run(
     Settings { ..fifty_on_fifty, max_catch_up: 100 },
