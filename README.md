@@ -33,7 +33,7 @@ It uses the first method that works.
 | `blend` | `may_blend` is set, and the console is at most 1.5 times as fast as the display | The true speed, with a mix of two frames where a refresh straddles them |
 | `repeat` | Otherwise | The true speed, with frames repeated or dropped |
 
-A variable display is `Display { slowest, fastest }`. With the first two methods, it also waits for a late frame, as far as its limits allow. Two more settings matter when frames are slow. `lead` is how long before its turn a frame is started, which trades delay against stutter. `max_catch_up` is how many frames of lateness are made up, beyond which the game resumes at its normal speed and the report has a `time_lost`.
+A variable display is `Display { slowest, fastest }`. With the first two methods, it also waits for a late frame, as far as its limits allow. Two more settings matter when frames are slow. `lead` is how long before its turn a frame is started, which trades delay against stutter. `max_catch_up` is how many frames of lateness are made up. If a slow frame leaves the console further behind than that, the game resumes at its normal speed and the report has a `time_lost`.
 
 ## Calls
 | Call | What it does |
@@ -52,8 +52,9 @@ On one core of a Xeon server, pacing takes about 25 ns a refresh, and blending 1
 - A frame is never started in a buffer that's on screen, and a refresh only shows frames whose recorded finish time has passed.
 - A refresh never shows a frame that's older than one in the refresh before it.
 - The planned speed is within the tolerance, and is the true speed unless the method is `speed_change`.
+- No time is reported as lost unless some frame took longer than the planned frame period, whatever the settings.
 - The shown, blended, dropped and waiting frames always add up to the frames that were made.
 - Each channel of a blended pixel is the rounded, weighted mean of that channel alone.
 - Starting a frame, refreshing and blending don't allocate, apart from what your `draw` does.
 
-The rest is only tested, mostly by auditing whole runs of generated consoles, displays and costs. That includes that each frame's buffer and finish time are recorded correctly, that a run keeps to its planned speed and its display's limits, that the plan's speed change is the smallest, that each frame is in the right count and none is left waiting, the figures, and that `run` and `Player` pass on what the pacer decided. Rates, the tolerance and the sizes of pictures are checked at run time, and a bad one panics.
+The rest is only tested, mostly by auditing whole runs of generated consoles, displays and costs. That includes that each frame's buffer, cost and finish time are recorded correctly, that a run keeps to its planned speed and its display's limits, that slow frames lose the right amount of time, that the plan's speed change is the smallest, that each frame is in the right count and none is left waiting, the figures, that every freeze is a stutter, and that `run` and `Player` pass on what the pacer decided. Rates, the tolerance and the sizes of pictures are checked at run time, and a bad one panics.

@@ -27,14 +27,17 @@ pub type Pacer {
   meter: Meter,
   // The console is idle from this time on.
   console_free: Int = 0,
+  // Whether the latest frame took longer than the planned frame period.
+  was_slow: Bool = false,
   // The time of the latest start or refresh.
   now: Int = 0,
   has_ended: Bool = false,
+  // The longest that any frame has taken to make.
   longest_cost: ProofOnly<Int> = proof_only(0),
 }
   claim @now <= @display.latest and @chain.is_showing_finished_frames(@now)
   claim @timetable.period == @plan.frames.seconds * 1_000_000_000 / @plan.frames.count
-  claim if @longest_cost <= @timetable.period { @timetable == @game }
+  claim if @longest_cost <= @timetable.period { @timetable == @game and not @was_slow }
 
 pub fn Pacer.new(settings: Settings) -> Pacer {
   plan = settings.plan()
@@ -136,14 +139,18 @@ fn Pacer.add_frame(edit self, started: Int, cost: Nanoseconds) {
   proved require @now <= started <= @display.latest
   claim never allocates
 
-  @now = started
-  @console_free = started + cost
-  @longest_cost = proof_only(max(@longest_cost, cost))
-  if i128(started - @next_due()) > i128(@max_catch_up) * @timetable.period {
+  // Time is only lost if the frame before this one was slow, and ended beyond the limit. A mix can
+  // make the console late too, by holding its buffers, but that wait is short and doesn't add up.
+  lateness = @console_free - @next_due()
+  if @was_slow and i128(lateness) > i128(@max_catch_up) * @timetable.period {
     // Skipping whole ticks keeps the timetable in step with the display.
     while @next_due() < started { @timetable.tick() }
   }
 
+  @now = started
+  @console_free = started + cost
+  @was_slow = cost > @timetable.period
+  @longest_cost = proof_only(max(@longest_cost, cost))
   @chain.add(Times { started, ready: @console_free, due: @next_due(), game_time: @game.at })
   @timetable.tick()
   @game.tick()

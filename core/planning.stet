@@ -23,8 +23,9 @@ pub data Settings {
   // delay, but a frame that takes longer than this is late. More rides out slower frames, as far as
   // three buffers allow.
   lead: Nanoseconds? = none,
-  // How many frames' worth of lateness the console makes up, by running frames back to back. If
-  // it's further behind than that, it resumes at its normal speed, and the time is lost.
+  // How many frames' worth of lateness the console makes up, by running frames back to back. If a
+  // slow frame leaves it further behind than that, it resumes at its normal speed, and the time is
+  // lost. Frames that take no longer than the planned frame period never lose any.
   max_catch_up: Size = 4,
 }
 
