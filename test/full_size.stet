@@ -30,6 +30,16 @@ fn pace_a_day() {
   check(pacer.counts().dropped == 0 and pacer.figures().stutters == 0, "it stuttered")
 }
 
+// Each frame takes its whole period, so there's no spare time to make up a wait for a buffer.
+fn keep_up_for_a_day() {
+  display = Display.fixed(Rate { count: 50 })
+  var pacer = Pacer.new(Settings { ..blending, display, max_catch_up: 0 })
+  for _ in 0..=24 * 3600 * 50 { _ = pacer.next_refresh(_ => 16_742_706) }
+
+  check(pacer.time_lost() == 0, "time was lost")
+  check(pacer.counts().made >= 5_160_456, "the console fell behind")
+}
+
 fn play_4k() {
   size = 3840 * 2160
   var player = Player.new(blending, size), screen = List.filled(size, u32(0))
@@ -69,6 +79,7 @@ fn timed(name: Str, work: fn() fails Wrong) {
 
 fn main() {
   timed("a day of frames", pace_a_day)
+  timed("a day at full load", keep_up_for_a_day)
   timed("60 refreshes of 4K", play_4k)
   timed("every blend", blend_every_value)
 }
