@@ -26,3 +26,12 @@ test "a row agrees with the plain version" (pairs: List<(u32, u32)>, weight: Wei
   blend(pairs.map(pair => pair.0), pairs.map(pair => pair.1), weight, edit out)
   expect out == pairs.map(pair => plain_blend(pair.0, pair.1, weight))
 }
+
+test "rows of every length up to several blocks agree with the plain version" {
+  (size, weight) = (each(0..=6 * block_size), each(Weight(0), 1, 77, 255, 256))
+  a = List.filled_by(size, i => u32.wrap(i + 1) *% 0x9e37_79b1)
+  b = List.filled_by(size, i => u32.wrap(i + 1) *% 0x85eb_ca6b)
+  var out = List.filled(size, u32(0))
+  blend(a, b, weight, edit out)
+  expect out == List.filled_by(size, i => plain_blend(a[i], b[i], weight))
+}
