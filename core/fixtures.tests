@@ -2,8 +2,9 @@
 import ./planning { Display }
 import ./rates { Rate }
 
-pub const nes = Rate { count: 39_375_000, seconds: 655_171 }     // 60.0988 Hz
-pub const game_boy = Rate { count: 4_194_304, seconds: 70_224 }  // 59.7275 Hz
+pub const nes = Rate { count: 39_375_000, seconds: 655_171 }        // 60.0988 Hz
+pub const game_boy = Rate { count: 4_194_304, seconds: 70_224 }     // 59.7275 Hz
+pub const pal_nes = Rate { count: 53_203_425, seconds: 1_063_920 }  // 50.0070 Hz
 
 pub const extreme_rates = [
   Rate { count: 1 },

@@ -150,7 +150,7 @@ fn turn(plan: Plan) -> Int {
   max(period_rounded_up(plan.frames), period_rounded_up(plan.refreshes))
 }
 
-fn period_rounded_up(pace: Pace) -> Int {
+pub fn period_rounded_up(pace: Pace) -> Int {
   Int((i128(pace.seconds) * 1_000_000_000 + pace.count - 1) / pace.count)
 }
 

@@ -1,13 +1,36 @@
 // Helpers for making a run and reading its report.
-import pacer { Nanoseconds, Report, Settings }
+import pacer { Nanoseconds, Pacer, Report, Settings, Start }
 import ./audit { audit }
+import ./plain { PlainPacer }
 
 pub const ms = 1_000_000
 
 pub fn audited_run(settings: Settings, costs: [Nanoseconds]) -> Report {
   report = pacer.run(settings, costs)
   audit(settings, costs, report)
+  compare_with_plain(settings, costs, report)
   report
+}
+
+// The report, a Pacer and the plain version all have to agree, at every refresh.
+fn compare_with_plain(settings: Settings, costs: [Nanoseconds], report: Report) {
+  var plain = PlainPacer.new(settings), stepped = Pacer.new(settings)
+  for i in 0..=report.refreshes.size {
+    expected = plain.next_refresh(start => checked_cost(start, costs, report))
+    expect report.refreshes.get(i) == expected
+    expect stepped.next_refresh(start => checked_cost(start, costs, report)) == expected
+    expect stepped.counts() == plain.counts() and stepped.time_lost() == plain.time_lost()
+  }
+
+  expect report.counts == plain.counts() and report.time_lost == plain.time_lost()
+
+  // The audit has worked the report's figures out for itself.
+  expect stepped.figures() == report.figures
+}
+
+fn checked_cost(start: Start, costs: [Nanoseconds], report: Report) -> Nanoseconds? {
+  expect start.frame == costs.size or start == report.starts[start.frame]
+  costs.get(start.frame)
 }
 
 pub fn steady(frames: Size, cost: Nanoseconds) -> List<Nanoseconds> { List.filled(frames, cost) }

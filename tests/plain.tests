@@ -1,0 +1,139 @@
+// The plain version of the pacer, with no shortcuts, for the real one to be compared with. It takes
+// only the plan from the package, and works each time out afresh instead of accumulating it.
+import pacer { BufferIndex, Counts, Mix, Nanoseconds, Pace, Picture, Plan, Refresh, Settings }
+import pacer { Source, Start }
+import ./audit { period_rounded_up, tick_time }
+
+type Frame { source: Source, ready: Int, due: Int, was_alone: Bool = false }
+
+pub type PlainPacer {
+  settings: Settings,
+  plan: Plan,
+  period: Int,
+  lead: Int,
+  // The frames that are in buffers, oldest first. The first `showing` of them are on screen.
+  frames: List<Frame> = [],
+  showing: Int = 0,
+  free: List<BufferIndex> = [0, 1, 2],
+  made: Int = 0,
+  shown: Int = 0,
+  dropped: Int = 0,
+  // How many ticks of the timetable have been skipped.
+  lost: Int = 0,
+  // The display's next planned refresh, and the limits on its next real one.
+  beat: Int = 0,
+  earliest: Int,
+  latest: Int,
+  console_free: Int = 0,
+  was_slow: Bool = false,
+  now: Int = 0,
+  has_ended: Bool = false,
+}
+
+pub fn PlainPacer.new(settings: Settings) -> PlainPacer {
+  plan = settings.plan()
+  period = tick_time(plan.frames, 1)
+  lead = settings.lead else period
+  PlainPacer { settings, plan, period, lead, earliest: lead, latest: lead }
+}
+
+pub fn PlainPacer.next_refresh(edit self, draw: fn(Start) -> Nanoseconds?) -> Refresh? {
+  while @next_start() is some(start) {
+    if draw(start) is some(cost) { @add_frame(start.at, cost) } else { @has_ended = true }
+  }
+
+  if @has_ended and @frames.size == @showing and @showing <= 1 { none } else { @refresh() }
+}
+
+pub fn PlainPacer.counts(self) -> Counts {
+  waiting = @frames.size - @showing
+  blended = @made - @shown - @dropped - waiting
+  Counts { made: @made, shown: @shown, blended, dropped: @dropped, waiting }
+}
+
+pub fn PlainPacer.time_lost(self) -> Int { @timetable() - tick_time(@plan.frames, @made) }
+
+fn PlainPacer.timetable(self) -> Int { tick_time(@plan.frames, @made + @lost) }
+
+fn PlainPacer.next_due(self) -> Int { @timetable() + @lead }
+
+fn PlainPacer.next_beat(self) -> Int { @lead + tick_time(@plan.refreshes, @beat) }
+
+fn PlainPacer.fade(self) -> Int {
+  if @plan.method is :blend { min(@period, tick_time(@plan.refreshes, 1)) } else { 0 }
+}
+
+fn PlainPacer.has_arrived(self, position: Int, at: Int) -> Bool {
+  @frames.get(position) is some(frame) and frame.ready <= at and frame.due + @fade() <= at
+}
+
+fn PlainPacer.next_start(edit self) -> Start? {
+  at = max(@timetable(), max(@console_free, @now))
+  if @has_ended or at > @refresh_time() { return none }
+  if @free.is_empty() {
+    if not @has_arrived(@showing + 1, @earliest) { return none }
+    @release(@showing)
+  }
+
+  Start { at, frame: @made, buffer: @free[0] }
+}
+
+fn PlainPacer.add_frame(edit self, started: Int, cost: Nanoseconds) {
+  if @was_slow and i128(@console_free - @next_due()) > i128(@settings.max_catch_up) * @period {
+    while @next_due() < started { @lost += 1 }
+  }
+
+  (@now, @console_free, @was_slow) = (started, started + cost, cost > @period)
+  source = Source { frame: @made, buffer: @free.remove(0) }
+  @frames.push(Frame { source, ready: @console_free, due: @next_due() })
+  @made += 1
+}
+
+fn PlainPacer.release(edit self, position: Int) {
+  @free.push(@frames.remove(position).source.buffer)
+  if position < @showing { @showing -= 1 } else { @dropped += 1 }
+}
+
+fn PlainPacer.refresh_time(self) -> Int {
+  next = @frames.get(@showing)
+  (due, ready) = (next?.due else @next_due(), next?.ready else @latest)
+  wanted = if due <= @next_beat() { max(due, ready) } else { @next_beat() }
+  max(wanted, @now).clamp(@earliest, @latest)
+}
+
+fn PlainPacer.refresh(edit self) -> Refresh {
+  @now = @refresh_time()
+  while @next_beat() <= @now { @beat += 1 }
+  if @plan.waits_for_frames {
+    (slowest, fastest) = (@settings.display.slowest, @settings.display.fastest)
+    @earliest = @now + tick_time(Pace { count: fastest.count, seconds: fastest.seconds }, 1)
+    @latest = @now + period_rounded_up(Pace { count: slowest.count, seconds: slowest.seconds })
+  } else {
+    (@earliest, @latest) = (@next_beat(), @next_beat())
+  }
+
+  picture = @show_newest()
+  Refresh { at: @now, picture }
+}
+
+fn PlainPacer.show_newest(edit self) -> Picture {
+  var newest = @showing - 1
+  while @has_arrived(newest + 1, @now) { newest += 1 }
+  if newest < 0 { return :blank }
+  for _ in 0..newest { @release(0) }
+
+  var weight = 0
+  if @frames.get(1) is some(next) and next.ready <= @now and next.due < @now {
+    weight = (@now - next.due) * 256 / @fade()
+  }
+
+  if weight > 0 {
+    @showing = 2
+    return :mix(Mix { older: @frames[0].source, newer: @frames[1].source, weight: u8(weight) })
+  }
+
+  @showing = 1
+  if not @frames[0].was_alone { @shown += 1 }
+  @frames[0].was_alone = true
+  :single(@frames[0].source)
+}
