@@ -44,6 +44,8 @@ pub data Report {
 // once the last frame has the screen to itself.
 pub fn run(settings: Settings, costs: [Nanoseconds]) -> Report {
   var pacer = Pacer.new(settings), starts = List<Start>(), refreshes = List<Refresh>()
+  starts.reserve_exact(costs.size)
+  refreshes.reserve_exact(likely_refreshes(pacer.plan, costs.size))
   loop {
     refresh = pacer.next_refresh(start => {
       cost = try costs.get(start.frame)
@@ -62,4 +64,12 @@ pub fn run(settings: Settings, costs: [Nanoseconds]) -> Report {
     figures: pacer.figures(),
     time_lost: pacer.time_lost(),
   }
+}
+
+// How many refreshes to make room for. A run that loses more than a few percent of its time needs
+// more, and then its list grows as usual.
+fn likely_refreshes(plan: Plan, frames: Size) -> Int {
+  seconds = F64(max(frames - 1, 0)) / plan.frames.hertz()
+  (1.03 * seconds * plan.refreshes.hertz() + 4.0).to_int()
+    else panic("the report can't fit in memory")
 }
