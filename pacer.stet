@@ -8,6 +8,7 @@ import ./core/pacing
 import ./core/planning
 import ./core/playing
 import ./core/rates
+import ./core/stepping
 
 pub type Nanoseconds = rates.Nanoseconds
 pub type Rate = rates.Rate
@@ -26,8 +27,8 @@ pub type Counts = buffers.Counts
 
 pub type Pacer = pacing.Pacer
 pub type Player = playing.Player
-pub type Start = pacing.Start
-pub type Refresh = pacing.Refresh
+pub type Start = stepping.Start
+pub type Refresh = stepping.Refresh
 pub type Figures = measuring.Figures
 
 // All that happened in a run, in order.

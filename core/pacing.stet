@@ -1,67 +1,15 @@
-// Runs the console, the buffers and the display together, on a simulated clock that counts
-// nanoseconds from the start of the first frame.
-import ./buffers { BufferIndex, Chain, Counts, Picture, Times, buffer_count }
-import ./measuring { Figures, Meter }
+// The pacer that callers hold.
+import ./buffers { Counts, Picture }
+import ./measuring { Figures }
 import ./planning { Plan, Settings }
-import ./rates { Nanoseconds, Ticker }
-import ./refreshing { Refresher }
+import ./rates { Nanoseconds }
+import ./stepping { Refresh, Start, Stepper }
 
-// The console starts to make a frame, and may write to this buffer until the frame is finished.
-pub data Start { at: Int, frame: Int, buffer: BufferIndex }
-
-// The display shows this picture from this time until the next refresh.
-pub data Refresh { at: Int, picture: Picture }
-
-pub type Pacer {
-  pub readonly plan: Plan,
-  lead: Nanoseconds,
-  // How long a frame takes to fade in, from when it's due. It's 0 unless the plan is to blend.
-  fade: Int,
-  max_catch_up: Size,
-  chain: Chain,
-  // When the next frame should start. It's due on screen `lead` later.
-  timetable: Ticker,
-  // The next frame's time in the game. It falls behind the timetable when time is lost.
-  game: Ticker,
-  display: Refresher,
-  meter: Meter,
-  // The console is idle from this time on.
-  console_free: Int = 0,
-  // Whether the latest frame took longer than the planned frame period.
-  was_slow: Bool = false,
-  // The time of the latest start or refresh.
-  now: Int = 0,
-  has_ended: Bool = false,
-  // The longest that any frame has taken to make.
-  longest_cost: ProofOnly<Int> = proof_only(0),
-}
-  claim @now <= @display.latest and @chain.is_showing_finished_frames(@now)
-  claim @timetable.period == @plan.frames.seconds * 1_000_000_000 / @plan.frames.count
-  claim if @longest_cost <= @timetable.period { @timetable == @game and not @was_slow }
+pub type Pacer { pub readonly plan: Plan, stepper: Stepper }
 
 pub fn Pacer.new(settings: Settings) -> Pacer {
-  plan = settings.plan()
-  timetable = Ticker.new(plan.frames, 0)
-  lead: Nanoseconds = settings.lead else timetable.period
-
-  // The display's first refresh is when the first frame is due, which keeps the two in step.
-  display = Refresher.new(settings.display, plan, lead)
-
-  // A fade of one refresh gives each frame exactly its share of the light, and mixes no more
-  // pictures than that takes. It can't be longer than a frame, or three frames would overlap.
-  fade = if plan.method is :blend { min(timetable.period, display.period()) } else { 0 }
-  turn = max(plan.frames.period_rounded_up(), plan.refreshes.period_rounded_up())
-  Pacer {
-    plan,
-    lead,
-    fade,
-    max_catch_up: settings.max_catch_up,
-    chain: Chain.new(),
-    timetable,
-    game: timetable,
-    display,
-    meter: Meter.new(timetable.period, turn),
-  }
+  stepper = Stepper.new(settings)
+  Pacer { plan: stepper.plan, stepper }
 }
 
 // Runs up to the display's next refresh, and returns it. `draw` is called for each frame that
@@ -69,138 +17,19 @@ pub fn Pacer.new(settings: Settings) -> Pacer {
 // more frames. The result is none once the last frame has had the screen to itself.
 pub fn Pacer.next_refresh<E>(edit self, draw: fn(Start) -> Nanoseconds? fails E) -> Refresh?
     fails E {
-  // No frame is started in a buffer that's on screen.
-  claim every Pacer.next_start returned found {
-    if found is some(start) { not (old self).picture().reads(start.buffer) }
-  }
-
-  // The picture only changes at a refresh, and then only to finished frames that are in order.
-  claim if succeeds and result is some(refresh) {
-    refresh.picture == @picture()
-      and refresh.picture.follows((old self).picture())
-      and @chain.is_showing_finished_frames(refresh.at)
-  } else {
-    @picture() == (old self).picture()
-  }
-
-  while @next_start() is some(start) {
-    invariant @picture() == (old self).picture()
-
-    if draw(start) is some(cost) { @add_frame(start.at, cost) } else { @has_ended = true }
-  }
-
-  is_settled = @chain.size == @chain.showing and @chain.showing <= 1
-  if @has_ended and is_settled { none } else { @refresh() }
+  @stepper.next_refresh(draw)
 }
 
 // What's on screen now.
-pub fn Pacer.picture(self) -> Picture { @chain.picture() }
+pub fn Pacer.picture(self) -> Picture { @stepper.picture() }
 
 pub fn Pacer.counts(self) -> Counts {
   claim result.shown + result.blended + result.dropped + result.waiting == result.made
 
-  @chain.counts()
+  @stepper.counts()
 }
 
-pub fn Pacer.figures(self) -> Figures { @meter.figures() }
+pub fn Pacer.figures(self) -> Figures { @stepper.figures() }
 
 // How long the game has stood still, because the console was too far behind to catch up.
-pub fn Pacer.time_lost(self) -> Int {
-  // No time is lost unless some frame took longer than the planned frame period.
-  claim if @longest_cost * @plan.frames.count <= @plan.frames.seconds * 1_000_000_000 {
-    result == 0
-  }
-
-  @timetable.at - @game.at
-}
-
-// Returns the console's next start, unless the display refreshes first. The console wins a tie, so
-// that a frame that takes no time needs no lead.
-fn Pacer.next_start(edit self) -> Start? {
-  claim @picture() == (old self).picture()
-  claim if result is some(start) { not @picture().reads(start.buffer) }
-  claim never allocates
-
-  at = max(@timetable.at, max(@console_free, @now))
-  if @has_ended or at > @refresh_time() { return none }
-
-  if @chain.size == buffer_count {
-    // A waiting frame is only given up if the next refresh is sure to pass it over.
-    is_passed_over = @chain.showing < 2 and @has_arrived(@chain.showing + 1, @display.earliest)
-    if not is_passed_over { return none }
-    @chain.drop_oldest_waiting()
-  }
-
-  source = @chain.next_source()
-  Start { at, frame: source.frame, buffer: source.buffer }
-}
-
-fn Pacer.add_frame(edit self, started: Int, cost: Nanoseconds) {
-  proved require @now <= started <= @display.latest
-  claim never allocates
-
-  // Time is only lost if the frame before this one was slow, and ended beyond the limit. A mix can
-  // make the console late too, by holding its buffers, but that wait is short and doesn't add up.
-  lateness = @console_free - @next_due()
-  if @was_slow and i128(lateness) > i128(@max_catch_up) * @timetable.period {
-    // Skipping whole ticks keeps the timetable in step with the display.
-    while @next_due() < started { @timetable.tick() }
-  }
-
-  @now = started
-  @console_free = started + cost
-  @was_slow = cost > @timetable.period
-  @longest_cost = proof_only(max(@longest_cost, cost))
-  @chain.add(Times { started, ready: @console_free, due: @next_due(), game_time: @game.at })
-  @timetable.tick()
-  @game.tick()
-}
-
-fn Pacer.next_due(self) -> Int { @timetable.at + @lead }
-
-fn Pacer.refresh_time(self) -> Int {
-  if @chain.showing == @chain.size { return @display.next_time(@now, @next_due(), none) }
-  next = @chain.times(@chain.showing)
-  @display.next_time(@now, next.due, next.ready)
-}
-
-// Shows the newest frame that has arrived, or else the newest that's on screen already, and mixes
-// in the one after it if that's fading in.
-fn Pacer.refresh(edit self) -> Refresh {
-  claim never allocates
-
-  at = @refresh_time()
-  @display.record_refresh(at)
-  @now = at
-
-  var position = @chain.showing - 1
-  while position + 1 < @chain.size and @has_arrived(position + 1, @now) { position += 1 }
-  if position >= 0 {
-    weight = @weight(position + 1)
-    @measure_new_frames(position, weight)
-    @chain.show(position, weight)
-  }
-
-  Refresh { at: @now, picture: @chain.picture() }
-}
-
-fn Pacer.measure_new_frames(edit self, position: Int, weight: u8) {
-  if position >= @chain.showing { @meter.record_appearance(@chain.times(position), @now) }
-  if weight > 0 {
-    older_share = @display.period() * (256 - Int(weight)) / 256
-    @meter.record_appearance(@chain.times(position + 1), @now + older_share)
-  }
-}
-
-// Whether the frame at a position in the chain is finished and has faded in by some time.
-fn Pacer.has_arrived(self, position: Int, at: Int) -> Bool {
-  times = @chain.times(position)
-  times.ready <= at and times.due + @fade <= at
-}
-
-// How far a frame that hasn't arrived has faded in, in 256ths.
-fn Pacer.weight(self, position: Int) -> u8 {
-  if position == @chain.size { return 0 }
-  times = @chain.times(position)
-  if times.ready > @now or times.due >= @now { 0 } else { u8((@now - times.due) * 256 / @fade) }
-}
+pub fn Pacer.time_lost(self) -> Int { @stepper.time_lost() }

@@ -1,9 +1,10 @@
 // A pacer that owns the three buffers' pixels.
 import ../pixels { blend }
 import ./buffers { buffer_count }
-import ./pacing { Pacer, Refresh }
+import ./pacing { Pacer }
 import ./planning { Settings }
 import ./rates { Nanoseconds }
+import ./stepping { Refresh }
 
 // The caller is only lent the buffer that the pacer chose, so it can't write to one that's on
 // screen.
