@@ -47,9 +47,9 @@ type Remainder = Int where 0 <= it < 1 << 52
 internal type Ticker {
   pub readonly at: Int,
   pub readonly period: Int,
-  fraction: Remainder,
-  denominator: Term,
-  carry: Remainder,
+  pub readonly fraction: Remainder,
+  pub readonly denominator: Term,
+  pub readonly carry: Remainder,
 } where fraction < denominator and carry < denominator
 
 internal fn Ticker.new(pace: Pace, first_tick: Int) -> Ticker {
@@ -72,4 +72,14 @@ internal fn Ticker.tick(edit self) {
   overflows = sum >= @denominator
   @at += @period + Int(overflows)
   @carry = if overflows { sum - @denominator } else { sum }
+}
+
+// Makes many ticks at once, or takes them back if the number is negative.
+internal fn Ticker.skip(edit self, ticks: Int) {
+  claim @at * @denominator + @carry
+    == old @at * @denominator + old @carry + ticks * (@period * @denominator + @fraction)
+
+  sum = @carry + ticks * @fraction
+  @at += ticks * @period + sum.floor_div(@denominator)
+  @carry = sum.floor_mod(@denominator)
 }

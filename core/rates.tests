@@ -31,3 +31,13 @@ test "paces are compared by value" {
   expect sixty.is_at_most(also_sixty) and also_sixty.is_at_most(sixty)
   expect game_boy.pace().is_at_most(sixty) and not sixty.is_at_most(game_boy.pace())
 }
+
+test "skipping is the same as ticking, and can be undone" (rate: Rate, ticks: u8) {
+  first = Ticker.new(rate.pace(), 7)
+  var ticked = copy first, skipped = copy first
+  for _ in 0..ticks { ticked.tick() }
+  skipped.skip(ticks)
+  expect skipped == ticked
+  skipped.skip(-Int(ticks))
+  expect skipped == first
+}
