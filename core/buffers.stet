@@ -104,6 +104,12 @@ internal fn Chain.times(self, position: Int) -> Times {
   @slots[position].times
 }
 
+internal fn Chain.buffer(self, position: BufferIndex) -> BufferIndex {
+  @slots[position].source.buffer
+}
+
+internal fn Chain.was_oldest_alone(self) -> Bool { @slots[0].was_alone }
+
 internal spec fn Chain.is_showing_finished_frames(self, at: Int) -> Bool {
   every position in 0..@showing { @slots[position].times.ready <= at }
 }
@@ -147,7 +153,21 @@ internal fn Chain.show(edit self, position: Int, weight: u8) {
   if weight == 0 { @slots[0].was_alone = true }
 }
 
-// Frees a frame's buffer. This is the only way for a frame to leave, so it's counted just once.
+// Empties the chain, as if a number of frames, from its oldest on, had each been on screen in turn
+// and left. Any later ones are forgotten, and have to be added again.
+internal fn Chain.skip(edit self, shown: Size, blended: Size) {
+  @made += shown + blended - @size
+  @shown += shown
+  @blended += blended
+  @showing = 0
+  @size = 0
+  for _ in 0..(shown + blended) % buffer_count {
+    @slots.swap(0, 1)
+    @slots.swap(1, 2)
+  }
+}
+
+// Frees a frame's buffer, and counts what became of the frame.
 fn Chain.release(edit self, position: Int) {
   require 0 <= position < @size
 

@@ -1,5 +1,6 @@
 // Works out a run's delay and stutter, from when each frame appears.
 import ./buffers { Times }
+import ./rulers { Offset }
 
 // Times are in nanoseconds, and are 0 until there's something to measure. Dropped frames have no
 // delay, and show up as judder in the next frame that appears. A frame that fades in counts as
@@ -41,16 +42,48 @@ internal fn Meter.new(frame_period: Int, turn: Int) -> Meter {
 internal fn Meter.record_appearance(edit self, frame: Times, at: Int) {
   @delay.add(at - frame.started)
 
-  // Motion is smooth for as long as the screen keeps pace with the game, and no picture overstays.
   if @latest is some(previous) {
-    real_time = at - previous.at
-    game_time = frame.game_time - previous.game_time
-    judder = max((real_time - game_time).abs(), real_time - @turn)
+    judder = judder_of(at - previous.at, frame.game_time - previous.game_time, @turn)
     @judder.add(judder)
     if judder > @stutter_threshold { @stutters += 1 }
   }
 
   @latest = Appearance { at, game_time: frame.game_time }
+}
+
+// Records the frames that follow the latest one. Each list starts with that one, and may count its
+// times from any moment, so long as the first two lists use the same.
+internal simd fn Meter.record_following(
+  edit self,
+  starts: [Offset],
+  appearances: [Offset],
+  game_times: [Offset],
+) {
+  require 1 <= starts.size <= 1024, appearances.size == starts.size, game_times.size == starts.size
+
+  (turn, threshold) = (Offset(@turn), @stutter_threshold)
+  var total_delay = 0, worst_delay = 0, total_judder = 0, worst_judder = 0, stutters = 0
+  for i in 1..starts.size {
+    delay = appearances[i] - starts[i]
+    judder = judder_of(appearances[i] - appearances[i - 1], game_times[i] - game_times[i - 1], turn)
+    (total_delay, worst_delay) = (total_delay + delay, max(worst_delay, delay))
+    (total_judder, worst_judder) = (total_judder + judder, max(worst_judder, judder))
+    stutters += Int(judder > threshold)
+  }
+
+  count = starts.size - 1
+  @delay.add_all(Series { count, total: total_delay, worst: worst_delay })
+  @judder.add_all(Series { count, total: total_judder, worst: worst_judder })
+  @stutters += stutters
+
+  edit latest = @latest else panic("no frame has appeared")
+  latest.at += appearances[count] - appearances[0]
+  latest.game_time += game_times[count] - game_times[0]
+}
+
+// Motion is smooth for as long as the screen keeps pace with the game, and no picture overstays.
+inline fn judder_of(real_time: Int, game_time: Int, turn: Int) -> Int {
+  max((real_time - game_time).abs(), real_time - turn)
 }
 
 internal fn Meter.figures(self) -> Figures {
@@ -65,10 +98,12 @@ internal fn Meter.figures(self) -> Figures {
 
 type Series { count: Int = 0, total: Int = 0, worst: Int = 0 }
 
-fn Series.add(edit self, value: Int) {
-  @count += 1
-  @total += value
-  @worst = max(@worst, value)
+fn Series.add(edit self, value: Int) { @add_all(Series { count: 1, total: value, worst: value }) }
+
+fn Series.add_all(edit self, more: Series) {
+  @count += more.count
+  @total += more.total
+  @worst = max(@worst, more.worst)
 }
 
 fn Series.mean(self) -> Int {

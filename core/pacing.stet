@@ -1,11 +1,30 @@
-// The pacer that callers hold.
+// The pacer that callers hold. It follows a forecast for as long as frames are on time, and
+// otherwise steps through each event. The two give the same answers.
+import hint
 import ./buffers { Counts, Picture }
+import ./forecasting { Forecast }
 import ./measuring { Figures }
 import ./planning { Plan, Settings }
 import ./rates { Nanoseconds }
 import ./stepping { Refresh, Start, Stepper }
 
-pub type Pacer { pub readonly plan: Plan, stepper: Stepper }
+// A forecast costs about as much as stepping through this many frames.
+const break_even = 16
+
+// The most refreshes to step through before trying another forecast.
+const max_patience = 1024
+
+pub type Pacer {
+  pub readonly plan: Plan,
+  // While a forecast is followed, the stepper stays where that was made.
+  stepper: Stepper,
+  forecast: Forecast = Forecast.new(),
+  is_following: Bool = false,
+  // The refreshes until the next forecast. That pause doubles each time that one isn't worth
+  // making.
+  pause: Int = break_even,
+  patience: Int = 1,
+}
 
 pub fn Pacer.new(settings: Settings) -> Pacer {
   stepper = Stepper.new(settings)
@@ -15,21 +34,70 @@ pub fn Pacer.new(settings: Settings) -> Pacer {
 // Runs up to the display's next refresh, and returns it. `draw` is called for each frame that
 // starts on the way. It returns how long that frame takes to make, or none if the console has no
 // more frames. The result is none once the last frame has had the screen to itself.
-pub fn Pacer.next_refresh<E>(edit self, draw: fn(Start) -> Nanoseconds? fails E) -> Refresh?
+pub inline fn Pacer.next_refresh<E>(edit self, draw: fn(Start) -> Nanoseconds? fails E) -> Refresh?
     fails E {
-  @stepper.next_refresh(draw)
+  if @is_following {
+    loop {
+      if not @forecast.has_start() { return @forecast.refresh() }
+      if @forecast.is_used_up() {
+        @stop_following()
+        break
+      }
+
+      start = @forecast.next_start()
+      drawn = draw(start)
+      if drawn is some(cost) and @forecast.add_frame(cost) { continue }
+      @stop_following()
+      @stepper.record_drawing(start.at, drawn)
+      break
+    }
+  }
+
+  @step(draw)
+}
+
+fn Pacer.step<E>(edit self, draw: fn(Start) -> Nanoseconds? fails E) -> Refresh? fails E {
+  hint.no_inline()
+  refresh = @stepper.next_refresh(draw)
+  if @pause > 0 { @pause -= 1 } else if @stepper.is_on_time() { @look_ahead() }
+  refresh
+}
+
+fn Pacer.look_ahead(edit self) {
+  hint.no_inline()
+  @is_following = @forecast.make(@stepper)
+  @pause = @patience - 1
+  @patience = min(2 * @patience, max_patience)
+}
+
+fn Pacer.stop_following(edit self) {
+  hint.no_inline()
+  @stepper.catch_up(@forecast)
+  @is_following = false
+  if @forecast.next >= break_even { (@pause, @patience) = (0, 1) }
 }
 
 // What's on screen now.
-pub fn Pacer.picture(self) -> Picture { @stepper.picture() }
+pub fn Pacer.picture(self) -> Picture {
+  if @is_following { @forecast.picture() } else { @stepper.picture() }
+}
 
 pub fn Pacer.counts(self) -> Counts {
   claim result.shown + result.blended + result.dropped + result.waiting == result.made
 
-  @stepper.counts()
+  if not @is_following { return @stepper.counts() }
+  var chain = copy @stepper.chain
+  @forecast.update_chain(edit chain)
+  chain.counts()
 }
 
-pub fn Pacer.figures(self) -> Figures { @stepper.figures() }
+pub fn Pacer.figures(self) -> Figures {
+  var meter = copy @stepper.meter
+  if @is_following { @forecast.measure(@stepper.chain.showing, edit meter) }
+  meter.figures()
+}
 
 // How long the game has stood still, because the console was too far behind to catch up.
-pub fn Pacer.time_lost(self) -> Int { @stepper.time_lost() }
+pub fn Pacer.time_lost(self) -> Int {
+  @stepper.time_lost(after: if @is_following { @forecast.next - @stepper.chain.size } else { 0 })
+}

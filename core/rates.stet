@@ -83,3 +83,8 @@ internal fn Ticker.skip(edit self, ticks: Int) {
   @at += ticks * @period + sum.floor_div(@denominator)
   @carry = sum.floor_mod(@denominator)
 }
+
+internal fn Ticker.skipped(take self, ticks: Int) -> Ticker {
+  @skip(ticks)
+  self
+}

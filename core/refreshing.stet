@@ -5,7 +5,7 @@ import ./rates { Nanoseconds, Ticker }
 // Its planned refreshes are its beat. A fixed display never leaves the beat. A variable one leaves
 // it to wait for a late frame, and then gets back to it as fast as its limits allow.
 internal type Refresher {
-  beat: Ticker,
+  pub readonly beat: Ticker,
   waits_for_frames: Bool,
   shortest_gap: Nanoseconds,
   longest_gap: Nanoseconds,
@@ -34,6 +34,18 @@ internal fn Refresher.period(self) -> Int { @beat.period }
 internal fn Refresher.next_time(self, now: Int, due: Int, ready: Int?) -> Int {
   wanted = if due <= @beat.at { max(due, ready else @latest) } else { @beat.at }
   max(wanted, now).clamp(@earliest, @latest)
+}
+
+internal fn Refresher.can_keep_beat(self) -> Bool { @earliest <= @beat.at <= @latest }
+
+// Records a number of refreshes that were all on the beat, and returns the time of the last.
+internal fn Refresher.record_beats(edit self, count: Int) -> Int {
+  require count >= 1
+
+  @beat.skip(count - 1)
+  at = @beat.at
+  @record_refresh(at)
+  at
 }
 
 internal fn Refresher.record_refresh(edit self, at: Int) {

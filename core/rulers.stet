@@ -21,6 +21,8 @@ internal type Ruler {
   carry: Fraction = 0,
 }
 
+internal fn Ruler.zero() -> Ruler { Ruler {} }
+
 internal fn Ruler.new(ticker: Ticker, origin: Int) -> Ruler? {
   // Each fraction is rounded up, by less than a unit. With this denominator, all of that together
   // is less than one of the ticker's own steps, so no tick is pushed into the next nanosecond.

@@ -2,6 +2,7 @@
 // nanoseconds from the start of the first frame. It takes one event at a time, and holds all the
 // rules of pacing.
 import ./buffers { BufferIndex, Chain, Counts, Picture, Times, buffer_count }
+import ./forecasting { Forecast }
 import ./measuring { Figures, Meter }
 import ./planning { Plan, Settings }
 import ./rates { Nanoseconds, Ticker }
@@ -15,23 +16,23 @@ pub data Refresh { at: Int, picture: Picture }
 
 internal type Stepper {
   pub readonly plan: Plan,
-  lead: Nanoseconds,
+  pub readonly lead: Nanoseconds,
   // How long a frame takes to fade in, from when it's due. It's 0 unless the plan is to blend.
-  fade: Int,
+  pub readonly fade: Int,
   max_catch_up: Size,
-  chain: Chain,
+  pub readonly chain: Chain,
   // When the next frame should start. It's due on screen `lead` later.
-  timetable: Ticker,
+  pub readonly timetable: Ticker,
   // The next frame's time in the game. It falls behind the timetable when time is lost.
-  game: Ticker,
-  display: Refresher,
-  meter: Meter,
+  pub readonly game: Ticker,
+  pub readonly display: Refresher,
+  pub readonly meter: Meter,
   // The console is idle from this time on.
-  console_free: Int = 0,
+  pub readonly console_free: Int = 0,
   // Whether the latest frame took longer than the planned frame period.
   was_slow: Bool = false,
   // The time of the latest start or refresh.
-  now: Int = 0,
+  pub readonly now: Int = 0,
   has_ended: Bool = false,
   // The longest that any frame has taken to make.
   longest_cost: ProofOnly<Int> = proof_only(0),
@@ -87,11 +88,35 @@ internal fn Stepper.next_refresh<E>(edit self, draw: fn(Start) -> Nanoseconds? f
   while @next_start() is some(start) {
     invariant @picture() == (old self).picture()
 
-    if draw(start) is some(cost) { @add_frame(start.at, cost) } else { @has_ended = true }
+    @record_drawing(start.at, draw(start))
   }
 
   is_settled = @chain.size == @chain.showing and @chain.showing <= 1
   if @has_ended and is_settled { none } else { @refresh() }
+}
+
+internal inline fn Stepper.record_drawing(edit self, started: Int, drawn: Nanoseconds?) {
+  if drawn is some(cost) { @add_frame(started, cost) } else { @has_ended = true }
+}
+
+// Whether it's worth trying a forecast from here.
+internal fn Stepper.is_on_time(self) -> Bool {
+  not @has_ended and not @was_slow and @chain.showing > 0 and @display.can_keep_beat()
+}
+
+// Takes all the steps that a forecast has been followed for, since it was made from this stepper.
+internal fn Stepper.catch_up(edit self, forecast: Forecast) {
+  new_frames = forecast.next - @chain.size
+  forecast.measure(@chain.showing, edit @meter)
+  @timetable.skip(new_frames)
+  @game.skip(new_frames)
+  if forecast.refreshes > 0 { @now = @display.record_beats(forecast.refreshes) }
+
+  latest = forecast.times(forecast.next - 1)
+  @now = max(@now, latest.started)
+  @console_free = latest.ready
+
+  forecast.update_chain(edit @chain)
 }
 
 // What's on screen now.
@@ -103,16 +128,14 @@ internal fn Stepper.counts(self) -> Counts {
   @chain.counts()
 }
 
-internal fn Stepper.figures(self) -> Figures { @meter.figures() }
-
-// How long the game has stood still, because the console was too far behind to catch up.
-internal fn Stepper.time_lost(self) -> Int {
+// The time lost, after some more frames that are on time. They only change how it's rounded.
+internal fn Stepper.time_lost(self, after: Int) -> Int {
   // No time is lost unless some frame took longer than the planned frame period.
   claim if @longest_cost * @plan.frames.count <= @plan.frames.seconds * 1_000_000_000 {
     result == 0
   }
 
-  @timetable.at - @game.at
+  @timetable.skipped(after).at - @game.skipped(after).at
 }
 
 // Returns the console's next start, unless the display refreshes first. The console wins a tie, so

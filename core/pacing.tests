@@ -1,0 +1,44 @@
+import ./fixtures { fixed, game_boy, hz, nes, pal_nes, variable }
+
+data Jammed {}
+
+fn cost_of(frame: Int) -> Nanoseconds {
+  if frame % 300 == 150 { 25_000_000 } else { 2_000_000 + frame * 7_654_321 % 10_000_000 }
+}
+
+// Checks a pacer against a bare stepper, and returns how many refreshes a forecast was followed
+// for.
+fn refreshes_followed(settings: Settings, refreshes: Int) -> Int {
+  var pacer = Pacer.new(settings), stepper = Stepper.new(settings), followed = 0
+  for _ in 0..refreshes {
+    followed += Int(pacer.is_following)
+    expected = stepper.next_refresh(start => cost_of(start.frame))
+
+    // A drawing that fails has to leave no trace.
+    refresh = pacer.next_refresh(_ => fail Jammed {}) catch _ {
+      pacer.next_refresh(start => cost_of(start.frame))
+    }
+
+    expect refresh == expected and pacer.picture() == stepper.picture()
+    expect pacer.counts() == stepper.counts() and pacer.figures() == stepper.meter.figures()
+  }
+
+  followed
+}
+
+test "ordinary play mostly follows forecasts, and its figures are always up to date" {
+  settings = Settings {
+    console: each(game_boy, nes, pal_nes),
+    display: each(fixed(60), fixed(144), variable(48, 144)),
+    tolerance: each(0, 5000),
+    may_blend: each(false, true),
+  }
+
+  expect refreshes_followed(settings, 700) > 650
+}
+
+test "a display that's too fast to forecast is stepped through" {
+  settings = Settings { console: hz(50), display: fixed(6249), tolerance: 0, may_blend: true }
+  expect refreshes_followed(settings, 17_000) > 16_000
+  expect refreshes_followed(Settings { ..settings, display: fixed(20_001) }, 2000) == 0
+}
