@@ -23,7 +23,6 @@ internal type Forecast {
   buffers: [BufferIndex; buffer_count] = [0, 1, 2],
   beat: Ruler = Ruler.zero(),
   due: Ruler = Ruler.zero(),
-  game: Ruler = Ruler.zero(),
   game_origin: Int = 0,
 
   starts: [Offset; horizon] = [0; horizon],
@@ -33,6 +32,9 @@ internal type Forecast {
   weights: [u8; horizon] = [0; horizon],
   // The refresh at which each frame takes over, so that the one before it gives up its buffer.
   takeovers: [Offset; horizon] = [0; horizon],
+  // When a clean cut would give each frame the same light.
+  appearances: [Offset; horizon] = [0; horizon],
+  game_times: [Offset; horizon] = [0; horizon],
 
   // The first frame that's left to the stepper.
   end: Position = 0,
@@ -58,7 +60,7 @@ internal fn Forecast.make(edit self, stepper: Stepper) -> Bool {
   (@origin, @game_origin) = (stepper.display.beat.at, game.at)
   @beat = Ruler.new(stepper.display.beat, @origin) else return false
   @due = Ruler.new(timetable, @origin - stepper.lead) else return false
-  @game = Ruler.new(game, @game_origin) else return false
+  game_times = Ruler.new(game, @game_origin) else return false
   lead = ShortOffset.of(stepper.lead) else return false
   fade = Period(stepper.fade)
 
@@ -79,7 +81,7 @@ internal fn Forecast.make(edit self, stepper: Stepper) -> Bool {
     (@debuts[1], @takeovers[1], @weights[1]) = (now, 0, mix.weight)
   }
 
-  @find_starts(lead, Offset(max(stepper.console_free - @origin, now)))
+  @find_starts(game_times, lead, Offset(max(stepper.console_free - @origin, now)))
 
   // The frames that are already waiting have to be on time too.
   for i in chain.showing..chain.size {
@@ -126,7 +128,7 @@ simd fn Forecast.find_debuts(edit self, guess: BeatGuess, onset: Period, fade: P
     for i in 0..horizon {
       nearest = guess.nearest(i)
       debut = beat.tick(nearest + Int(beat.tick(nearest) < dues.tick(i)))
-      (@debuts[i], @takeovers[i]) = (debut, debut)
+      (@debuts[i], @takeovers[i], @appearances[i]) = (debut, debut, debut)
     }
 
     return
@@ -142,11 +144,20 @@ simd fn Forecast.find_debuts(edit self, guess: BeatGuess, onset: Period, fade: P
 
     // Vectors can only divide floats. These numbers are small enough for that to be exact.
     faded = if is_mixed { debut - due } else { 0 }
-    @weights[i] = u8((F64(faded * 256) / F64(fade)).to_int_clamped(0, 255))
+    weight = (F64(faded * 256) / F64(fade)).to_int_clamped(0, 255)
+    @weights[i] = u8(weight)
+    @appearances[i] = if is_mixed { debut + beat.period * (256 - weight) / 256 } else { debut }
   }
 }
 
-simd fn Forecast.find_starts(edit self, lead: ShortOffset, console_free: Offset) {
+simd fn Forecast.find_starts(
+  edit self,
+  game_times: Ruler,
+  lead: ShortOffset,
+  console_free: Offset,
+) {
+  for i in 0..horizon { @game_times[i] = game_times.tick(i) }
+
   dues = @due
   @starts[1] = Offset(dues.tick(1) - lead)
   for i in 2..horizon { @starts[i] = max(dues.tick(i) - lead, @takeovers[i - 2]) }
@@ -209,7 +220,7 @@ internal fn Forecast.times(self, position: Position) -> Times {
     started,
     ready: started + @budgets[position],
     due: @origin + @due.tick(position),
-    game_time: @game_origin + @game.tick(position),
+    game_time: @game_origin + @game_times[position],
   }
 }
 
@@ -239,20 +250,10 @@ simd fn Forecast.count_alone(self, from: Position, to: Position) -> Int {
 }
 
 // Records the frames that have appeared, from a position on.
-internal simd fn Forecast.measure(self, from: Position, edit meter: Meter) {
+internal fn Forecast.measure(self, from: Position, edit meter: Meter) {
   if from > @newest { return }
-  meter.record_appearance(@times(from), @origin + @appearance(from))
-
-  var appearances: [Offset; horizon] = [0; horizon], game_times: [Offset; horizon] = [0; horizon]
-  for i in 0..horizon {
-    (appearances[i], game_times[i]) = (@appearance(i), @game.tick(i))
-  }
+  meter.record_appearance(@times(from), @origin + @appearances[from])
 
   to = @newest + 1
-  meter.record_following(@starts[from..to], appearances[from..to], game_times[from..to])
-}
-
-inline fn Forecast.appearance(self, position: Position) -> Offset {
-  older_weight = (256 - Int(@weights[position])) % 256
-  @debuts[position] + @beat.period * older_weight / 256
+  meter.record_following(@starts[from..to], @appearances[from..to], @game_times[from..to])
 }

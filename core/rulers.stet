@@ -41,5 +41,6 @@ fn in_fixed_point(numerator: Int, denominator: Int) -> Fraction {
 }
 
 internal inline fn Ruler.tick(self, n: TickIndex) -> Offset {
-  @first + n * @period + ((@carry + n * @fraction) >> fraction_bits)
+  // AVX2 can only shift a 64-bit number if it's unsigned.
+  @first + n * @period + Int(u64(@carry + n * @fraction) >> fraction_bits)
 }
