@@ -55,6 +55,7 @@ pub fn run(settings: Settings, costs: [Nanoseconds]) -> Report {
     }) else break
 
     refreshes.push(refresh)
+    pacing.follow_forecast(edit pacer, costs, edit starts, edit refreshes)
   }
 
   Report {

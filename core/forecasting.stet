@@ -4,6 +4,7 @@
 //
 // It only covers play in which every frame is seen, each first at a refresh of its own, and the
 // display keeps to its beat. Everything else is left to the stepper.
+import hint
 import ./buffers { BufferIndex, Chain, Mix, Picture, Source, Times, buffer_count }
 import ./measuring { Meter }
 import ./rates { Nanoseconds, Ticker }
@@ -180,9 +181,9 @@ internal inline fn Forecast.has_start(self) -> Bool {
   @starts[@next] <= @beat.tick(@refreshes) and @next - @oldest < buffer_count
 }
 
-internal inline fn Forecast.next_start(self) -> Start {
-  source = @source(@next)
-  Start { at: @origin + @starts[@next], frame: source.frame, buffer: source.buffer }
+internal inline fn Forecast.start(self, position: Position) -> Start {
+  source = @source(position)
+  Start { at: @origin + @starts[position], frame: source.frame, buffer: source.buffer }
 }
 
 // Returns false, and leaves the frame to the stepper, if it isn't on time.
@@ -196,12 +197,52 @@ internal inline fn Forecast.refresh(edit self) -> Refresh {
   at = @beat.tick(@refreshes)
   @refreshes += 1
   @oldest = @newest
-  if @debuts[@newest + 1] <= at {
-    @newest += 1
-    if @weights[@newest] == 0 { @oldest = @newest }
+  if @debuts[@newest + 1] <= at { @debut(@newest + 1) }
+  Refresh { at: @origin + at, picture: @picture() }
+}
+
+inline fn Forecast.debut(edit self, position: Position) {
+  @newest = position
+  @oldest = if @weights[position] == 0 { position } else { position - 1 }
+}
+
+// Follows the forecast for as long as these costs, of a whole run's frames, are on time. Since
+// they're known beforehand, all the starts can be listed first, and then all the refreshes.
+internal fn Forecast.follow(
+  edit self,
+  costs: [Nanoseconds],
+  edit starts: List<Start>,
+  edit refreshes: List<Refresh>,
+) {
+  hint.no_inline()
+  ahead = costs[@first_frame..].first_items(@end)
+  for position in @next..ahead.size {
+    if ahead[position] > @budgets[position] { break }
+    starts.push(@start(position))
+    @next = position + 1
   }
 
-  Refresh { at: @origin + at, picture: @picture() }
+  // The next frame can't start until the one that's two before it has had its debut.
+  var tick = @refreshes, older = @source(@newest)
+  for position in @newest + 1..@next - 1 {
+    while @beat.tick(tick) < @debuts[position] {
+      refreshes.push(Refresh { at: @origin + @beat.tick(tick), picture: :single(older) })
+      tick += 1
+    }
+
+    (at, newer, weight) = (@origin + @debuts[position], @source(position), @weights[position])
+    if weight == 0 {
+      refreshes.push(Refresh { at, picture: :single(newer) })
+    } else {
+      refreshes.push(Refresh { at, picture: :mix(Mix { older, newer, weight }) })
+    }
+
+    tick += 1
+    older = newer
+  }
+
+  if tick > @refreshes { @debut(@next - 2) }
+  @refreshes = tick
 }
 
 internal inline fn Forecast.picture(self) -> Picture {

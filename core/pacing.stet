@@ -44,7 +44,7 @@ pub inline fn Pacer.next_refresh<E>(edit self, draw: fn(Start) -> Nanoseconds? f
         break
       }
 
-      start = @forecast.next_start()
+      start = @forecast.start(@forecast.next)
       drawn = draw(start)
       if drawn is some(cost) and @forecast.add_frame(cost) { continue }
       @stop_following()
@@ -54,6 +54,17 @@ pub inline fn Pacer.next_refresh<E>(edit self, draw: fn(Start) -> Nanoseconds? f
   }
 
   @step(draw)
+}
+
+// Lists all the starts and refreshes that the current forecast covers, if there is one. It's only
+// for `run`, and callers outside the package would see a method.
+pub fn follow_forecast(
+  edit pacer: Pacer,
+  costs: [Nanoseconds],
+  edit starts: List<Start>,
+  edit refreshes: List<Refresh>,
+) {
+  if pacer.is_following { pacer.forecast.follow(costs, edit starts, edit refreshes) }
 }
 
 fn Pacer.step<E>(edit self, draw: fn(Start) -> Nanoseconds? fails E) -> Refresh? fails E {
