@@ -104,8 +104,10 @@ internal fn Chain.times(self, position: Int) -> Times {
   @slots[position].times
 }
 
-internal fn Chain.buffer(self, position: BufferIndex) -> BufferIndex {
-  @slots[position].source.buffer
+// The buffers of the frames that it holds, and then the free ones, in the order that they'll be
+// used.
+internal fn Chain.buffers(self) -> [BufferIndex; buffer_count] {
+  [@slots[0].source.buffer, @slots[1].source.buffer, @slots[2].source.buffer]
 }
 
 internal fn Chain.was_oldest_alone(self) -> Bool { @slots[0].was_alone }

@@ -41,16 +41,20 @@ internal type Forecast {
   end: Position = 0,
 
   // How far it has been followed: the next frame to start, and the frames that are on screen.
-  pub readonly next: Position = 0,
+  pub readonly next: Position = 1,
   oldest: Position = 0,
   newest: Position = 0,
   pub readonly refreshes: TickIndex = 0,
 }
+  claim @buffers[0] != @buffers[1] and @buffers[1] != @buffers[2] and @buffers[0] != @buffers[2]
+  claim @oldest <= @newest < @next
 
 internal fn Forecast.new() -> Forecast { Forecast {} }
 
 // Looks ahead from a stepper that's just refreshed and is on time. Returns false if it can't.
 internal fn Forecast.make(edit self, stepper: Stepper) -> Bool {
+  claim if result { @picture() == stepper.picture() }
+
   chain = stepper.chain
   (timetable, game) = (stepper.timetable.skipped(-chain.size), stepper.game.skipped(-chain.size))
 
@@ -71,7 +75,7 @@ internal fn Forecast.make(edit self, stepper: Stepper) -> Bool {
   guess = BeatGuess.new(@due, @beat, onset) else return false
 
   @first_frame = chain.made - chain.size
-  for i in 0..buffer_count { @buffers[i] = chain.buffer(i) }
+  @buffers = chain.buffers()
   (@oldest, @newest, @next, @refreshes) = (0, chain.showing - 1, chain.size, 0)
 
   @find_debuts(guess, onset, fade)
@@ -96,7 +100,7 @@ internal fn Forecast.make(edit self, stepper: Stepper) -> Bool {
     @budgets[i] = times.ready - times.started
   }
 
-  not @is_used_up()
+  not @is_used_up() and @picture() == stepper.picture()
 }
 
 // Which beat is nearest to the moment when each frame could first be seen, in 65,536ths. It only
@@ -176,12 +180,15 @@ simd fn Forecast.find_starts(
 
 internal inline fn Forecast.is_used_up(self) -> Bool { @next >= @end }
 
-// Whether the console starts a frame before the next refresh.
-internal inline fn Forecast.has_start(self) -> Bool {
-  @starts[@next] <= @beat.tick(@refreshes) and @next - @oldest < buffer_count
+// Returns the console's next start, unless the display refreshes first.
+internal inline fn Forecast.next_start(self) -> Start? {
+  claim if result is some(start) { not @picture().reads(start.buffer) }
+
+  if @starts[@next] > @beat.tick(@refreshes) or @next - @oldest >= buffer_count { return none }
+  @start(@next)
 }
 
-internal inline fn Forecast.start(self, position: Position) -> Start {
+inline fn Forecast.start(self, position: Position) -> Start {
   source = @source(position)
   Start { at: @origin + @starts[position], frame: source.frame, buffer: source.buffer }
 }
@@ -194,6 +201,8 @@ internal inline fn Forecast.add_frame(edit self, cost: Nanoseconds) -> Bool {
 }
 
 internal inline fn Forecast.refresh(edit self) -> Refresh {
+  claim result.picture == @picture() and @picture().follows((old self).picture())
+
   at = @beat.tick(@refreshes)
   @refreshes += 1
   @oldest = @newest
@@ -202,6 +211,8 @@ internal inline fn Forecast.refresh(edit self) -> Refresh {
 }
 
 inline fn Forecast.debut(edit self, position: Position) {
+  require position < @next
+
   @newest = position
   @oldest = if @weights[position] == 0 { position } else { position - 1 }
 }

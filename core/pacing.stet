@@ -36,15 +36,29 @@ pub fn Pacer.new(settings: Settings) -> Pacer {
 // more frames. The result is none once the last frame has had the screen to itself.
 pub inline fn Pacer.next_refresh<E>(edit self, draw: fn(Start) -> Nanoseconds? fails E) -> Refresh?
     fails E {
+  // No frame is started in a buffer that's on screen. The stepper claims the same of its own
+  // starts.
+  claim every Forecast.next_start returned found {
+    if found is some(start) { not (old self).picture().reads(start.buffer) }
+  }
+
+  // The picture only changes at a refresh, and then only to frames that are in order.
+  claim if succeeds and result is some(refresh) {
+    refresh.picture == @picture() and refresh.picture.follows((old self).picture())
+  } else {
+    @picture() == (old self).picture()
+  }
+
   if @is_following {
     loop {
-      if not @forecast.has_start() { return @forecast.refresh() }
+      invariant @is_following and @picture() == (old self).picture()
+
+      start = @forecast.next_start() else return @forecast.refresh()
       if @forecast.is_used_up() {
         @stop_following()
         break
       }
 
-      start = @forecast.start(@forecast.next)
       drawn = draw(start)
       if drawn is some(cost) and @forecast.add_frame(cost) { continue }
       @stop_following()
@@ -75,6 +89,9 @@ fn Pacer.step<E>(edit self, draw: fn(Start) -> Nanoseconds? fails E) -> Refresh?
 }
 
 fn Pacer.look_ahead(edit self) {
+  claim @picture() == (old @stepper).picture()
+  claim never allocates
+
   hint.no_inline()
   @is_following = @forecast.make(@stepper)
   @pause = @patience - 1
@@ -82,6 +99,9 @@ fn Pacer.look_ahead(edit self) {
 }
 
 fn Pacer.stop_following(edit self) {
+  claim not @is_following and @picture() == (old @forecast).picture()
+  claim never allocates
+
   hint.no_inline()
   @stepper.catch_up(@forecast)
   @is_following = false

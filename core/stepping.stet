@@ -66,9 +66,7 @@ internal fn Stepper.new(settings: Settings) -> Stepper {
   }
 }
 
-// Runs up to the display's next refresh, and returns it. `draw` is called for each frame that
-// starts on the way. It returns how long that frame takes to make, or none if the console has no
-// more frames. The result is none once the last frame has had the screen to itself.
+// This does what Pacer.next_refresh says.
 internal fn Stepper.next_refresh<E>(edit self, draw: fn(Start) -> Nanoseconds? fails E) -> Refresh?
     fails E {
   // No frame is started in a buffer that's on screen.
@@ -96,6 +94,8 @@ internal fn Stepper.next_refresh<E>(edit self, draw: fn(Start) -> Nanoseconds? f
 }
 
 internal inline fn Stepper.record_drawing(edit self, started: Int, drawn: Nanoseconds?) {
+  require @now <= started <= @display.latest
+
   if drawn is some(cost) { @add_frame(started, cost) } else { @has_ended = true }
 }
 
@@ -106,6 +106,8 @@ internal fn Stepper.is_on_time(self) -> Bool {
 
 // Takes all the steps that a forecast has been followed for, since it was made from this stepper.
 internal fn Stepper.catch_up(edit self, forecast: Forecast) {
+  claim @picture() == forecast.picture()
+
   new_frames = forecast.next - @chain.size
   forecast.measure(@chain.showing, edit @meter)
   @timetable.skip(new_frames)
@@ -117,6 +119,14 @@ internal fn Stepper.catch_up(edit self, forecast: Forecast) {
   @console_free = latest.ready
 
   forecast.update_chain(edit @chain)
+
+  // A forecast's times aren't proved, so the rules that the stepper relies on are checked here.
+  if @now > @display.latest { panic("a forecast skipped a refresh") }
+  for position in 0..@chain.showing {
+    if @chain.times(position).ready > @now { panic("a forecast showed an unfinished frame") }
+  }
+
+  if @picture() != forecast.picture() { panic("a forecast didn't match its stepper") }
 }
 
 // What's on screen now.
