@@ -52,17 +52,23 @@ const block_size = 16
 // Blends two pictures, or two rows, of the same size as `out`.
 pub simd fn blend(a: [u32], b: [u32], weight: Weight, edit out: [u32]) {
   require a.size == out.size, b.size == out.size
-  tested claim every i in 0..out.size { out[i] == blend_pixel(a[i], b[i], weight) }
+  claim every i in 0..out.size { out[i] == blend_pixel(a[i], b[i], weight) }
   claim never allocates
 
   var at: Size = 0
   while at + block_size <= out.size {
+    invariant every i in 0..at { out[i] == blend_pixel(a[i], b[i], weight) }
+
     block = blend_block(block_at(a, at), block_at(b, at), weight)
-    for k in 0..block_size { out[at + k] = block[k] }
+    out[at..at + block_size].copy_from(block)
     at += block_size
   }
 
-  for i in at..out.size { out[i] = blend_pixel(a[i], b[i], weight) }
+  for i in at..out.size {
+    invariant every j in 0..i { out[j] == blend_pixel(a[j], b[j], weight) }
+
+    out[i] = blend_pixel(a[i], b[i], weight)
+  }
 }
 
 type Block = [u32; block_size]
@@ -70,6 +76,7 @@ type Channels = [u8; 4 * block_size]
 
 inline fn block_at(pixels: [u32], at: Size) -> Block {
   require at + block_size <= pixels.size
+  claim every k in 0..block_size { result[k] == pixels[at + k] }
 
   var block = [u32(0); block_size]
   for k in 0..block_size { block[k] = pixels[at + k] }
@@ -78,19 +85,39 @@ inline fn block_at(pixels: [u32], at: Size) -> Block {
 
 // Each channel gets a 16-bit lane of its own, so this needs none of blend_pixel's masks.
 inline fn blend_block(a: Block, b: Block, weight: Weight) -> Block {
+  claim every k in 0..block_size { result[k] == blend_pixel(a[k], b[k], weight) }
+
   (from, to) = (channels(a), channels(b))
   var mixed: Channels = [0; 4 * block_size], block = [u32(0); block_size]
   for k in 0..4 * block_size { mixed[k] = blend_channel(from[k], to[k], weight) }
-  for k in 0..block_size { block[k] = mixed.load_le32(4 * k) }
+  for k in 0..block_size {
+    invariant every j in 0..k { block[j] == blend_pixel(a[j], b[j], weight) }
+
+    block[k] = mixed.load_le32(4 * k)
+    proof is_sum_of_channels(blend_pixel(a[k], b[k], weight))
+  }
+
   block
 }
 
+proof fn is_sum_of_channels(pixel: u32) {
+  claim pixel
+    == channel(pixel, 0)
+      + 0x100 * channel(pixel, 1)
+      + 0x1_0000 * channel(pixel, 2)
+      + 0x100_0000 * channel(pixel, 3) by bits
+}
+
 inline fn channels(block: Block) -> Channels {
+  claim every k in 0..4 * block_size { result[k] == channel(block[k / 4], k % 4) }
+
   var bytes: Channels = [0; 4 * block_size]
   for k in 0..4 * block_size { bytes[k] = u8.wrap(block[k / 4] >> (8 * (k % 4))) }
   bytes
 }
 
 inline fn blend_channel(a: u8, b: u8, weight: Weight) -> u8 {
+  claim result == weighted_sum(a, b, weight) / 256
+
   u8((u16(a) * u16(256 - weight) + u16(b) * u16(weight) + 128) >> 8)
 }
