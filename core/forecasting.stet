@@ -49,11 +49,16 @@ internal type Forecast {
   claim @buffers[0] != @buffers[1] and @buffers[1] != @buffers[2] and @buffers[0] != @buffers[2]
   claim @oldest <= @newest < @next
 
+// Whether each frame that's still to appear is finished by its debut, if it keeps to its budget.
+internal spec fn Forecast.has_safe_budgets(self) -> Bool {
+  every i in @newest + 1..max(@next, @end) { @starts[i] + @budgets[i] <= @debuts[i] }
+}
+
 internal fn Forecast.new() -> Forecast { Forecast {} }
 
 // Looks ahead from a stepper that's just refreshed and is on time. Returns false if it can't.
 internal fn Forecast.make(edit self, stepper: Stepper) -> Bool {
-  claim if result { @picture() == stepper.picture() }
+  claim if result { @picture() == stepper.picture() and @has_safe_budgets() }
 
   chain = stepper.chain
   (timetable, game) = (stepper.timetable.skipped(-chain.size), stepper.game.skipped(-chain.size))
@@ -161,6 +166,8 @@ simd fn Forecast.find_starts(
   lead: ShortOffset,
   console_free: Offset,
 ) {
+  claim every i in 1..@end { @starts[i] + @budgets[i] <= @debuts[i] }
+
   for i in 0..horizon { @game_times[i] = game_times.tick(i) }
 
   dues = @due
@@ -195,13 +202,17 @@ inline fn Forecast.start(self, position: Position) -> Start {
 
 // Returns false, and leaves the frame to the stepper, if it isn't on time.
 internal inline fn Forecast.add_frame(edit self, cost: Nanoseconds) -> Bool {
+  claim if @next != old @next { cost <= @budgets[old @next] }
+
   if cost > @budgets[@next] { return false }
   @next += 1
   true
 }
 
 internal inline fn Forecast.refresh(edit self) -> Refresh {
+  proved require @has_safe_budgets()
   claim result.picture == @picture() and @picture().follows((old self).picture())
+  claim if @newest != old @newest { @origin + @starts[@newest] + @budgets[@newest] <= result.at }
 
   at = @beat.tick(@refreshes)
   @refreshes += 1

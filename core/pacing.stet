@@ -25,6 +25,7 @@ pub type Pacer {
   pause: Int = break_even,
   patience: Int = 1,
 }
+  claim if @is_following { @forecast.has_safe_budgets() }
 
 pub fn Pacer.new(settings: Settings) -> Pacer {
   stepper = Stepper.new(settings)
@@ -130,5 +131,7 @@ pub fn Pacer.figures(self) -> Figures {
 
 // How long the game has stood still, because the console was too far behind to catch up.
 pub fn Pacer.time_lost(self) -> Int {
+  claim if @stepper.has_had_no_slow_frame() { result == 0 }
+
   @stepper.time_lost(after: if @is_following { @forecast.next - @stepper.chain.size } else { 0 })
 }

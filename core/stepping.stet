@@ -138,12 +138,14 @@ internal fn Stepper.counts(self) -> Counts {
   @chain.counts()
 }
 
+// Whether none of the frames that it was given took longer than the planned frame period.
+internal spec fn Stepper.has_had_no_slow_frame(self) -> Bool {
+  @longest_cost * @plan.frames.count <= @plan.frames.seconds * 1_000_000_000
+}
+
 // The time lost, after some more frames that are on time. They only change how it's rounded.
 internal fn Stepper.time_lost(self, after: Int) -> Int {
-  // No time is lost unless some frame took longer than the planned frame period.
-  claim if @longest_cost * @plan.frames.count <= @plan.frames.seconds * 1_000_000_000 {
-    result == 0
-  }
+  claim if @has_had_no_slow_frame() { result == 0 }
 
   @timetable.skipped(after).at - @game.skipped(after).at
 }

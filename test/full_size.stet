@@ -40,15 +40,20 @@ fn keep_up_for_a_day() {
   check(pacer.counts().made >= 5_160_456, "the console fell behind")
 }
 
+// A caller can rely on this claim, so a player can't use threads, which count as allocating.
+fn flash(edit player: Player, edit screen: [u32]) {
+  claim never allocates
+
+  _ = player.next_refresh(edit screen, (frame, edit buffer) => {
+    buffer.fill(if frame % 2 == 0 { 0 } else { 0xffff_ffff })
+    5_000_000
+  })
+}
+
 fn play_4k() {
   size = 3840 * 2160
   var player = Player.new(blending, size), screen = List.filled(size, u32(0))
-  for _ in 0..60 {
-    _ = player.next_refresh(edit screen, (frame, edit buffer) => {
-      buffer.fill(if frame % 2 == 0 { 0 } else { 0xffff_ffff })
-      5_000_000
-    })
-  }
+  for _ in 0..60 { flash(edit player, edit screen) }
 
   // Refresh 59 is 188/256 of the way from frame 57, which is white, to frame 58.
   check(screen.all(pixel => pixel == 0x4444_4444), "the last picture is wrong")
