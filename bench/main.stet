@@ -85,6 +85,17 @@ fn refreshes(all: [Settings], frames: Size, edit sum: Checksum) {
   }
 }
 
+// Asks for all the totals after every refresh.
+fn polling(all: [Settings], frames: Size, edit sum: Checksum) {
+  costs = frame_costs(frames)
+  for settings in all {
+    var pacer = Pacer.new(settings)
+    while pacer.next_refresh(start => costs.get(start.frame)) is not none {
+      sum.add_totals(pacer.counts(), pacer.figures(), pacer.time_lost())
+    }
+  }
+}
+
 // Blends a PAL NES onto two displays, while a picture of noise scrolls by two pixels a frame.
 fn play(width: Size, height: Size, seconds: Size, edit sum: Checksum) {
   var rng = random.new(2)
@@ -128,6 +139,7 @@ type Part =
   | tiny_play
   | unusual_reports
   | unusual_refreshes
+  | polling
 
 fn Part.run(self) -> Checksum {
   var sum = Checksum {}
@@ -143,6 +155,7 @@ fn Part.run(self) -> Checksum {
     :tiny_play => play(5, 2, 10_000, edit sum)
     :unusual_reports => reports(unusual_settings(), 50_000, edit sum)
     :unusual_refreshes => refreshes(unusual_settings(), 50_000, edit sum)
+    :polling => polling(usual_settings(), 50_000, edit sum)
   }
 
   sum
