@@ -56,12 +56,14 @@ pub inline fn Pacer.next_refresh<E>(edit self, draw: fn(Start) -> Nanoseconds? f
 
       start = @forecast.next_start() else return @forecast.refresh()
       if @forecast.is_used_up() {
+        hint.cold_path()
         @stop_following()
         break
       }
 
       drawn = draw(start)
       if drawn is some(cost) and @forecast.add_frame(cost) { continue }
+      hint.cold_path()
       @stop_following()
       @stepper.record_drawing(start.at, drawn)
       break
