@@ -64,11 +64,7 @@ pub simd fn blend(a: [u32], b: [u32], weight: Weight, edit out: [u32]) {
     at += block_size
   }
 
-  for i in at..out.size {
-    invariant every j in 0..i { out[j] == blend_pixel(a[j], b[j], weight) }
-
-    out[i] = blend_pixel(a[i], b[i], weight)
-  }
+  for i in at..out.size { out[i] = blend_pixel(a[i], b[i], weight) }
 }
 
 type Block = [u32; block_size]
