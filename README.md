@@ -42,19 +42,33 @@ A variable display is `Display { slowest, fastest }`. With the first two methods
 | `settings.plan()` | Returns the method and the rates, without running anything |
 | `Pacer.next_refresh(draw)` | Runs one refresh at a time, in constant memory, for your own buffers |
 | `Player.next_refresh(edit screen, draw)` | The same, but it owns the buffers, and copies or blends them to your screen |
-| `blend` and `blend_pixel`, in `retro/pacer/pixels` | Mix pixels of four 8-bit channels, two channels to a multiplication |
+| `blend` and `blend_pixel`, in `retro/pacer/pixels` | Mix pixels of four 8-bit channels, several channels to a multiplication |
 
 Times are in nanoseconds. *Delay* runs from a frame's start until it appears. *Judder* is how much the real time between two frames on screen differs from the game time between them, or how much longer it is than one turn, if that's more. A *turn* is the planned frame period or the planned refresh period, whichever is longer, rounded up. A *stutter* is judder of over 30% of a frame.
 
-On one core of a Xeon server, pacing takes about 25 ns a refresh, and blending 1920×1080 pixels takes about 1.3 ms, where copying them takes 0.8 ms.
+## Speed
+While frames are on time, their costs don't affect when they're started or shown. So the pacer works out a *forecast* of 128 frames in vector code, and only steps through each event when a frame is late or dropped. The answers are the same either way.
+
+These times are from one core of an EPYC server with AVX-512. To take your own, run `stet build bench/main.stet -o tmp/bench && tmp/bench`.
+
+| Job | For each refresh |
+|-|-|
+| `Pacer.next_refresh` | 5 ns, or 9 ns with only AVX2 |
+| The same, if you then ask for the counts, the figures and the time lost | 75 ns |
+| `run` | 8 ns and 56 bytes, and 24 bytes for each frame |
+| A blending `Player` at 256×240, with the drawing | 8 µs |
+| The same at 1920×1080 | 0.7 ms, mostly waiting for memory |
+
+A Pacer takes 7 KB, and a Player adds its three pictures. The package starts no threads.
 
 ## What's proved
-- A frame is never started in a buffer that's on screen, and a refresh only shows frames whose recorded finish time has passed.
+These are about a `Pacer`, whether or not it's following a forecast, and about blending.
+- A frame is never started in a buffer that's on screen, and a refresh only shows frames whose recorded finish time has passed. Two parts of that are checked as it runs instead, and would panic: that a forecast only shows frames that were started, and that the picture is the same, and finished, when a forecast ends.
 - A refresh never shows a frame that's older than one in the refresh before it.
 - The planned speed is within the tolerance, and is the true speed unless the method is `speed_change`.
 - No time is reported as lost unless some frame took longer than the planned frame period, whatever the settings.
-- The shown, blended, dropped and waiting frames always add up to the frames that were made.
+- The shown, blended, dropped and waiting frames always add up to the count of frames made.
 - Each channel of a blended pixel is the rounded, weighted mean of that channel alone.
 - Starting a frame, refreshing and blending don't allocate, apart from what your `draw` does.
 
-The rest is only tested, mostly by auditing whole runs of generated consoles, displays and costs. That includes that each frame's buffer, cost and finish time are recorded correctly, that a run keeps to its planned speed and its display's limits, that slow frames lose the right amount of time, that the plan's speed change is the smallest, that each frame is in the right count and none is left waiting, the figures, that every freeze is a stutter, and that `run` and `Player` pass on what the pacer decided. Rates, the tolerance and the sizes of pictures are checked at run time, and a bad one panics.
+The rest is only tested, mostly by auditing whole runs of generated consoles, displays and costs, and comparing them with a plain pacer in tests/plain.tests. That includes that forecasts give the same answers as stepping, that each frame's buffer, cost and finish time are recorded correctly, that a run keeps to its planned speed and its display's limits, that slow frames lose the right amount of time, that the plan's speed change is the smallest, that each frame is in the right count and none is left waiting, the figures, that every freeze is a stutter, and that a `Player` passes on what its pacer decided. `run` lists a forecast's frames in a loop of its own, so it's only tested that a report matches what a Pacer gives. Rates, the tolerance and the sizes of pictures are checked at run time, and a bad one panics.
