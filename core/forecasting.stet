@@ -4,7 +4,6 @@
 //
 // It only covers play in which every frame is seen, each first at a refresh of its own, and the
 // display keeps to its beat. Everything else is left to the stepper.
-import hint
 import ./buffers { BufferIndex, Chain, Mix, Picture, Source, Times, buffer_count }
 import ./measuring { Meter }
 import ./rates { Nanoseconds, Ticker }
@@ -236,7 +235,6 @@ internal fn Forecast.follow(
   edit starts: List<Start>,
   edit refreshes: List<Refresh>,
 ) {
-  hint.no_inline()
   ahead = costs[@first_frame..].first_items(@end)
   for position in @next..ahead.size {
     if ahead[position] > @budgets[position] { break }

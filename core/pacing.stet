@@ -1,6 +1,5 @@
 // The pacer that callers hold. It follows a forecast for as long as frames are on time, and
 // otherwise steps through each event. The two give the same answers.
-import hint
 import ./buffers { Counts, Picture }
 import ./forecasting { Forecast }
 import ./measuring { Figures }
@@ -56,14 +55,12 @@ pub inline fn Pacer.next_refresh<E>(edit self, draw: fn(Start) -> Nanoseconds? f
 
       start = @forecast.next_start() else return @forecast.refresh()
       if @forecast.is_used_up() {
-        hint.cold_path()
         @stop_following()
         break
       }
 
       drawn = draw(start)
       if drawn is some(cost) and @forecast.add_frame(cost) { continue }
-      hint.cold_path()
       @stop_following()
       @stepper.record_drawing(start.at, drawn)
       break
@@ -85,7 +82,6 @@ pub fn follow_forecast(
 }
 
 fn Pacer.step<E>(edit self, draw: fn(Start) -> Nanoseconds? fails E) -> Refresh? fails E {
-  hint.no_inline()
   refresh = @stepper.next_refresh(draw)
   if @pause > 0 { @pause -= 1 } else if @stepper.is_on_time() { @look_ahead() }
   refresh
@@ -95,7 +91,6 @@ fn Pacer.look_ahead(edit self) {
   claim @picture() == (old @stepper).picture()
   claim never allocates
 
-  hint.no_inline()
   @is_following = @forecast.make(@stepper)
   @pause = @patience - 1
   @patience = min(2 * @patience, max_patience)
@@ -105,7 +100,6 @@ fn Pacer.stop_following(edit self) {
   claim not @is_following and @picture() == (old @forecast).picture()
   claim never allocates
 
-  hint.no_inline()
   @stepper.catch_up(@forecast)
   @is_following = false
   if @forecast.next >= break_even { (@pause, @patience) = (0, 1) }
