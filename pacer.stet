@@ -47,16 +47,7 @@ pub fn run(settings: Settings, costs: [Nanoseconds]) -> Report {
   var pacer = Pacer.new(settings), starts = List<Start>(), refreshes = List<Refresh>()
   starts.reserve_exact(costs.size)
   refreshes.reserve_exact(likely_refreshes(pacer.plan, costs.size))
-  loop {
-    refresh = pacer.next_refresh(start => {
-      cost = try costs.get(start.frame)
-      starts.push(start)
-      cost
-    }) else break
-
-    refreshes.push(refresh)
-    pacing.follow_forecast(edit pacer, costs, edit starts, edit refreshes)
-  }
+  pacing.run_to_end(edit pacer, costs, edit starts, edit refreshes)
 
   Report {
     plan: pacer.plan,

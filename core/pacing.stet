@@ -36,11 +36,8 @@ pub fn Pacer.new(settings: Settings) -> Pacer {
 // more frames. The result is none once the last frame has had the screen to itself.
 pub inline fn Pacer.next_refresh<E>(edit self, draw: fn(Start) -> Nanoseconds? fails E) -> Refresh?
     fails E {
-  // No frame is started in a buffer that's on screen. The stepper claims the same of its own
-  // starts.
-  claim every Forecast.next_start returned found {
-    if found is some(start) { not (old self).picture().reads(start.buffer) }
-  }
+  // No frame is started in a buffer that's on screen.
+  claim before Pacer.record_drawing(_, start, _) { not (old self).picture().reads(start.buffer) }
 
   // The picture only changes at a refresh, and then only to frames that are in order.
   claim if succeeds and result is some(refresh) {
@@ -49,40 +46,78 @@ pub inline fn Pacer.next_refresh<E>(edit self, draw: fn(Start) -> Nanoseconds? f
     @picture() == (old self).picture()
   }
 
+  // This loop only saves time, by keeping the stepper's code out of the caller's loop.
   if @is_following {
     loop {
       invariant @is_following and @picture() == (old self).picture()
 
       start = @forecast.next_start() else return @forecast.refresh()
-      if @forecast.is_used_up() {
-        @stop_following()
-        break
-      }
-
-      drawn = draw(start)
-      if drawn is some(cost) and @forecast.add_frame(cost) { continue }
-      @stop_following()
-      @stepper.record_drawing(start.at, drawn)
-      break
+      if @forecast.is_used_up() { break }
+      @record_drawing(start, draw(start))
+      if not @is_following { break }
     }
   }
 
   @step(draw)
 }
 
-// Lists all the starts and refreshes that the current forecast covers, if there is one. It's only
-// for `run`, and callers outside the package would see a method.
-pub fn follow_forecast(
+fn Pacer.step<E>(edit self, draw: fn(Start) -> Nanoseconds? fails E) -> Refresh? fails E {
+  while @next_start() is some(start) {
+    invariant @picture() == (old self).picture()
+
+    @record_drawing(start, draw(start))
+  }
+
+  @refresh()
+}
+
+// Does what `run` says. It isn't a method, since callers outside the package would see that.
+pub fn run_to_end(
   edit pacer: Pacer,
   costs: [Nanoseconds],
   edit starts: List<Start>,
   edit refreshes: List<Refresh>,
 ) {
-  if pacer.is_following { pacer.forecast.follow(costs, edit starts, edit refreshes) }
+  loop {
+    while pacer.next_start() is some(start) {
+      drawn = costs.get(start.frame)
+      if drawn is not none { starts.push(start) }
+      pacer.record_drawing(start, drawn)
+    }
+
+    refresh = pacer.refresh() else return
+    refreshes.push(refresh)
+    if pacer.is_following { pacer.forecast.follow(costs, edit starts, edit refreshes) }
+  }
 }
 
-fn Pacer.step<E>(edit self, draw: fn(Start) -> Nanoseconds? fails E) -> Refresh? fails E {
-  refresh = @stepper.next_refresh(draw)
+// Returns the console's next start, unless the display refreshes first.
+internal inline fn Pacer.next_start(edit self) -> Start? {
+  if @is_following {
+    start = try @forecast.next_start()
+    if not @forecast.is_used_up() { return start }
+    @stop_following()
+  }
+
+  @stepper.next_start()
+}
+
+// Takes the cost of the frame that was just started, or none if the console has no more frames.
+internal inline fn Pacer.record_drawing(edit self, start: Start, drawn: Nanoseconds?) {
+  proved require not (@is_following and @forecast.is_used_up())
+
+  if @is_following {
+    if drawn is some(cost) and @forecast.add_frame(cost) { return }
+    @stop_following()
+  }
+
+  @stepper.record_drawing(start.at, drawn)
+}
+
+// Refreshes the display, once there's no start to come before that.
+internal inline fn Pacer.refresh(edit self) -> Refresh? {
+  if @is_following { return @forecast.refresh() }
+  refresh = if @stepper.is_over() { none } else { @stepper.refresh() }
   if @pause > 0 { @pause -= 1 } else if @stepper.is_on_time() { @look_ahead() }
   refresh
 }

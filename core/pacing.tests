@@ -12,7 +12,11 @@ fn refreshes_followed(settings: Settings, refreshes: Int) -> Int {
   var pacer = Pacer.new(settings), stepper = Stepper.new(settings), followed = 0
   for _ in 0..refreshes {
     followed += Int(pacer.is_following)
-    expected = stepper.next_refresh(start => cost_of(start.frame))
+    while stepper.next_start() is some(start) {
+      stepper.record_drawing(start.at, cost_of(start.frame))
+    }
+
+    expected = stepper.refresh()
 
     // A drawing that fails has to leave no trace.
     refresh = pacer.next_refresh(_ => fail Jammed {}) catch _ {

@@ -26,7 +26,12 @@ pub fn Player.next_refresh<E>(
 ) -> Refresh? fails E {
   require screen.size == @pixel_count()
 
-  refresh = try @pacer.next_refresh(start => draw(start.frame, edit @buffers[start.buffer]))
+  while @pacer.next_start() is some(start) {
+    drawn = draw(start.frame, edit @buffers[start.buffer])
+    @pacer.record_drawing(start, drawn)
+  }
+
+  refresh = try @pacer.refresh()
   match refresh.picture {
     :blank => screen.fill(0)
     :single(source) => screen.copy_from(@buffers[source.buffer])

@@ -66,31 +66,9 @@ internal fn Stepper.new(settings: Settings) -> Stepper {
   }
 }
 
-// This does what Pacer.next_refresh says.
-internal fn Stepper.next_refresh<E>(edit self, draw: fn(Start) -> Nanoseconds? fails E) -> Refresh?
-    fails E {
-  // No frame is started in a buffer that's on screen.
-  claim every Stepper.next_start returned found {
-    if found is some(start) { not (old self).picture().reads(start.buffer) }
-  }
-
-  // The picture only changes at a refresh, and then only to finished frames that are in order.
-  claim if succeeds and result is some(refresh) {
-    refresh.picture == @picture()
-      and refresh.picture.follows((old self).picture())
-      and @chain.is_showing_finished_frames(refresh.at)
-  } else {
-    @picture() == (old self).picture()
-  }
-
-  while @next_start() is some(start) {
-    invariant @picture() == (old self).picture()
-
-    @record_drawing(start.at, draw(start))
-  }
-
-  is_settled = @chain.size == @chain.showing and @chain.showing <= 1
-  if @has_ended and is_settled { none } else { @refresh() }
+// Whether the last frame has had the screen to itself.
+internal inline fn Stepper.is_over(self) -> Bool {
+  @has_ended and @chain.size == @chain.showing and @chain.showing <= 1
 }
 
 internal inline fn Stepper.record_drawing(edit self, started: Int, drawn: Nanoseconds?) {
@@ -152,7 +130,7 @@ internal fn Stepper.time_lost(self, after: Int) -> Int {
 
 // Returns the console's next start, unless the display refreshes first. The console wins a tie, so
 // that a frame that takes no time needs no lead.
-fn Stepper.next_start(edit self) -> Start? {
+internal fn Stepper.next_start(edit self) -> Start? {
   claim @picture() == (old self).picture()
   claim if result is some(start) { not @picture().reads(start.buffer) }
   claim never allocates
@@ -202,7 +180,9 @@ fn Stepper.refresh_time(self) -> Int {
 
 // Shows the newest frame that has arrived, or else the newest that's on screen already, and mixes
 // in the one after it if that's fading in.
-fn Stepper.refresh(edit self) -> Refresh {
+internal fn Stepper.refresh(edit self) -> Refresh {
+  claim result.picture == @picture() and result.picture.follows((old self).picture())
+  claim @chain.is_showing_finished_frames(result.at)
   claim never allocates
 
   at = @refresh_time()
