@@ -1,5 +1,5 @@
 // Chooses how to fit a console's frame rate to a display.
-import ./rates { Nanoseconds, Pace, Rate }
+import ./rates { Nanoseconds, Pace, Rate, cross_multiply, slower_is_longer }
 
 const million = 1_000_000
 
@@ -9,6 +9,33 @@ pub data Display { slowest: Rate, fastest: Rate }
     "the slowest rate can't be above the fastest"
 
 pub fn Display.fixed(rate: Rate) -> Display { Display { slowest: rate, fastest: rate } }
+
+// The limits on the time between two refreshes, rounded outward to whole nanoseconds.
+pub spec fn Display.shortest_gap(self) -> Int {
+  Pace { count: @fastest.count, seconds: @fastest.seconds }.shortest_period()
+}
+
+pub spec fn Display.longest_gap(self) -> Int {
+  Pace { count: @slowest.count, seconds: @slowest.seconds }.longest_period()
+}
+
+internal spec fn Display.allows(self, pace: Pace) -> Bool {
+  0 < @shortest_gap() <= pace.shortest_period() and pace.longest_period() <= @longest_gap()
+}
+
+spec fn Display.includes(self, pace: Pace) -> Bool {
+  @slowest.count * pace.seconds <= pace.count * @slowest.seconds
+    and pace.count * @fastest.seconds <= @fastest.count * pace.seconds
+}
+
+proof fn is_within_limits(display: Display, pace: Pace) {
+  require display.includes(pace)
+  claim display.allows(pace)
+
+  (slowest, fastest) = (display.slowest, display.fastest)
+  slower_is_longer(Pace { count: slowest.count, seconds: slowest.seconds }, pace)
+  slower_is_longer(pace, Pace { count: fastest.count, seconds: fastest.seconds })
+}
 
 pub type PartsPerMillion = Int where 0 <= it <= million
 
@@ -44,14 +71,24 @@ pub data Plan {
   waits_for_frames: Bool,
 }
 
+// A mix is never up for more than two frames, which bounds the console's wait for its buffers.
+internal spec fn Plan.suits_blending(self) -> Bool {
+  not @waits_for_frames and @refreshes.longest_period() <= 2 * @frames.shortest_period()
+}
+
 // Prefers the console's true speed, then the smallest speed change, then blending, then repeating.
 pub fn Settings.plan(self) -> Plan {
   claim is_tolerable(result.frames, @console, @tolerance)
   claim if result.method is not :speed_change { is_tolerable(result.frames, @console, 0) }
 
+  // The display can refresh at the planned pace.
+  claim @display.allows(result.refreshes)
+  claim if result.method is :blend { result.suits_blending() }
+
   fit = nearest_fit(@console, @display)
   change = speed_change(fit.frames, @console)
   if change.amount * million <= change.out_of * @tolerance {
+    proof is_within_limits(@display, fit.refreshes)
     return Plan {
       method: if change.amount == 0 { :exact } else { :speed_change },
       frames: fit.frames,
@@ -64,12 +101,35 @@ pub fn Settings.plan(self) -> Plan {
   // While a mix is on screen, only one new frame can be made. Beyond three frames to two refreshes,
   // that gets in the way so often that blending can judder more than dropping frames does.
   can_blend = @console.pace().is_at_most(@display.fastest.pace(times: 3, over: 2))
+  proof is_within_limits(@display, @display.fastest.pace())
+  proof if can_blend {
+    refresh_is_under_two_frames(@console.pace(), @display.fastest.pace())
+  }
+
   Plan {
     method: if @may_blend and can_blend { :blend } else { :repeat },
     frames: @console.pace(),
     refreshes: @display.fastest.pace(),
     waits_for_frames: false,
   }
+}
+
+proof fn refresh_is_under_two_frames(frames: Pace, refreshes: Pace) {
+  require frames.count <= frames.seconds * 1_000_000
+  require 2 * frames.count * refreshes.seconds <= 3 * refreshes.count * frames.seconds
+  claim refreshes.longest_period() <= 2 * frames.shortest_period()
+
+  period = frames.shortest_period()
+  prove period >= 1000
+  prove (period + 1) * frames.count >= frames.seconds * 1_000_000_000
+  cross_multiply(
+    period + 1,
+    frames.count,
+    frames.seconds,
+    3 * refreshes.count,
+    2 * refreshes.seconds,
+  )
+  prove 2 * period * refreshes.count >= refreshes.seconds * 1_000_000_000
 }
 
 // Whether a pace differs from the console's rate by at most that many millionths of the rate.
@@ -83,6 +143,8 @@ spec fn is_tolerable(pace: Pace, console: Rate, tolerance: Int) -> Bool {
 type Fit { frames: Pace, refreshes: Pace }
 
 fn nearest_fit(console: Rate, display: Display) -> Fit {
+  claim display.includes(result.refreshes)
+
   Display { slowest, fastest } = display
   if not console.pace().is_at_most(fastest.pace()) {
     frames = whole_times(fastest, into: console)

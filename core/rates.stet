@@ -33,11 +33,111 @@ internal fn Rate.period_rounded_down(self) -> Int {
 pub fn Pace.hertz(self) -> F64 { F64(@count) / F64(@seconds) }
 
 internal fn Pace.period_rounded_up(self) -> Int {
+  claim result == @longest_period()
+
   Int((i128(@seconds) * nanoseconds_per_second + @count - 1) / @count)
 }
 
 internal fn Pace.is_at_most(self, other: Pace) -> Bool {
   i128(@count) * other.seconds <= i128(other.count) * @seconds
+}
+
+// How long after its first tick a clock at this pace makes its nth, rounded down.
+pub spec fn Pace.tick_time(self, n: Int) -> Int {
+  opaque
+
+  (n * @seconds * 1_000_000_000).floor_div(@count)
+}
+
+// The exact period, rounded down and up.
+pub spec fn Pace.shortest_period(self) -> Int {
+  opaque
+
+  claim result >= 0
+
+  @seconds * 1_000_000_000 / @count
+}
+
+pub spec fn Pace.longest_period(self) -> Int {
+  opaque
+
+  claim @shortest_period() <= result <= @shortest_period() + 1
+
+  (@seconds * 1_000_000_000 + @count - 1) / @count
+}
+
+internal proof fn slower_is_longer(slower: Pace, faster: Pace) {
+  require slower.count * faster.seconds <= faster.count * slower.seconds
+  claim faster.shortest_period() <= slower.shortest_period()
+  claim faster.longest_period() <= slower.longest_period()
+
+  (short, long) = (faster.shortest_period(), slower.longest_period())
+  prove short * faster.count <= faster.seconds * 1_000_000_000
+  cross_multiply(short, slower.count, slower.seconds, faster.count, faster.seconds)
+  prove short * slower.count <= slower.seconds * 1_000_000_000
+  prove long * slower.count >= slower.seconds * 1_000_000_000
+  cross_multiply(long, slower.count, slower.seconds, faster.count, faster.seconds)
+  prove long * faster.count >= faster.seconds * 1_000_000_000
+}
+
+// Compares a period with those of two paces, of which a / b is no faster than c / d.
+internal proof fn cross_multiply(period: Int, a: Int, b: Int, c: Int, d: Int) {
+  require period >= 0 and a > 0 and b > 0 and c > 0 and d > 0 and a * d <= c * b
+  claim if period * c <= d * 1_000_000_000 { period * a <= b * 1_000_000_000 }
+  claim if period * a >= b * 1_000_000_000 { period * c >= d * 1_000_000_000 }
+
+  prove period * a * d <= period * c * b
+}
+
+internal proof fn ticks_are_a_period_apart(pace: Pace, n: Int) {
+  claim pace.shortest_period() <= pace.tick_time(n + 1) - pace.tick_time(n) <= pace.longest_period()
+}
+
+internal proof fn ticks_are_in_order(pace: Pace, m: Int, n: Int) {
+  claim if m <= n { pace.tick_time(m) <= pace.tick_time(n) }
+  claim if m < n {
+    pace.tick_time(m) + pace.shortest_period() <= pace.tick_time(n)
+  }
+
+  ticks_are_a_period_apart(pace, m)
+}
+
+// The exact clock that a ticker or a ruler stands for. It has made `ticks` ticks since `first`.
+internal spec data ExactClock { pace: Pace, first: Int, ticks: Int }
+
+internal spec fn ExactClock.time(self, ahead: Int) -> Int {
+  @first + @pace.tick_time(@ticks + ahead)
+}
+
+internal spec fn ExactClock.after(self, ticks: Int) -> ExactClock {
+  ExactClock { ..self, ticks: @ticks + ticks }
+}
+
+// Whether these are the parts of a nanosecond in the clock's period and in its time.
+internal spec fn ExactClock.has_fractions(self, fraction: Int, carry: Int) -> Bool {
+  opaque
+
+  nanoseconds = @pace.seconds * 1_000_000_000
+  nanoseconds == @pace.shortest_period() * @pace.count + fraction
+    and @ticks * nanoseconds == @pace.tick_time(@ticks) * @pace.count + carry
+}
+
+// Adding the fractions up gives any other tick exactly.
+internal proof fn fractions_add_up(clock: ExactClock, fraction: Int, carry: Int, ticks: Int) {
+  require clock.has_fractions(fraction, carry)
+
+  spec sum = carry + ticks * fraction
+
+  claim clock.time(ticks)
+    == clock.time(0) + ticks * clock.pace.shortest_period() + sum.floor_div(clock.pace.count)
+  claim clock.after(ticks).has_fractions(fraction, sum.floor_mod(clock.pace.count))
+
+  (count, nanoseconds) = (clock.pace.count, clock.pace.seconds * 1_000_000_000)
+  whole = clock.pace.tick_time(clock.ticks) + ticks * clock.pace.shortest_period()
+  unfold clock.has_fractions(fraction, carry)
+  prove (clock.ticks + ticks) * nanoseconds == whole * count + sum
+  prove (whole * count + sum).floor_div(count) == whole + sum.floor_div(count)
+  unfold clock.pace.tick_time(clock.ticks + ticks)
 }
 
 type Remainder = Int where 0 <= it < 1 << 52
@@ -50,9 +150,14 @@ internal type Ticker {
   pub readonly fraction: Remainder,
   pub readonly denominator: Term,
   pub readonly carry: Remainder,
+  pub readonly exact: ProofOnly<ExactClock>,
 } where fraction < denominator and carry < denominator
+  claim @at == @exact.time(0) and @period == @exact.pace.shortest_period()
+  claim @denominator == @exact.pace.count and @exact.has_fractions(@fraction, @carry)
 
 internal fn Ticker.new(pace: Pace, first_tick: Int) -> Ticker {
+  claim result.exact == ExactClock { pace, first: first_tick, ticks: 0 } and result.at == first_tick
+
   nanoseconds = i128(pace.seconds) * nanoseconds_per_second
   Ticker {
     at: first_tick,
@@ -60,6 +165,7 @@ internal fn Ticker.new(pace: Pace, first_tick: Int) -> Ticker {
     fraction: Int(nanoseconds % pace.count),
     denominator: pace.count,
     carry: 0,
+    exact: proof_only(ExactClock { pace, first: first_tick, ticks: 0 }),
   }
 }
 
@@ -68,6 +174,12 @@ internal fn Ticker.tick(edit self) {
   claim @at * @denominator + @carry
     == old @at * @denominator + old @carry + @period * @denominator + @fraction
 
+  claim @exact == (old @exact).after(1)
+  claim @period <= @at - old @at <= @exact.pace.longest_period()
+
+  proof fractions_add_up(@exact, @fraction, @carry, 1)
+  proof ticks_are_a_period_apart(@exact.pace, @exact.ticks)
+  @exact = proof_only(@exact.after(1))
   sum = @carry + @fraction
   overflows = sum >= @denominator
   @at += @period + Int(overflows)
@@ -79,12 +191,18 @@ internal fn Ticker.skip(edit self, ticks: Int) {
   claim @at * @denominator + @carry
     == old @at * @denominator + old @carry + ticks * (@period * @denominator + @fraction)
 
+  claim @exact == (old @exact).after(ticks)
+
+  proof fractions_add_up(@exact, @fraction, @carry, ticks)
+  @exact = proof_only(@exact.after(ticks))
   sum = @carry + ticks * @fraction
   @at += ticks * @period + sum.floor_div(@denominator)
   @carry = sum.floor_mod(@denominator)
 }
 
 internal fn Ticker.skipped(take self, ticks: Int) -> Ticker {
+  claim result.exact == @exact.after(ticks)
+
   @skip(ticks)
   self
 }

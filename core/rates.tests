@@ -32,12 +32,17 @@ test "paces are compared by value" {
   expect game_boy.pace().is_at_most(sixty) and not sixty.is_at_most(game_boy.pace())
 }
 
+// A ticker has no `==`, because of its proof-only field. These are all its other fields.
+fn state(ticker: Ticker) -> [Int; 5] {
+  [ticker.at, ticker.period, ticker.fraction, ticker.denominator, ticker.carry]
+}
+
 test "skipping is the same as ticking, and can be undone" (rate: Rate, ticks: u8) {
   first = Ticker.new(rate.pace(), 7)
   var ticked = copy first, skipped = copy first
   for _ in 0..ticks { ticked.tick() }
   skipped.skip(ticks)
-  expect skipped == ticked
+  expect state(skipped) == state(ticked)
   skipped.skip(-Int(ticks))
-  expect skipped == first
+  expect state(skipped) == state(first)
 }
