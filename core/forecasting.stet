@@ -1,56 +1,26 @@
-// While frames are on time, what they cost makes no difference to when they're started or shown. A
-// forecast works those times out for many frames at once, in vector code, along with the most that
-// each may cost. Following it then takes a few comparisons for each refresh.
-//
-// It only covers play in which every frame is seen, each first at a refresh of its own, and the
-// display keeps to its beat. Everything else is left to the stepper.
-import ./buffers { BufferIndex, Chain, Mix, Picture, Source, Times, buffer_count }
+// Follows a schedule, which takes a few comparisons for each refresh.
+import ./buffers { Chain, Mix, Picture, buffer_count }
 import ./measuring { Meter }
-import ./rates { Nanoseconds, Ticker }
-import ./rulers { Offset, Period, Ruler, ShortOffset, TickIndex, tick_count }
+import ./rates { Nanoseconds }
+import ./rulers { TickIndex }
+import ./scheduling { Position, Schedule }
 import ./stepping { Refresh, Start, Stepper }
 
-internal const horizon = 128
-
-// Frames are numbered from the oldest that was in a buffer when the forecast was made.
-internal type Position = Int where 0 <= it < horizon
-
-// Its offsets are counted from its first refresh, which is at `origin`.
 internal type Forecast {
-  origin: Int = 0,
-  first_frame: Int = 0,
-  // Frames take these in rotation.
-  buffers: [BufferIndex; buffer_count] = [0, 1, 2],
-  beat: Ruler = Ruler.zero(),
-  due: Ruler = Ruler.zero(),
-  game_origin: Int = 0,
-
-  starts: [Offset; horizon] = [0; horizon],
-  budgets: [Int; horizon] = [0; horizon],
-  // The first refresh that shows each frame, and its weight there, which is 0 for a clean cut.
-  debuts: [Offset; horizon] = [0; horizon],
-  weights: [u8; horizon] = [0; horizon],
-  // The refresh at which each frame takes over, so that the one before it gives up its buffer.
-  takeovers: [Offset; horizon] = [0; horizon],
-  // When a clean cut would give each frame the same light.
-  appearances: [Offset; horizon] = [0; horizon],
-  game_times: [Offset; horizon] = [0; horizon],
-
-  // The first frame that's left to the stepper.
-  end: Position = 0,
-
+  pub readonly schedule: Schedule = Schedule.new(),
   // How far it has been followed: the next frame to start, and the frames that are on screen.
   pub readonly next: Position = 1,
   oldest: Position = 0,
   newest: Position = 0,
   pub readonly refreshes: TickIndex = 0,
 }
-  claim @buffers[0] != @buffers[1] and @buffers[1] != @buffers[2] and @buffers[0] != @buffers[2]
   claim @oldest <= @newest < @next
 
 // Whether each frame that's still to appear is finished by its debut, if it keeps to its budget.
 internal spec fn Forecast.has_safe_budgets(self) -> Bool {
-  every i in @newest + 1..max(@next, @end) { @starts[i] + @budgets[i] <= @debuts[i] }
+  every i in @newest + 1..max(@next, @schedule.end) {
+    @schedule.starts[i] + @schedule.budgets[i] <= @schedule.debuts[i]
+  }
 }
 
 internal fn Forecast.new() -> Forecast { Forecast {} }
@@ -59,151 +29,29 @@ internal fn Forecast.new() -> Forecast { Forecast {} }
 internal fn Forecast.make(edit self, stepper: Stepper) -> Bool {
   claim if result { @picture() == stepper.picture() and @has_safe_budgets() }
 
-  chain = stepper.chain
-  (timetable, game) = (stepper.timetable.skipped(-chain.size), stepper.game.skipped(-chain.size))
-
-  // These differ if a frame was dropped, or time was lost, since the oldest one was started.
-  first = chain.times(0)
-  if first.game_time != game.at or first.due != timetable.at + stepper.lead { return false }
-
-  (@origin, @game_origin) = (stepper.display.beat.at, game.at)
-  @beat = Ruler.new(stepper.display.beat, @origin) else return false
-  @due = Ruler.new(timetable, @origin - stepper.lead) else return false
-  game_times = Ruler.new(game, @game_origin) else return false
-  lead = ShortOffset.of(stepper.lead) else return false
-  fade = Period(stepper.fade)
-
-  // A frame is first seen once it has faded in by a 256th.
-  onset = Period(fade.ceil_div(256))
-  if @origin + @due.tick(chain.showing) + onset <= stepper.now { return false }
-  guess = BeatGuess.new(@due, @beat, onset) else return false
-
-  @first_frame = chain.made - chain.size
-  @buffers = chain.buffers()
-  (@oldest, @newest, @next, @refreshes) = (0, chain.showing - 1, chain.size, 0)
-
-  @find_debuts(guess, onset, fade)
-
-  now = Offset(stepper.now - @origin)
-  (@debuts[0], @takeovers[0]) = (now - 1, now)
-  if chain.picture() is :mix(mix) {
-    (@debuts[1], @takeovers[1], @weights[1]) = (now, 0, mix.weight)
-  }
-
-  @find_starts(game_times, lead, Offset(max(stepper.console_free - @origin, now)))
-
-  // The frames that are already waiting have to be on time too.
-  for i in chain.showing..chain.size {
-    times = chain.times(i)
-    if times.ready > @origin + @debuts[i] { return false }
-  }
-
-  for i in 0..chain.size {
-    times = chain.times(i)
-    @starts[i] = Offset.of(times.started - @origin) else return false
-    @budgets[i] = times.ready - times.started
-  }
-
-  not @is_used_up() and @picture() == stepper.picture()
+  if not @schedule.make(stepper) { return false }
+  (@oldest, @newest, @next, @refreshes) = (0, stepper.chain.showing - 1, stepper.chain.size, 0)
+  @picture() == stepper.picture()
 }
 
-// Which beat is nearest to the moment when each frame could first be seen, in 65,536ths. It only
-// has to be right within half a beat, since the exact times then choose between that beat and the
-// next.
-type BeatGuess {
-  first: Int where -(1 << 30) <= it <= 2 * max_step,
-  step: Int where 0 <= it <= max_step,
-}
-
-const max_step = (tick_count / (horizon + 3)) << 16
-
-fn BeatGuess.new(due: Ruler, beat: Ruler, onset: Period) -> BeatGuess? {
-  // Measuring over many ticks takes in the fractions of their periods.
-  many = tick_count - 1
-  beats = beat.tick(many)
-  step = ((due.tick(many) - due.tick(0)) << 16) / beats
-  first = ((due.tick(0) + onset) << 16) / beat.period + (1 << 15)
-  if step > max_step or not -(1 << 30) <= first <= 2 * max_step { return none }
-  BeatGuess { first, step }
-}
-
-inline fn BeatGuess.nearest(self, position: Position) -> TickIndex {
-  max(@first + position * @step, 0) >> 16
-}
-
-simd fn Forecast.find_debuts(edit self, guess: BeatGuess, onset: Period, fade: Period) {
-  (beat, dues) = (@beat, @due)
-  if fade == 0 {
-    for i in 0..horizon {
-      nearest = guess.nearest(i)
-      debut = beat.tick(nearest + Int(beat.tick(nearest) < dues.tick(i)))
-      (@debuts[i], @takeovers[i], @appearances[i]) = (debut, debut, debut)
-    }
-
-    return
-  }
-
-  for i in 0..horizon {
-    (due, nearest) = (dues.tick(i), guess.nearest(i))
-    refresh = nearest + Int(beat.tick(nearest) < due + onset)
-    debut = beat.tick(refresh)
-    is_mixed = debut - due < fade
-    @debuts[i] = debut
-    @takeovers[i] = beat.tick(refresh + Int(is_mixed))
-
-    // Vectors can only divide floats. These numbers are small enough for that to be exact.
-    faded = if is_mixed { debut - due } else { 0 }
-    weight = (F64(faded * 256) / F64(fade)).to_int_clamped(0, 255)
-    @weights[i] = u8(weight)
-    @appearances[i] = if is_mixed { debut + beat.period * (256 - weight) / 256 } else { debut }
-  }
-}
-
-simd fn Forecast.find_starts(
-  edit self,
-  game_times: Ruler,
-  lead: ShortOffset,
-  console_free: Offset,
-) {
-  claim every i in 1..@end { @starts[i] + @budgets[i] <= @debuts[i] }
-
-  for i in 0..horizon { @game_times[i] = game_times.tick(i) }
-
-  dues = @due
-  @starts[1] = Offset(dues.tick(1) - lead)
-  for i in 2..horizon { @starts[i] = max(dues.tick(i) - lead, @takeovers[i - 2]) }
-  @starts[@next] = max(@starts[@next], console_free)
-
-  // A frame is on time if it isn't slow, is ready for its debut, and doesn't hold up the next one.
-  var end: Position = horizon - 1
-  for i in 1..horizon - 1 {
-    @budgets[i] = min(min(@debuts[i], @starts[i + 1]) - @starts[i], dues.period)
-    end = min(end, if @debuts[i] > @debuts[i - 1] { horizon - 1 } else { i })
-  }
-
-  @end = end
-}
-
-internal inline fn Forecast.is_used_up(self) -> Bool { @next >= @end }
+internal inline fn Forecast.is_used_up(self) -> Bool { @next >= @schedule.end }
 
 // Returns the console's next start, unless the display refreshes first.
 internal inline fn Forecast.next_start(self) -> Start? {
   claim if result is some(start) { not @picture().reads(start.buffer) }
 
-  if @starts[@next] > @beat.tick(@refreshes) or @next - @oldest >= buffer_count { return none }
-  @start(@next)
-}
+  if @schedule.starts[@next] > @schedule.beat.tick(@refreshes) or @next - @oldest >= buffer_count {
+    return none
+  }
 
-inline fn Forecast.start(self, position: Position) -> Start {
-  source = @source(position)
-  Start { at: @origin + @starts[position], frame: source.frame, buffer: source.buffer }
+  @schedule.start(@next)
 }
 
 // Returns false, and leaves the frame to the stepper, if it isn't on time.
 internal inline fn Forecast.add_frame(edit self, cost: Nanoseconds) -> Bool {
-  claim if @next != old @next { cost <= @budgets[old @next] }
+  claim if @next != old @next { cost <= @schedule.budgets[old @next] }
 
-  if cost > @budgets[@next] { return false }
+  if cost > @schedule.budgets[@next] { return false }
   @next += 1
   true
 }
@@ -211,20 +59,22 @@ internal inline fn Forecast.add_frame(edit self, cost: Nanoseconds) -> Bool {
 internal inline fn Forecast.refresh(edit self) -> Refresh {
   proved require @has_safe_budgets()
   claim result.picture == @picture() and @picture().follows((old self).picture())
-  claim if @newest != old @newest { @origin + @starts[@newest] + @budgets[@newest] <= result.at }
+  claim if @newest != old @newest {
+    @schedule.origin + @schedule.starts[@newest] + @schedule.budgets[@newest] <= result.at
+  }
 
-  at = @beat.tick(@refreshes)
+  at = @schedule.beat.tick(@refreshes)
   @refreshes += 1
   @oldest = @newest
-  if @debuts[@newest + 1] <= at { @debut(@newest + 1) }
-  Refresh { at: @origin + at, picture: @picture() }
+  if @schedule.debuts[@newest + 1] <= at { @debut(@newest + 1) }
+  Refresh { at: @schedule.origin + at, picture: @picture() }
 }
 
 inline fn Forecast.debut(edit self, position: Position) {
   require position < @next
 
   @newest = position
-  @oldest = if @weights[position] == 0 { position } else { position - 1 }
+  @oldest = if @schedule.weights[position] == 0 { position } else { position - 1 }
 }
 
 // Follows the forecast for as long as these costs, of a whole run's frames, are on time. Since
@@ -235,22 +85,30 @@ internal fn Forecast.follow(
   edit starts: List<Start>,
   edit refreshes: List<Refresh>,
 ) {
-  ahead = costs[@first_frame..].first_items(@end)
+  ahead = costs[@schedule.first_frame..].first_items(@schedule.end)
   for position in @next..ahead.size {
-    if ahead[position] > @budgets[position] { break }
-    starts.push(@start(position))
+    if ahead[position] > @schedule.budgets[position] { break }
+    starts.push(@schedule.start(position))
     @next = position + 1
   }
 
   // The next frame can't start until the one that's two before it has had its debut.
-  var tick = @refreshes, older = @source(@newest)
+  var tick = @refreshes, older = @schedule.source(@newest)
   for position in @newest + 1..@next - 1 {
-    while @beat.tick(tick) < @debuts[position] {
-      refreshes.push(Refresh { at: @origin + @beat.tick(tick), picture: :single(older) })
+    while @schedule.beat.tick(tick) < @schedule.debuts[position] {
+      refreshes.push(Refresh {
+        at: @schedule.origin + @schedule.beat.tick(tick),
+        picture: :single(older),
+      })
+
       tick += 1
     }
 
-    (at, newer, weight) = (@origin + @debuts[position], @source(position), @weights[position])
+    (at, newer, weight) = (
+      @schedule.origin + @schedule.debuts[position],
+      @schedule.source(position),
+      @schedule.weights[position],
+    )
     if weight == 0 {
       refreshes.push(Refresh { at, picture: :single(newer) })
     } else {
@@ -266,55 +124,37 @@ internal fn Forecast.follow(
 }
 
 internal inline fn Forecast.picture(self) -> Picture {
-  if @oldest == @newest { return :single(@source(@newest)) }
-  :mix(Mix { older: @source(@oldest), newer: @source(@newest), weight: @weights[@newest] })
-}
-
-inline fn Forecast.source(self, position: Position) -> Source {
-  Source { frame: @first_frame + position, buffer: @buffers[position % buffer_count] }
-}
-
-// A frame's cost isn't kept, so it's taken to have used all of its budget.
-internal fn Forecast.times(self, position: Position) -> Times {
-  started = @origin + @starts[position]
-  Times {
-    started,
-    ready: started + @budgets[position],
-    due: @origin + @due.tick(position),
-    game_time: @game_origin + @game_times[position],
-  }
+  if @oldest == @newest { return :single(@schedule.source(@newest)) }
+  :mix(Mix {
+    older: @schedule.source(@oldest),
+    newer: @schedule.source(@newest),
+    weight: @schedule.weights[@newest],
+  })
 }
 
 // Brings the chain that this was made from up to date.
 internal fn Forecast.update_chain(self, edit chain: Chain) {
   var shown = 0, was_alone = chain.was_oldest_alone()
   if @oldest > 0 {
-    shown = Int(was_alone) + @count_alone(1, @oldest)
-    was_alone = @oldest == @newest or @is_ever_alone(@oldest)
+    shown = Int(was_alone) + @schedule.count_alone(1, @oldest)
+    was_alone = @oldest == @newest or @schedule.is_ever_alone(@oldest)
   }
 
   chain.skip(shown, @oldest - shown)
-  for position in @oldest..@next { chain.add(@times(position)) }
+  for position in @oldest..@next { chain.add(@schedule.times(position)) }
   if was_alone { chain.show(0, 0) }
-  if @oldest != @newest { chain.show(0, @weights[@newest]) }
-}
-
-// Whether a frame has the screen to itself before the next one's debut.
-inline fn Forecast.is_ever_alone(self, position: Position) -> Bool {
-  @takeovers[position] < @debuts[position + 1]
-}
-
-simd fn Forecast.count_alone(self, from: Position, to: Position) -> Int {
-  var count = 0
-  for i in from..to { count += Int(@is_ever_alone(i)) }
-  count
+  if @oldest != @newest { chain.show(0, @schedule.weights[@newest]) }
 }
 
 // Records the frames that have appeared, from a position on.
 internal fn Forecast.measure(self, from: Position, edit meter: Meter) {
   if from > @newest { return }
-  meter.record_appearance(@times(from), @origin + @appearances[from])
+  meter.record_appearance(@schedule.times(from), @schedule.origin + @schedule.appearances[from])
 
   to = @newest + 1
-  meter.record_following(@starts[from..to], @appearances[from..to], @game_times[from..to])
+  meter.record_following(
+    @schedule.starts[from..to],
+    @schedule.appearances[from..to],
+    @schedule.game_times[from..to],
+  )
 }

@@ -92,7 +92,7 @@ internal fn Stepper.catch_up(edit self, forecast: Forecast) {
   @game.skip(new_frames)
   if forecast.refreshes > 0 { @now = @display.record_beats(forecast.refreshes) }
 
-  latest = forecast.times(forecast.next - 1)
+  latest = forecast.schedule.times(forecast.next - 1)
   @now = max(@now, latest.started)
   @console_free = latest.ready
 

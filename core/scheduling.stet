@@ -1,0 +1,200 @@
+// While frames are on time, what they cost makes no difference to when they're started or shown. A
+// schedule has those times for many frames, along with the most that each may cost. They're worked
+// out all at once, in vector code.
+//
+// It only covers play in which every frame is seen, each first at a refresh of its own, and the
+// display keeps to its beat. Everything else is left to the stepper.
+import ./buffers { BufferIndex, Source, Times, buffer_count }
+import ./rulers { Offset, Period, Ruler, ShortOffset, TickIndex, tick_count }
+import ./stepping { Start, Stepper }
+
+internal const horizon = 128
+
+// Frames are numbered from the oldest that was in a buffer when the schedule was made.
+internal type Position = Int where 0 <= it < horizon
+
+// Its offsets are counted from its first refresh, which is at `origin`.
+internal type Schedule {
+  pub readonly origin: Int = 0,
+  pub readonly first_frame: Int = 0,
+  // Frames take these in rotation.
+  pub readonly buffers: [BufferIndex; buffer_count] = [0, 1, 2],
+  pub readonly beat: Ruler = Ruler.zero(),
+  pub readonly due: Ruler = Ruler.zero(),
+  pub readonly game_origin: Int = 0,
+
+  pub readonly starts: [Offset; horizon] = [0; horizon],
+  pub readonly budgets: [Int; horizon] = [0; horizon],
+  // The first refresh that shows each frame, and its weight there, which is 0 for a clean cut.
+  pub readonly debuts: [Offset; horizon] = [0; horizon],
+  pub readonly weights: [u8; horizon] = [0; horizon],
+  // The refresh at which each frame takes over, so that the one before it gives up its buffer.
+  pub readonly takeovers: [Offset; horizon] = [0; horizon],
+  // When a clean cut would give each frame the same light.
+  pub readonly appearances: [Offset; horizon] = [0; horizon],
+  pub readonly game_times: [Offset; horizon] = [0; horizon],
+
+  // The first frame that's left to the stepper.
+  pub readonly end: Position = 0,
+}
+  claim @buffers[0] != @buffers[1] and @buffers[1] != @buffers[2] and @buffers[0] != @buffers[2]
+
+internal fn Schedule.new() -> Schedule { Schedule {} }
+
+// Looks ahead from a stepper that's just refreshed and is on time. Returns false if it can't.
+internal fn Schedule.make(edit self, stepper: Stepper) -> Bool {
+  chain = stepper.chain
+  (timetable, game) = (stepper.timetable.skipped(-chain.size), stepper.game.skipped(-chain.size))
+
+  // These differ if a frame was dropped, or time was lost, since the oldest one was started.
+  first = chain.times(0)
+  if first.game_time != game.at or first.due != timetable.at + stepper.lead { return false }
+
+  (@origin, @game_origin) = (stepper.display.beat.at, game.at)
+  @beat = Ruler.new(stepper.display.beat, @origin) else return false
+  @due = Ruler.new(timetable, @origin - stepper.lead) else return false
+  game_times = Ruler.new(game, @game_origin) else return false
+  lead = ShortOffset.of(stepper.lead) else return false
+  fade = Period(stepper.fade)
+
+  // A frame is first seen once it has faded in by a 256th.
+  onset = Period(fade.ceil_div(256))
+  if @origin + @due.tick(chain.showing) + onset <= stepper.now { return false }
+  guess = BeatGuess.new(@due, @beat, onset) else return false
+
+  @first_frame = chain.made - chain.size
+  @buffers = chain.buffers()
+
+  @find_debuts(guess, onset, fade)
+
+  now = Offset(stepper.now - @origin)
+  (@debuts[0], @takeovers[0]) = (now - 1, now)
+  if chain.picture() is :mix(mix) {
+    (@debuts[1], @takeovers[1], @weights[1]) = (now, 0, mix.weight)
+  }
+
+  @find_starts(game_times, lead, chain.size, Offset(max(stepper.console_free - @origin, now)))
+
+  // The frames that are already waiting have to be on time too.
+  for i in chain.showing..chain.size {
+    times = chain.times(i)
+    if times.ready > @origin + @debuts[i] { return false }
+  }
+
+  for i in 0..chain.size {
+    times = chain.times(i)
+    @starts[i] = Offset.of(times.started - @origin) else return false
+    @budgets[i] = times.ready - times.started
+  }
+
+  chain.size < @end
+}
+
+// Which beat is nearest to the moment when each frame could first be seen, in 65,536ths. It only
+// has to be right within half a beat, since the exact times then choose between that beat and the
+// next.
+type BeatGuess {
+  first: Int where -(1 << 30) <= it <= 2 * max_step,
+  step: Int where 0 <= it <= max_step,
+}
+
+const max_step = (tick_count / (horizon + 3)) << 16
+
+fn BeatGuess.new(due: Ruler, beat: Ruler, onset: Period) -> BeatGuess? {
+  // Measuring over many ticks takes in the fractions of their periods.
+  many = tick_count - 1
+  beats = beat.tick(many)
+  step = ((due.tick(many) - due.tick(0)) << 16) / beats
+  first = ((due.tick(0) + onset) << 16) / beat.period + (1 << 15)
+  if step > max_step or not -(1 << 30) <= first <= 2 * max_step { return none }
+  BeatGuess { first, step }
+}
+
+inline fn BeatGuess.nearest(self, position: Position) -> TickIndex {
+  max(@first + position * @step, 0) >> 16
+}
+
+simd fn Schedule.find_debuts(edit self, guess: BeatGuess, onset: Period, fade: Period) {
+  (beat, dues) = (@beat, @due)
+  if fade == 0 {
+    for i in 0..horizon {
+      nearest = guess.nearest(i)
+      debut = beat.tick(nearest + Int(beat.tick(nearest) < dues.tick(i)))
+      (@debuts[i], @takeovers[i], @appearances[i]) = (debut, debut, debut)
+    }
+
+    return
+  }
+
+  for i in 0..horizon {
+    (due, nearest) = (dues.tick(i), guess.nearest(i))
+    refresh = nearest + Int(beat.tick(nearest) < due + onset)
+    debut = beat.tick(refresh)
+    is_mixed = debut - due < fade
+    @debuts[i] = debut
+    @takeovers[i] = beat.tick(refresh + Int(is_mixed))
+
+    // Vectors can only divide floats. These numbers are small enough for that to be exact.
+    faded = if is_mixed { debut - due } else { 0 }
+    weight = (F64(faded * 256) / F64(fade)).to_int_clamped(0, 255)
+    @weights[i] = u8(weight)
+    @appearances[i] = if is_mixed { debut + beat.period * (256 - weight) / 256 } else { debut }
+  }
+}
+
+simd fn Schedule.find_starts(
+  edit self,
+  game_times: Ruler,
+  lead: ShortOffset,
+  next: Position,
+  console_free: Offset,
+) {
+  claim every i in 1..@end { @starts[i] + @budgets[i] <= @debuts[i] }
+
+  for i in 0..horizon { @game_times[i] = game_times.tick(i) }
+
+  dues = @due
+  @starts[1] = Offset(dues.tick(1) - lead)
+  for i in 2..horizon { @starts[i] = max(dues.tick(i) - lead, @takeovers[i - 2]) }
+  @starts[next] = max(@starts[next], console_free)
+
+  // A frame is on time if it isn't slow, is ready for its debut, and doesn't hold up the next one.
+  var end: Position = horizon - 1
+  for i in 1..horizon - 1 {
+    @budgets[i] = min(min(@debuts[i], @starts[i + 1]) - @starts[i], dues.period)
+    end = min(end, if @debuts[i] > @debuts[i - 1] { horizon - 1 } else { i })
+  }
+
+  @end = end
+}
+
+internal inline fn Schedule.source(self, position: Position) -> Source {
+  Source { frame: @first_frame + position, buffer: @buffers[position % buffer_count] }
+}
+
+internal inline fn Schedule.start(self, position: Position) -> Start {
+  source = @source(position)
+  Start { at: @origin + @starts[position], frame: source.frame, buffer: source.buffer }
+}
+
+// A frame's cost isn't kept, so it's taken to have used all of its budget.
+internal fn Schedule.times(self, position: Position) -> Times {
+  started = @origin + @starts[position]
+  Times {
+    started,
+    ready: started + @budgets[position],
+    due: @origin + @due.tick(position),
+    game_time: @game_origin + @game_times[position],
+  }
+}
+
+// Whether a frame has the screen to itself before the next one's debut.
+internal inline fn Schedule.is_ever_alone(self, position: Position) -> Bool {
+  @takeovers[position] < @debuts[position + 1]
+}
+
+internal simd fn Schedule.count_alone(self, from: Position, to: Position) -> Int {
+  var count = 0
+  for i in from..to { count += Int(@is_ever_alone(i)) }
+  count
+}
