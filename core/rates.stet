@@ -102,6 +102,20 @@ internal proof fn ticks_are_in_order(pace: Pace, m: Int, n: Int) {
   ticks_are_a_period_apart(pace, m)
 }
 
+internal proof fn ticks_span_periods(pace: Pace, from: Int, count: Int) {
+  spec span = pace.tick_time(from + count) - pace.tick_time(from)
+
+  require count >= 0
+  decreases count
+
+  claim count * pace.shortest_period() <= span <= count * (pace.shortest_period() + 1)
+
+  if count > 0 {
+    ticks_span_periods(pace, from, count - 1)
+    ticks_are_a_period_apart(pace, from + count - 1)
+  }
+}
+
 // The exact clock that a ticker or a ruler stands for. It has made `ticks` ticks since `first`.
 internal spec data ExactClock { pace: Pace, first: Int, ticks: Int }
 

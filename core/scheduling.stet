@@ -5,7 +5,8 @@
 // It only covers play in which every frame is seen, each first at a refresh of its own, and the
 // display keeps to its beat. Everything else is left to the stepper.
 import ./buffers { BufferIndex, Source, Times, buffer_count }
-import ./rulers { Offset, Period, Ruler, ShortOffset, TickIndex, tick_count }
+import ./guessing { BeatGuess }
+import ./rulers { Offset, Period, Ruler, ShortOffset }
 import ./stepping { Start, Stepper }
 
 internal const horizon = 128
@@ -90,53 +91,28 @@ internal fn Schedule.make(edit self, stepper: Stepper) -> Bool {
   chain.size < @end
 }
 
-// Which beat is nearest to the moment when each frame could first be seen, in 65,536ths. It only
-// has to be right within half a beat, since the exact times then choose between that beat and the
-// next.
-type BeatGuess {
-  first: Int where -(1 << 30) <= it <= 2 * max_step,
-  step: Int where 0 <= it <= max_step,
-}
-
-const max_step = (tick_count / (horizon + 3)) << 16
-
-fn BeatGuess.new(due: Ruler, beat: Ruler, onset: Period) -> BeatGuess? {
-  // Measuring over many ticks takes in the fractions of their periods.
-  many = tick_count - 1
-  beats = beat.tick(many)
-  step = ((due.tick(many) - due.tick(0)) << 16) / beats
-  first = ((due.tick(0) + onset) << 16) / beat.period + (1 << 15)
-  if step > max_step or not -(1 << 30) <= first <= 2 * max_step { return none }
-  BeatGuess { first, step }
-}
-
-inline fn BeatGuess.nearest(self, position: Position) -> TickIndex {
-  max(@first + position * @step, 0) >> 16
-}
-
 simd fn Schedule.find_debuts(edit self, guess: BeatGuess, onset: Period, fade: Period) {
   (beat, dues) = (@beat, @due)
   if fade == 0 {
     for i in 0..horizon {
-      nearest = guess.nearest(i)
-      debut = beat.tick(nearest + Int(beat.tick(nearest) < dues.tick(i)))
-      (@debuts[i], @takeovers[i], @appearances[i]) = (debut, debut, debut)
+      debut = beat.tick(guess.first_beat(beat, i, dues.tick(i)))
+      (@debuts[i], @takeovers[i], @appearances[i], @weights[i]) = (debut, debut, debut, 0)
     }
 
     return
   }
 
   for i in 0..horizon {
-    (due, nearest) = (dues.tick(i), guess.nearest(i))
-    refresh = nearest + Int(beat.tick(nearest) < due + onset)
+    due = dues.tick(i)
+    refresh = guess.first_beat(beat, i, due + onset)
     debut = beat.tick(refresh)
     is_mixed = debut - due < fade
     @debuts[i] = debut
     @takeovers[i] = beat.tick(refresh + Int(is_mixed))
 
     // Vectors can only divide floats. These numbers are small enough for that to be exact.
-    faded = if is_mixed { debut - due } else { 0 }
-    weight = (F64(faded * 256) / F64(fade)).to_int_clamped(0, 255)
+    share = (F64((debut - due) * 256) / F64(fade)).to_int_clamped(1, 255)
+    weight = if is_mixed { share } else { 0 }
     @weights[i] = u8(weight)
     @appearances[i] = if is_mixed { debut + beat.period * (256 - weight) / 256 } else { debut }
   }
