@@ -1,0 +1,82 @@
+// All that a pacer has done so far, for proofs alone. It only takes the steps that its ledger
+// allows, and any run of those keeps the rules.
+import ./buffers { BufferIndex }
+import ./ledgers { Drawing, Ledger }
+import ./rules
+import ./stepping { Refresh, Start }
+
+pub spec data History {
+  starts: List<Start> = [],
+  costs: List<Int> = [],
+  refreshes: List<Refresh> = [],
+  ledger: Ledger,
+}
+
+internal spec fn History.new() -> History {
+  claim result.is_lawful()
+
+  History { ledger: Ledger {} }
+}
+
+internal spec fn History.with_loan(self, buffer: BufferIndex) -> History {
+  claim if @is_lawful() and not @ledger.picture.reads(buffer) { result.is_lawful() }
+
+  History { ..self, ledger: @ledger.with_loan(buffer) }
+}
+
+internal spec fn History.with_frame(self, start: Start, cost: Int) -> History {
+  claim if @is_lawful() and @ledger.may_start(start) { result.is_lawful() }
+
+  History {
+    ..self,
+    starts: @starts + [start],
+    costs: @costs + [cost],
+    ledger: @ledger.with_frame(start, cost),
+  }
+}
+
+internal spec fn History.with_refresh(self, refresh: Refresh) -> History {
+  claim if @is_lawful() and @ledger.may_refresh(refresh) { result.is_lawful() }
+
+  History { ..self, refreshes: @refreshes + [refresh], ledger: @ledger.with_refresh(refresh) }
+}
+
+internal spec fn History.is_lawful(self) -> Bool {
+  opaque
+
+  claim if result {
+    @keeps_rules() and @ledger.made == @starts.size == @costs.size
+  }
+
+  @keeps_rules() and @is_summed_up()
+}
+
+pub spec fn History.keeps_rules(self) -> Bool {
+  rules.makes_frames_in_turn(@starts, @costs)
+    and rules.shows_finished_frames(@starts, @costs, @refreshes)
+    and rules.never_writes_to_screen(@starts, @refreshes)
+    and rules.shows_frames_in_order(@refreshes)
+}
+
+spec fn History.is_summed_up(self) -> Bool {
+  (made, count) = (@starts.size, @refreshes.size)
+  @ledger.made == made == @costs.size
+    and (if made > 0 {
+      @ledger.console_free == @starts[made - 1].at + @costs[made - 1]
+    })
+    and @ledger.picture == (if count == 0 { :blank } else { @refreshes[count - 1].picture })
+    and (if count > 0 { @ledger.refreshed_at == @refreshes[count - 1].at })
+    and (every refresh in @refreshes { refresh.at <= @ledger.refreshed_at })
+    and @is_held_rightly(0)
+    and @is_held_rightly(1)
+    and @is_held_rightly(2)
+}
+
+// A buffer holds the last frame that was made in it, if it holds any.
+spec fn History.is_held_rightly(self, buffer: BufferIndex) -> Bool {
+  Drawing { frame, finished } = @ledger.held[buffer] else return true
+  0 <= frame < min(@starts.size, @costs.size)
+    and @starts[frame].buffer == buffer
+    and @starts[frame].at + @costs[frame] == finished
+    and every start in @starts { start.buffer != buffer or start.frame <= frame }
+}

@@ -1,0 +1,55 @@
+// Sums up what a pacer has done, for proofs alone, and says which start or refresh may come next.
+// It knows nothing of how they're chosen.
+import ./buffers { BufferIndex, Picture, Source, buffer_count }
+import ./stepping { Refresh, Start }
+
+internal spec data Drawing { frame: Int, finished: Int }
+
+internal spec data Ledger {
+  made: Int = 0,
+  // The frame that's in each buffer. Lending a buffer spoils that, even if no frame comes of it.
+  held: [Drawing?; buffer_count] = [none, none, none],
+  console_free: Int = 0,
+  picture: Picture = :blank,
+  refreshed_at: Int = 0,
+}
+
+internal spec fn Ledger.may_start(self, start: Start) -> Bool {
+  start.frame == @made
+    and not @picture.reads(start.buffer)
+    and max(@console_free, @refreshed_at) <= start.at
+}
+
+internal spec fn Ledger.may_refresh(self, refresh: Refresh) -> Bool {
+  @may_show(refresh.picture.oldest(), refresh.at)
+    and @may_show(refresh.picture.newest(), refresh.at)
+    and refresh.picture.follows(@picture)
+    and @refreshed_at <= refresh.at
+}
+
+internal spec fn Ledger.may_show(self, shown: Source?, at: Int) -> Bool {
+  if shown is some(source) { @holds(source.frame, source.buffer, at) }
+}
+
+// Whether a frame is still in a buffer, and is finished by some time.
+internal spec fn Ledger.holds(self, frame: Int, buffer: BufferIndex, at: Int) -> Bool {
+  @held[buffer] is some(drawing) and drawing.frame == frame and drawing.finished <= at
+}
+
+// `draw` is about to be lent this buffer.
+internal spec fn Ledger.with_loan(self, buffer: BufferIndex) -> Ledger {
+  var held = @held
+  held[buffer] = none
+  Ledger { ..self, held }
+}
+
+// `draw` was given this start, and returned this cost.
+internal spec fn Ledger.with_frame(self, start: Start, cost: Int) -> Ledger {
+  var held = @held
+  held[start.buffer] = Drawing { frame: start.frame, finished: start.at + cost }
+  Ledger { ..self, made: @made + 1, held, console_free: start.at + cost }
+}
+
+internal spec fn Ledger.with_refresh(self, refresh: Refresh) -> Ledger {
+  Ledger { ..self, picture: refresh.picture, refreshed_at: refresh.at }
+}
