@@ -1,5 +1,6 @@
 // Keeps track of which frame is in each of the three buffers, which are on screen, and what became
 // of every frame. It doesn't decide when anything happens.
+import ./ledgers { Ledger }
 
 pub const buffer_count = 3
 
@@ -52,12 +53,12 @@ pub data Counts { made: Int, shown: Int, blended: Int, dropped: Int, waiting: In
 // `game_time` is how much time has passed in the game.
 internal data Times { started: Int, ready: Int, due: Int, game_time: Int }
 
-type Slot { source: Source, times: Times, was_alone: Bool }
+internal data Slot { source: Source, times: Times, was_alone: Bool }
 
 // The first `size` slots hold frames, oldest first, and the first `showing` of those are on screen.
 // The other slots only name the buffers that are free.
 internal type Chain {
-  slots: [Slot; buffer_count],
+  pub readonly slots: [Slot; buffer_count],
   pub readonly size: Int = 0,
   pub readonly showing: Int = 0,
   weight: u8 = 0,
@@ -114,6 +115,14 @@ internal fn Chain.was_oldest_alone(self) -> Bool { @slots[0].was_alone }
 
 internal spec fn Chain.is_showing_finished_frames(self, at: Int) -> Bool {
   every position in 0..@showing { @slots[position].times.ready <= at }
+}
+
+// Whether its frames are really in the buffers that it says, and are finished when it says.
+internal spec fn Chain.matches(self, ledger: Ledger) -> Bool {
+  @made == ledger.made and @picture() == ledger.picture and every position in 0..@size {
+    Slot { source, times, .. } = @slots[position]
+    ledger.holds(source.frame, source.buffer, times.ready)
+  }
 }
 
 // The number and the buffer that the next frame will have.

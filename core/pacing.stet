@@ -111,7 +111,7 @@ internal inline fn Pacer.record_drawing(edit self, start: Start, drawn: Nanoseco
     @stop_following()
   }
 
-  @stepper.record_drawing(start.at, drawn)
+  @stepper.record_drawing(start, drawn)
 }
 
 // Refreshes the display, once there's no start to come before that.

@@ -13,7 +13,7 @@ fn refreshes_followed(settings: Settings, refreshes: Int) -> Int {
   for _ in 0..refreshes {
     followed += Int(pacer.is_following)
     while stepper.next_start() is some(start) {
-      stepper.record_drawing(start.at, cost_of(start.frame))
+      stepper.record_drawing(start, cost_of(start.frame))
     }
 
     expected = stepper.refresh()

@@ -3,6 +3,7 @@
 // rules of pacing.
 import ./buffers { BufferIndex, Chain, Counts, Picture, Times, buffer_count }
 import ./forecasting { Forecast }
+import ./history { History }
 import ./measuring { Figures, Meter }
 import ./planning { Plan, Settings }
 import ./rates { Nanoseconds, Ticker }
@@ -36,12 +37,32 @@ internal type Stepper {
   has_ended: Bool = false,
   // The longest that any frame has taken to make.
   longest_cost: ProofOnly<Int> = proof_only(0),
+  pub readonly history: ProofOnly<History>,
 }
   claim @now <= @display.latest and @chain.is_showing_finished_frames(@now)
   claim @timetable.period == @plan.frames.seconds * 1_000_000_000 / @plan.frames.count
   claim if @longest_cost <= @timetable.period { @timetable == @game and not @was_slow }
 
+// Whether it has kept the rules so far, and its state is true to what it has done.
+internal spec fn Stepper.is_sound(self) -> Bool {
+  ledger = @history.ledger
+  @history.is_lawful()
+    and @chain.matches(ledger)
+    and ledger.console_free <= @console_free
+    and ledger.refreshed_at <= @now
+}
+
+// Whether it's ready for the cost of the frame that has this start.
+internal spec fn Stepper.awaits(self, start: Start) -> Bool {
+  @chain.size < buffer_count
+    and start.frame == @chain.made
+    and start.buffer == @chain.slots[@chain.size].source.buffer
+    and max(@console_free, @now) <= start.at <= @display.latest
+}
+
 internal fn Stepper.new(settings: Settings) -> Stepper {
+  claim result.is_sound() and result.history == History.new()
+
   plan = settings.plan()
   timetable = Ticker.new(plan.frames, 0)
   lead: Nanoseconds = settings.lead else timetable.period
@@ -63,6 +84,7 @@ internal fn Stepper.new(settings: Settings) -> Stepper {
     game: timetable,
     display,
     meter: Meter.new(timetable.period, turn),
+    history: proof_only(History.new()),
   }
 }
 
@@ -71,10 +93,10 @@ internal inline fn Stepper.is_over(self) -> Bool {
   @has_ended and @chain.size == @chain.showing and @chain.showing <= 1
 }
 
-internal inline fn Stepper.record_drawing(edit self, started: Int, drawn: Nanoseconds?) {
-  require @now <= started <= @display.latest
+internal inline fn Stepper.record_drawing(edit self, start: Start, drawn: Nanoseconds?) {
+  require @now <= start.at <= @display.latest
 
-  if drawn is some(cost) { @add_frame(started, cost) } else { @has_ended = true }
+  if drawn is some(cost) { @add_frame(start, cost) } else { @has_ended = true }
 }
 
 // Whether it's worth trying a forecast from here.
@@ -133,6 +155,13 @@ internal fn Stepper.time_lost(self, after: Int) -> Int {
 internal fn Stepper.next_start(edit self) -> Start? {
   claim @picture() == (old self).picture()
   claim if result is some(start) { not @picture().reads(start.buffer) }
+  claim if (old self).is_sound() { @is_sound() }
+  claim if result is some(start) {
+    @awaits(start) and @history == (old @history).with_loan(start.buffer)
+  } else {
+    @history == old @history
+  }
+
   claim never allocates
 
   at = max(@timetable.at, max(@console_free, @now))
@@ -146,11 +175,14 @@ internal fn Stepper.next_start(edit self) -> Start? {
   }
 
   source = @chain.next_source()
+  @history = proof_only(@history.with_loan(source.buffer))
   Start { at, frame: source.frame, buffer: source.buffer }
 }
 
-fn Stepper.add_frame(edit self, started: Int, cost: Nanoseconds) {
-  proved require @now <= started <= @display.latest
+fn Stepper.add_frame(edit self, start: Start, cost: Nanoseconds) {
+  proved require @now <= start.at <= @display.latest
+  claim if (old self).is_sound() and (old self).awaits(start) { @is_sound() }
+  claim @history == (old @history).with_frame(start, cost)
   claim never allocates
 
   // Time is only lost if the frame before this one was slow, and ended beyond the limit. A mix can
@@ -158,14 +190,15 @@ fn Stepper.add_frame(edit self, started: Int, cost: Nanoseconds) {
   lateness = @console_free - @next_due()
   if @was_slow and i128(lateness) > i128(@max_catch_up) * @timetable.period {
     // Skipping whole ticks keeps the timetable in step with the display.
-    while @next_due() < started { @timetable.tick() }
+    while @next_due() < start.at { @timetable.tick() }
   }
 
-  @now = started
-  @console_free = started + cost
+  @history = proof_only(@history.with_frame(start, cost))
+  @now = start.at
+  @console_free = start.at + cost
   @was_slow = cost > @timetable.period
   @longest_cost = proof_only(max(@longest_cost, cost))
-  @chain.add(Times { started, ready: @console_free, due: @next_due(), game_time: @game.at })
+  @chain.add(Times { started: @now, ready: @console_free, due: @next_due(), game_time: @game.at })
   @timetable.tick()
   @game.tick()
 }
@@ -183,6 +216,8 @@ fn Stepper.refresh_time(self) -> Int {
 internal fn Stepper.refresh(edit self) -> Refresh {
   claim result.picture == @picture() and result.picture.follows((old self).picture())
   claim @chain.is_showing_finished_frames(result.at)
+  claim if (old self).is_sound() { @is_sound() }
+  claim @history == (old @history).with_refresh(result)
   claim never allocates
 
   at = @refresh_time()
@@ -197,7 +232,9 @@ internal fn Stepper.refresh(edit self) -> Refresh {
     @chain.show(position, weight)
   }
 
-  Refresh { at: @now, picture: @chain.picture() }
+  refresh = Refresh { at: @now, picture: @chain.picture() }
+  @history = proof_only(@history.with_refresh(refresh))
+  refresh
 }
 
 fn Stepper.measure_new_frames(edit self, position: Int, weight: u8) {
