@@ -125,6 +125,13 @@ internal spec fn Chain.matches(self, ledger: Ledger) -> Bool {
   }
 }
 
+// Whether it still has the latest frame, and that's finished at this time.
+internal spec fn Chain.ends_at(self, finished: Int) -> Bool {
+  if @size == 0 { return @made == 0 }
+  Slot { source, times, .. } = @slots[@size - 1]
+  source.frame == @made - 1 and times.started <= times.ready == finished
+}
+
 // The number and the buffer that the next frame will have.
 internal fn Chain.next_source(self) -> Source {
   require @size < buffer_count

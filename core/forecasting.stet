@@ -7,7 +7,7 @@ import ./scheduling { Position, Schedule }
 import ./stepping { Refresh, Start, Stepper }
 
 internal type Forecast {
-  pub readonly schedule: Schedule = Schedule.new(),
+  pub readonly schedule: Schedule,
   // How far it has been followed: the next frame to start, and the frames that are on screen.
   pub readonly next: Position = 1,
   oldest: Position = 0,
@@ -23,7 +23,9 @@ internal spec fn Forecast.has_safe_budgets(self) -> Bool {
   }
 }
 
-internal fn Forecast.new() -> Forecast { Forecast {} }
+internal fn Forecast.new(stepper: Stepper) -> Forecast {
+  Forecast { schedule: Schedule.new(stepper) }
+}
 
 // Looks ahead from a stepper that's just refreshed and is on time. Returns false if it can't.
 internal fn Forecast.make(edit self, stepper: Stepper) -> Bool {

@@ -1,5 +1,5 @@
 // Finds the first beat at which each of a schedule's frames could be seen, without dividing.
-import ./rates { ExactClock, ticks_span_periods }
+import ./rates { ExactClock, reaches_moment, ticks_span_periods }
 import ./rulers { Period, Ruler, TickIndex, tick_count }
 import ./scheduling { Position, horizon }
 
@@ -63,14 +63,16 @@ internal inline fn BeatGuess.first_beat(self, beat: Ruler, position: Position, m
   spec is_suited = brackets(beat.exact, @nearest(position), moment)
 
   claim 0 <= result < tick_count - 1
-  claim if is_suited { is_first_beat(beat.exact, result, moment) }
+  claim if is_suited { result == beat.exact.ticks_until(moment) }
 
   nearest = @nearest(position)
-  nearest + Int(beat.tick(nearest) < moment)
-}
+  proof {
+    reaches_moment(beat.exact, moment, nearest - 1)
+    reaches_moment(beat.exact, moment, nearest)
+    reaches_moment(beat.exact, moment, nearest + 1)
+  }
 
-internal spec fn is_first_beat(beat: ExactClock, tick: Int, moment: Int) -> Bool {
-  0 <= tick and (tick == 0 or beat.time(tick - 1) < moment) and moment <= beat.time(tick)
+  nearest + Int(beat.tick(nearest) < moment)
 }
 
 proof fn stays_near(first: Int, step: Int, beat: Int, moment: Int, period: Int, i: Int) {

@@ -17,7 +17,7 @@ pub type Pacer {
   pub readonly plan: Plan,
   // While a forecast is followed, the stepper stays where that was made.
   stepper: Stepper,
-  forecast: Forecast = Forecast.new(),
+  forecast: Forecast,
   is_following: Bool = false,
   // The refreshes until the next forecast. That pause doubles each time that one isn't worth
   // making.
@@ -28,7 +28,7 @@ pub type Pacer {
 
 pub fn Pacer.new(settings: Settings) -> Pacer {
   stepper = Stepper.new(settings)
-  Pacer { plan: stepper.plan, stepper }
+  Pacer { plan: stepper.plan, forecast: Forecast.new(stepper), stepper }
 }
 
 // Runs up to the display's next refresh, and returns it. `draw` is called for each frame that
@@ -62,6 +62,13 @@ pub inline fn Pacer.next_refresh<E>(edit self, draw: fn(Start) -> Nanoseconds? f
 }
 
 fn Pacer.step<E>(edit self, draw: fn(Start) -> Nanoseconds? fails E) -> Refresh? fails E {
+  claim before Pacer.record_drawing(_, start, _) { not (old self).picture().reads(start.buffer) }
+  claim if succeeds and result is some(refresh) {
+    refresh.picture == @picture() and refresh.picture.follows((old self).picture())
+  } else {
+    @picture() == (old self).picture()
+  }
+
   while @next_start() is some(start) {
     invariant @picture() == (old self).picture()
 

@@ -127,6 +127,32 @@ internal spec fn ExactClock.after(self, ticks: Int) -> ExactClock {
   ExactClock { ..self, ticks: @ticks + ticks }
 }
 
+// The same clock, with its times counted from `origin`.
+internal spec fn ExactClock.since(self, origin: Int) -> ExactClock {
+  ExactClock { ..self, first: @first - origin }
+}
+
+// How many more ticks it takes to reach a moment.
+internal spec fn ExactClock.ticks_until(self, moment: Int) -> Int {
+  opaque
+
+  claim result >= 0
+
+  max(((moment - @first) * @pace.count).ceil_div(@pace.seconds * 1_000_000_000) - @ticks, 0)
+}
+
+internal proof fn reaches_moment(clock: ExactClock, moment: Int, ticks: Int) {
+  claim if ticks >= 0 {
+    (moment <= clock.time(ticks)) == (clock.ticks_until(moment) <= ticks)
+  }
+
+  unfold clock.ticks_until(moment)
+  unfold clock.pace.tick_time(clock.ticks + ticks)
+  prove (moment <= clock.time(ticks))
+    == ((moment - clock.first) * clock.pace.count
+      <= (clock.ticks + ticks) * clock.pace.seconds * 1_000_000_000)
+}
+
 // Whether these are the parts of a nanosecond in the clock's period and in its time.
 internal spec fn ExactClock.has_fractions(self, fraction: Int, carry: Int) -> Bool {
   opaque

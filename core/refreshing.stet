@@ -13,8 +13,12 @@ internal type Refresher {
   pub readonly earliest: Int,
   pub readonly latest: Int,
 }
+  claim 0 < @shortest_gap <= @beat.period and @beat.exact.pace.longest_period() <= @longest_gap
+  claim if @waits_for_frames { @earliest <= @latest } else { @earliest == @beat.at == @latest }
 
 internal fn Refresher.new(display: Display, plan: Plan, first_refresh: Int) -> Refresher {
+  proved require display.allows(plan.refreshes)
+
   Refresher {
     beat: Ticker.new(plan.refreshes, first_refresh),
     waits_for_frames: plan.waits_for_frames,
@@ -41,15 +45,32 @@ internal fn Refresher.can_keep_beat(self) -> Bool { @earliest <= @beat.at <= @la
 // Records a number of refreshes that were all on the beat, and returns the time of the last.
 internal fn Refresher.record_beats(edit self, count: Int) -> Int {
   require count >= 1
+  claim result == (old @beat).exact.time(count - 1)
+    and @beat.exact == (old @beat).exact.after(count)
+  claim @can_keep_beat()
 
   @beat.skip(count - 1)
   at = @beat.at
+  (@earliest, @latest) = (at, at)
   @record_refresh(at)
   at
 }
 
 internal fn Refresher.record_refresh(edit self, at: Int) {
-  while @beat.at <= at { @beat.tick() }
+  claim at < @beat.at and @beat.exact.pace == (old @beat).exact.pace
+  claim if at == old @beat.at {
+    @beat.exact == (old @beat).exact.after(1) and @can_keep_beat()
+  }
+
+  while @beat.at <= at {
+    invariant @beat.exact.pace == (old @beat).exact.pace
+    invariant if at == old @beat.at and @beat.exact != (old @beat).exact {
+      @beat.exact == (old @beat).exact.after(1) and @shortest_gap <= @beat.at - at <= @longest_gap
+    }
+
+    @beat.tick()
+  }
+
   if @waits_for_frames {
     @earliest = at + @shortest_gap
     @latest = at + @longest_gap

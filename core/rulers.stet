@@ -44,7 +44,7 @@ internal fn Ruler.zero() -> Ruler {
 }
 
 internal fn Ruler.new(ticker: Ticker, origin: Int) -> Ruler? {
-  spec exact = ExactClock { ..ticker.exact, first: ticker.exact.first - origin }
+  spec exact = ticker.exact.since(origin)
 
   claim if result is some(ruler) { ruler.exact == exact }
 

@@ -37,19 +37,94 @@ internal type Schedule {
 
   // The first frame that's left to the stepper.
   pub readonly end: Position = 0,
+  // What it was made from.
+  pub readonly stepper: ProofOnly<Stepper>,
 }
   claim @buffers[0] != @buffers[1] and @buffers[1] != @buffers[2] and @buffers[0] != @buffers[2]
 
-internal fn Schedule.new() -> Schedule { Schedule {} }
+// Whether its tables carry on from its stepper, and agree with each other.
+internal spec fn Schedule.is_sound(self) -> Bool {
+  opaque
+
+  claim if result { @continues_stepper() }
+
+  chain = @stepper.chain
+  @continues_stepper()
+    and (every i in chain.showing..horizon { @has_debut(i) })
+    and (every i in chain.size..horizon { @has_start(i) })
+    and (every i in chain.size..@end { @has_budget(i) })
+    and every i in 1..@end { @debuts[i - 1] < @debuts[i] }
+}
+
+internal spec fn Schedule.continues_stepper(self) -> Bool {
+  (chain, beat) = (@stepper.chain, @stepper.display.beat)
+  @stepper.is_on_time()
+    and @stepper.has_just_refreshed()
+    and @origin == beat.at
+    and @beat.exact == beat.exact.since(@origin)
+    and @due.exact == @stepper.timetable.exact.after(-chain.size).since(@origin - @stepper.lead)
+    and chain.size < @end
+    and chain.made == @first_frame + chain.size
+    and @buffers == chain.buffers()
+    and (every i in 0..chain.size { @has_times(i, chain.slots[i].times) })
+    and chain.slots[0].source.frame == @first_frame
+    and (every i in chain.showing..chain.size { @finish(i) <= @debuts[i] })
+    and @origin + @takeovers[0] == @stepper.now < @origin + @onset(chain.showing)
+    and if chain.picture() is :mix(mix) { @takeovers[1] == 0 and @weights[1] == mix.weight }
+}
+
+internal spec fn Schedule.has_times(self, i: Position, times: Times) -> Bool {
+  times.started == @origin + @starts[i] and times.ready == @origin + @finish(i)
+}
+
+// A frame's debut is at the first beat that could show it. If that's a mix, it takes over at the
+// next.
+internal spec fn Schedule.has_debut(self, i: Position) -> Bool {
+  is_mixed = @weights[i] > 0
+  @debuts[i] == @beat.exact.time(@debut_beat(i))
+    and @takeovers[i] == @beat.exact.time(@debut_beat(i) + Int(is_mixed))
+}
+
+// A frame starts by the timetable, once it has a buffer and the console is free.
+internal spec fn Schedule.has_start(self, i: Position) -> Bool {
+  var start = @due.exact.time(i) - @stepper.lead
+  if i >= 2 { start = max(start, @takeovers[i - 2]) }
+  if i == @stepper.chain.size {
+    start = max(start, max(@stepper.console_free, @stepper.now) - @origin)
+  }
+
+  @starts[i] == start
+}
+
+internal spec fn Schedule.has_budget(self, i: Position) -> Bool {
+  i + 1 < horizon and @finish(i) <= min(@debuts[i], @starts[i + 1]) and @budgets[i] <= @due.period
+}
+
+// When a frame could first be seen.
+internal spec fn Schedule.onset(self, i: Int) -> Int {
+  @due.exact.time(i) + @stepper.fade.ceil_div(256)
+}
+
+internal spec fn Schedule.debut_beat(self, i: Int) -> Int { @beat.exact.ticks_until(@onset(i)) }
+
+// When a frame is finished, if it uses all of its budget.
+internal spec fn Schedule.finish(self, i: Position) -> Int { @starts[i] + @budgets[i] }
+
+internal fn Schedule.new(stepper: Stepper) -> Schedule { Schedule { stepper: proof_only(stepper) } }
 
 // Looks ahead from a stepper that's just refreshed and is on time. Returns false if it can't.
 internal fn Schedule.make(edit self, stepper: Stepper) -> Bool {
+  claim if result { identical(@stepper, stepper) }
+  claim if result and stepper.is_on_time() and stepper.has_just_refreshed() { @is_sound() }
+
+  @stepper = proof_only(stepper)
   chain = stepper.chain
   (timetable, game) = (stepper.timetable.skipped(-chain.size), stepper.game.skipped(-chain.size))
 
   // These differ if a frame was dropped, or time was lost, since the oldest one was started.
-  first = chain.times(0)
-  if first.game_time != game.at or first.due != timetable.at + stepper.lead { return false }
+  @first_frame = chain.made - chain.size
+  if chain.slots[0].source.frame != @first_frame { return false }
+  if chain.times(0).due != timetable.at + stepper.lead { return false }
 
   (@origin, @game_origin) = (stepper.display.beat.at, game.at)
   @beat = Ruler.new(stepper.display.beat, @origin) else return false
@@ -63,7 +138,6 @@ internal fn Schedule.make(edit self, stepper: Stepper) -> Bool {
   if @origin + @due.tick(chain.showing) + onset <= stepper.now { return false }
   guess = BeatGuess.new(@due, @beat, onset) else return false
 
-  @first_frame = chain.made - chain.size
   @buffers = chain.buffers()
 
   @find_debuts(guess, onset, fade)
@@ -92,6 +166,10 @@ internal fn Schedule.make(edit self, stepper: Stepper) -> Bool {
 }
 
 simd fn Schedule.find_debuts(edit self, guess: BeatGuess, onset: Period, fade: Period) {
+  proved require guess.suits(@due.exact, @beat.exact, onset)
+  proved require fade == @stepper.fade and onset == fade.ceil_div(256)
+  claim every i in 0..horizon { @has_debut(i) }
+
   (beat, dues) = (@beat, @due)
   if fade == 0 {
     for i in 0..horizon {
@@ -125,7 +203,10 @@ simd fn Schedule.find_starts(
   next: Position,
   console_free: Offset,
 ) {
-  claim every i in 1..@end { @starts[i] + @budgets[i] <= @debuts[i] }
+  proved require lead == @stepper.lead and next == @stepper.chain.size and next > 0
+  proved require console_free == max(@stepper.console_free, @stepper.now) - @origin
+  claim every i in next..horizon { @has_start(i) }
+  claim every i in 1..@end { @has_budget(i) and @debuts[i - 1] < @debuts[i] }
 
   for i in 0..horizon { @game_times[i] = game_times.tick(i) }
 

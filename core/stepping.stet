@@ -48,6 +48,7 @@ internal spec fn Stepper.is_sound(self) -> Bool {
   ledger = @history.ledger
   @history.is_lawful()
     and @chain.matches(ledger)
+    and @chain.ends_at(@console_free)
     and ledger.console_free <= @console_free
     and ledger.refreshed_at <= @now
 }
@@ -102,6 +103,10 @@ internal inline fn Stepper.record_drawing(edit self, start: Start, drawn: Nanose
 // Whether it's worth trying a forecast from here.
 internal fn Stepper.is_on_time(self) -> Bool {
   not @has_ended and not @was_slow and @chain.showing > 0 and @display.can_keep_beat()
+}
+
+internal spec fn Stepper.has_just_refreshed(self) -> Bool {
+  @history.ledger.refreshed_at == @now < @display.beat.at
 }
 
 // Takes all the steps that a forecast has been followed for, since it was made from this stepper.
@@ -217,7 +222,7 @@ internal fn Stepper.refresh(edit self) -> Refresh {
   claim result.picture == @picture() and result.picture.follows((old self).picture())
   claim @chain.is_showing_finished_frames(result.at)
   claim if (old self).is_sound() { @is_sound() }
-  claim @history == (old @history).with_refresh(result)
+  claim @history == (old @history).with_refresh(result) and @has_just_refreshed()
   claim never allocates
 
   at = @refresh_time()
