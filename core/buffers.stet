@@ -71,6 +71,7 @@ internal type Chain {
   claim are_distinct(@slots)
   claim are_in_order(@slots, @size, @made)
   claim @shown + @blended + @dropped + @size == @made
+  claim if @showing == 2 { @weight > 0 }
 
 spec fn are_distinct(slots: [Slot; buffer_count]) -> Bool {
   (a, b, c) = (slots[0].source.buffer, slots[1].source.buffer, slots[2].source.buffer)

@@ -110,6 +110,20 @@ internal spec fn Schedule.debut_beat(self, i: Int) -> Int { @beat.exact.ticks_un
 // When a frame is finished, if it uses all of its budget.
 internal spec fn Schedule.finish(self, i: Position) -> Int { @starts[i] + @budgets[i] }
 
+internal spec fn Schedule.buffer(self, i: Int) -> BufferIndex {
+  @buffers[i.floor_mod(buffer_count)]
+}
+
+internal spec fn Schedule.has_source(self, i: Int, source: Source) -> Bool {
+  source.frame == @first_frame + i and source.buffer == @buffer(i)
+}
+
+internal spec fn Schedule.starts_with(self, i: Position, start: Start) -> Bool {
+  start.frame == @first_frame + i
+    and start.buffer == @buffer(i)
+    and start.at == @origin + @starts[i]
+}
+
 internal fn Schedule.new(stepper: Stepper) -> Schedule { Schedule { stepper: proof_only(stepper) } }
 
 // Looks ahead from a stepper that's just refreshed and is on time. Returns false if it can't.

@@ -41,6 +41,7 @@ internal type Stepper {
 }
   claim @now <= @display.latest and @chain.is_showing_finished_frames(@now)
   claim @timetable.period == @plan.frames.seconds * 1_000_000_000 / @plan.frames.count
+  claim 0 <= @fade <= @timetable.period
   claim if @longest_cost <= @timetable.period { @timetable == @game and not @was_slow }
 
 // Whether it has kept the rules so far, and its state is true to what it has done.
