@@ -8,7 +8,11 @@ import ./core/pacing
 import ./core/planning
 import ./core/playing
 import ./core/rates
+import ./core/rules
 import ./core/stepping
+import ./core/history
+
+pub type History = history.History
 
 pub type Nanoseconds = rates.Nanoseconds
 pub type Rate = rates.Rate
@@ -44,6 +48,13 @@ pub data Report {
 // Paces one frame for each of the `costs`, which say how long the frames take to make. The run ends
 // once the last frame has the screen to itself.
 pub fn run(settings: Settings, costs: [Nanoseconds]) -> Report {
+  spec made = costs[..result.starts.size]
+
+  claim result.starts.size <= costs.size and rules.makes_frames_in_turn(result.starts, made)
+  claim rules.shows_finished_frames(result.starts, made, result.refreshes)
+  claim rules.never_writes_to_screen(result.starts, result.refreshes)
+  claim rules.shows_frames_in_order(result.refreshes)
+
   var pacer = Pacer.new(settings), starts = List<Start>(), refreshes = List<Refresh>()
   starts.reserve_exact(costs.size)
   refreshes.reserve_exact(likely_refreshes(pacer.plan, costs.size))

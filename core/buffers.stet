@@ -120,10 +120,13 @@ internal spec fn Chain.is_showing_finished_frames(self, at: Int) -> Bool {
 
 // Whether its frames are really in the buffers that it says, and are finished when it says.
 internal spec fn Chain.matches(self, ledger: Ledger) -> Bool {
-  @made == ledger.made and @picture() == ledger.picture and every position in 0..@size {
-    Slot { source, times, .. } = @slots[position]
-    ledger.holds(source.frame, source.buffer, times.ready)
-  }
+  @made == ledger.made
+    and @picture() == ledger.picture
+    and (if @showing == 1 { @slots[0].was_alone })
+    and every position in 0..@size {
+      Slot { source, times, .. } = @slots[position]
+      ledger.holds(source.frame, source.buffer, times.ready)
+    }
 }
 
 // Whether it still has the latest frame, and that's finished at this time.
@@ -175,6 +178,11 @@ internal fn Chain.show(edit self, position: Int, weight: u8) {
 // Empties the chain, as if a number of frames, from its oldest on, had each been on screen in turn
 // and left. Any later ones are forgotten, and have to be added again.
 internal fn Chain.skip(edit self, shown: Size, blended: Size) {
+  claim @size == 0 and @made == old @made - old @size + shown + blended
+  claim every i in 0..buffer_count {
+    @slots[i] == (old @slots)[(i + shown + blended) % buffer_count]
+  }
+
   @made += shown + blended - @size
   @shown += shown
   @blended += blended

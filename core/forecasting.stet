@@ -1,7 +1,11 @@
 // Follows a schedule, which takes a few comparisons for each refresh.
 import ./buffers { Chain, Mix, Picture, buffer_count }
+import ./history { History }
 import ./measuring { Meter }
+import ./progress { Progress, loan_is_harmless, refresh_is_allowed }
+import ./progress { start_is_allowed, starts_from_stepper }
 import ./rates { Nanoseconds }
+import ./replaying { Listing, Replay }
 import ./rulers { TickIndex }
 import ./scheduling { Position, Schedule }
 import ./stepping { Refresh, Start, Stepper }
@@ -13,68 +17,97 @@ internal type Forecast {
   oldest: Position = 0,
   newest: Position = 0,
   pub readonly refreshes: TickIndex = 0,
+  pub readonly history: ProofOnly<History>,
 }
-  claim @oldest <= @newest < @next
 
-// Whether each frame that's still to appear is finished by its debut, if it keeps to its budget.
-internal spec fn Forecast.has_safe_budgets(self) -> Bool {
-  every i in @newest + 1..max(@next, @schedule.end) {
-    @schedule.starts[i] + @schedule.budgets[i] <= @schedule.debuts[i]
-  }
+// Whether it has kept the rules so far, and its state is true to what it has done.
+internal spec fn Forecast.is_sound(self) -> Bool {
+  @history.is_lawful() and @progress().explains(@schedule, @history.ledger)
+}
+
+internal spec fn Forecast.progress(self) -> Progress {
+  Progress { next: @next, oldest: @oldest, newest: @newest, refreshes: @refreshes }
+}
+
+// Whether this start is the next event.
+internal spec fn Forecast.awaits(self, start: Start) -> Bool {
+  @progress().is_start_next(@schedule) and @schedule.starts_with(@next, start)
 }
 
 internal fn Forecast.new(stepper: Stepper) -> Forecast {
-  Forecast { schedule: Schedule.new(stepper) }
+  Forecast { schedule: Schedule.new(stepper), history: stepper.history }
 }
 
 // Looks ahead from a stepper that's just refreshed and is on time. Returns false if it can't.
 internal fn Forecast.make(edit self, stepper: Stepper) -> Bool {
-  claim if result { @picture() == stepper.picture() and @has_safe_budgets() }
+  proved require stepper.is_sound() and stepper.is_on_time() and stepper.has_just_refreshed()
+  claim if result {
+    @is_sound() and @history == stepper.history and identical(@schedule.stepper, stepper)
+  }
 
   if not @schedule.make(stepper) { return false }
   (@oldest, @newest, @next, @refreshes) = (0, stepper.chain.showing - 1, stepper.chain.size, 0)
-  @picture() == stepper.picture()
+  @history = stepper.history
+  proof starts_from_stepper(@schedule, @progress())
+  true
 }
 
 internal inline fn Forecast.is_used_up(self) -> Bool { @next >= @schedule.end }
 
 // Returns the console's next start, unless the display refreshes first.
-internal inline fn Forecast.next_start(self) -> Start? {
-  claim if result is some(start) { not @picture().reads(start.buffer) }
+internal inline fn Forecast.next_start(edit self) -> Start? {
+  proved require @is_sound()
+  claim @is_sound()
+  claim if result is some(start) {
+    @awaits(start)
+      and @history == (old @history).with_loan(start.buffer)
+      and not @history.ledger.picture.reads(start.buffer)
+  } else {
+    not @progress().is_start_next(@schedule) and @history == old @history
+  }
 
   if @schedule.starts[@next] > @schedule.beat.tick(@refreshes) or @next - @oldest >= buffer_count {
     return none
   }
 
+  proof loan_is_harmless(@schedule, @progress(), @history.ledger)
+  @history = proof_only(@history.with_loan(@schedule.buffer(@next)))
   @schedule.start(@next)
 }
 
 // Returns false, and leaves the frame to the stepper, if it isn't on time.
-internal inline fn Forecast.add_frame(edit self, cost: Nanoseconds) -> Bool {
-  claim if @next != old @next { cost <= @schedule.budgets[old @next] }
+internal inline fn Forecast.add_frame(edit self, start: Start, cost: Nanoseconds) -> Bool {
+  proved require @is_sound() and @awaits(start) and not @is_used_up()
+  claim if result {
+    @is_sound() and @history == (old @history).with_frame(start, cost)
+  } else {
+    identical(self, old self)
+  }
 
   if cost > @schedule.budgets[@next] { return false }
+  proof start_is_allowed(@schedule, @progress(), @history.ledger, start, cost)
+  @history = proof_only(@history.with_frame(start, cost))
   @next += 1
   true
 }
 
 internal inline fn Forecast.refresh(edit self) -> Refresh {
-  proved require @has_safe_budgets()
-  claim result.picture == @picture() and @picture().follows((old self).picture())
-  claim if @newest != old @newest {
-    @schedule.origin + @schedule.starts[@newest] + @schedule.budgets[@newest] <= result.at
-  }
+  proved require @is_sound() and not @progress().is_start_next(@schedule)
+  claim (old @history).ledger.may_refresh(result)
+  claim @is_sound() and @history == (old @history).with_refresh(result)
 
   at = @schedule.beat.tick(@refreshes)
   @refreshes += 1
   @oldest = @newest
   if @schedule.debuts[@newest + 1] <= at { @debut(@newest + 1) }
-  Refresh { at: @schedule.origin + at, picture: @picture() }
+
+  refresh = Refresh { at: @schedule.origin + at, picture: @picture() }
+  proof refresh_is_allowed(@schedule, (old self).progress(), @history.ledger, refresh)
+  @history = proof_only(@history.with_refresh(refresh))
+  refresh
 }
 
 inline fn Forecast.debut(edit self, position: Position) {
-  require position < @next
-
   @newest = position
   @oldest = if @schedule.weights[position] == 0 { position } else { position - 1 }
 }
@@ -87,42 +120,90 @@ internal fn Forecast.follow(
   edit starts: List<Start>,
   edit refreshes: List<Refresh>,
 ) {
+  proved require @is_sound() and @history.is_listed_in(starts, costs, refreshes)
+  claim @is_sound() and @history.is_listed_in(starts, costs, refreshes)
+
+  end = @list_starts(costs, edit starts)
+  @list_refreshes(end, proof_only(Listing { schedule: @schedule, starts, costs }), edit refreshes)
+}
+
+// Returns the position of the first frame that it left out.
+inline fn Forecast.list_starts(self, costs: [Nanoseconds], edit starts: List<Start>) -> Position {
+  proved require @next <= @schedule.end
+    and starts.size == @schedule.first_frame + @next <= costs.size
+  claim starts.size == @schedule.first_frame + result and (old starts).is_prefix_of(starts)
+  claim Listing { schedule: @schedule, starts, costs }.is_on_time(@next)
+
   ahead = costs[@schedule.first_frame..].first_items(@schedule.end)
-  for position in @next..ahead.size {
-    if ahead[position] > @schedule.budgets[position] { break }
+  var position = @next
+  while position < ahead.size and ahead[position] <= @schedule.budgets[position] {
+    invariant starts.size == @schedule.first_frame + position and (old starts).is_prefix_of(starts)
+    invariant Listing { schedule: @schedule, starts, costs }.is_on_time(@next)
+
     starts.push(@schedule.start(position))
-    @next = position + 1
+    position += 1
   }
 
-  // The next frame can't start until the one that's two before it has had its debut.
-  var tick = @refreshes, older = @schedule.source(@newest)
-  for position in @newest + 1..@next - 1 {
-    while @schedule.beat.tick(tick) < @schedule.debuts[position] {
-      refreshes.push(Refresh {
-        at: @schedule.origin + @schedule.beat.tick(tick),
-        picture: :single(older),
-      })
+  position
+}
 
+// Lists the refreshes that are sure to come before the start of the frame at `end`.
+inline fn Forecast.list_refreshes(
+  edit self,
+  end: Position,
+  listing: ProofOnly<Listing>,
+  edit refreshes: List<Refresh>,
+) {
+  proved require identical(listing.schedule, @schedule) and listing.end() == end
+  proved require Replay { progress: @progress(), history: @history }.is_sound(listing)
+  proved require refreshes == @history.refreshes
+  claim @is_sound() and @history.is_listed_in(listing.starts, listing.costs, refreshes)
+
+  spec var replay = Replay { progress: @progress(), history: @history }
+
+  // That frame can't start until the one that's two before it has had its debut.
+  var tick = @refreshes, older = @schedule.source(@newest)
+  for position in @newest + 1..end - 1 {
+    invariant replay.is_sound(listing) and replay.history.refreshes == refreshes
+    invariant replay.progress.refreshes == tick and replay.progress.newest == position - 1
+    invariant @schedule.has_source(position - 1, older)
+    invariant if position == @newest + 1 {
+      tick == @refreshes and replay.progress.oldest == @oldest
+    } else {
+      tick > @refreshes
+        and replay.progress.oldest == position - 1 - Int(@schedule.weights[position - 1] > 0)
+    }
+
+    while @schedule.beat.tick(tick) < @schedule.debuts[position] {
+      invariant replay.is_sound(listing) and replay.history.refreshes == refreshes
+      invariant replay.progress.refreshes == tick >= @refreshes
+        and replay.progress.newest == position - 1
+
+      repeat = Refresh { at: @schedule.origin + @schedule.beat.tick(tick), picture: :single(older) }
+      refreshes.push(repeat)
+      spec replay = replay.with_refresh(listing, repeat)
       tick += 1
     }
 
-    (at, newer, weight) = (
-      @schedule.origin + @schedule.debuts[position],
-      @schedule.source(position),
-      @schedule.weights[position],
-    )
+    at = @schedule.origin + @schedule.debuts[position]
+    (newer, weight) = (@schedule.source(position), @schedule.weights[position])
     if weight == 0 {
       refreshes.push(Refresh { at, picture: :single(newer) })
     } else {
       refreshes.push(Refresh { at, picture: :mix(Mix { older, newer, weight }) })
     }
 
+    spec replay = replay.with_refresh(listing, refreshes[refreshes.size - 1])
     tick += 1
     older = newer
   }
 
-  if tick > @refreshes { @debut(@next - 2) }
-  @refreshes = tick
+  if tick > @refreshes { @debut(end - 2) }
+  (@next, @refreshes) = (end, tick)
+  spec replay = replay.with_starts(listing)
+  @history = proof_only(replay.history)
+  prove @progress() == replay.progress
+  proof unfold replay.is_sound(listing)
 }
 
 internal inline fn Forecast.picture(self) -> Picture {
@@ -136,6 +217,9 @@ internal inline fn Forecast.picture(self) -> Picture {
 
 // Brings the chain that this was made from up to date.
 internal fn Forecast.update_chain(self, edit chain: Chain) {
+  proved require @is_sound() and chain == @schedule.stepper.chain
+  claim @progress().fills(@schedule, chain)
+
   var shown = 0, was_alone = chain.was_oldest_alone()
   if @oldest > 0 {
     shown = Int(was_alone) + @schedule.count_alone(1, @oldest)
@@ -143,7 +227,12 @@ internal fn Forecast.update_chain(self, edit chain: Chain) {
   }
 
   chain.skip(shown, @oldest - shown)
-  for position in @oldest..@next { chain.add(@schedule.times(position)) }
+  for position in @oldest..@next {
+    invariant chain.showing == 0 and @schedule.fills(chain, @oldest, position)
+
+    chain.add(@schedule.times(position))
+  }
+
   if was_alone { chain.show(0, 0) }
   if @oldest != @newest { chain.show(0, @schedule.weights[@newest]) }
 }

@@ -2,12 +2,13 @@
 // allows, and any run of those keeps the rules.
 import ./buffers { BufferIndex }
 import ./ledgers { Drawing, Ledger }
+import ./rates { Nanoseconds }
 import ./rules
 import ./stepping { Refresh, Start }
 
 pub spec data History {
   starts: List<Start> = [],
-  costs: List<Int> = [],
+  costs: List<Nanoseconds> = [],
   refreshes: List<Refresh> = [],
   ledger: Ledger,
 }
@@ -24,7 +25,7 @@ internal spec fn History.with_loan(self, buffer: BufferIndex) -> History {
   History { ..self, ledger: @ledger.with_loan(buffer) }
 }
 
-internal spec fn History.with_frame(self, start: Start, cost: Int) -> History {
+internal spec fn History.with_frame(self, start: Start, cost: Nanoseconds) -> History {
   claim if @is_lawful() and @ledger.may_start(start) { result.is_lawful() }
 
   History {
@@ -35,10 +36,38 @@ internal spec fn History.with_frame(self, start: Start, cost: Int) -> History {
   }
 }
 
+internal spec fn History.with_drawing(self, start: Start, drawn: Nanoseconds?) -> History {
+  if drawn is some(cost) { @with_frame(start, cost) } else { self }
+}
+
 internal spec fn History.with_refresh(self, refresh: Refresh) -> History {
   claim if @is_lawful() and @ledger.may_refresh(refresh) { result.is_lawful() }
 
   History { ..self, refreshes: @refreshes + [refresh], ledger: @ledger.with_refresh(refresh) }
+}
+
+// Whether these are all its starts and refreshes, and its frames had the first of these costs.
+internal spec fn History.is_listed_in(
+  self,
+  starts: [Start],
+  costs: [Nanoseconds],
+  refreshes: [Refresh],
+) -> Bool {
+  @starts == starts and @costs.is_prefix_of(costs) and @refreshes == refreshes
+}
+
+// Whether it's an earlier history, followed by some frames and no refresh.
+internal spec fn History.adds_frames_to(self, before: History) -> Bool {
+  before.starts.is_prefix_of(@starts)
+    and before.costs.is_prefix_of(@costs)
+    and @refreshes == before.refreshes
+    and @ledger.picture == before.ledger.picture
+}
+
+// Whether it only differs from an earlier history by the buffers that have been lent.
+internal spec fn History.adds_loans_to(self, before: History) -> Bool {
+  self == History { ..before, ledger: Ledger { ..before.ledger, held: @ledger.held } }
+    and every buffer, held in @ledger.held { held is none or held == before.ledger.held[buffer] }
 }
 
 internal spec fn History.is_lawful(self) -> Bool {
@@ -52,6 +81,8 @@ internal spec fn History.is_lawful(self) -> Bool {
 }
 
 pub spec fn History.keeps_rules(self) -> Bool {
+  opaque
+
   rules.makes_frames_in_turn(@starts, @costs)
     and rules.shows_finished_frames(@starts, @costs, @refreshes)
     and rules.never_writes_to_screen(@starts, @refreshes)

@@ -2,6 +2,7 @@
 // otherwise steps through each event. The two give the same answers.
 import ./buffers { Counts, Picture }
 import ./forecasting { Forecast }
+import ./history { History }
 import ./measuring { Figures }
 import ./planning { Plan, Settings }
 import ./rates { Nanoseconds }
@@ -24,9 +25,35 @@ pub type Pacer {
   pause: Int = break_even,
   patience: Int = 1,
 }
-  claim if @is_following { @forecast.has_safe_budgets() }
+  claim @stepper.is_sound()
+  claim if @is_following {
+    @forecast.is_sound() and identical(@forecast.schedule.stepper, @stepper)
+  }
+
+// All the starts and refreshes so far, whichever way they were worked out.
+pub spec fn Pacer.history(self) -> History {
+  if @is_following { @forecast.history } else { @stepper.history }
+}
+
+// Whatever calls a Pacer has had, it has kept every rule in rules.stet.
+pub proof fn keeps_rules(pacer: Pacer) { claim pacer.history().keeps_rules() }
+
+// Whether it's ready for the cost of the frame that has this start.
+internal spec fn Pacer.awaits(self, start: Start) -> Bool {
+  if @is_following {
+    @forecast.awaits(start) and not @forecast.is_used_up()
+  } else {
+    @stepper.awaits(start)
+  }
+}
+
+internal spec fn Pacer.can_refresh(self) -> Bool {
+  not (@is_following and @forecast.progress().is_start_next(@forecast.schedule))
+}
 
 pub fn Pacer.new(settings: Settings) -> Pacer {
+  claim result.history() == History.new()
+
   stepper = Stepper.new(settings)
   Pacer { plan: stepper.plan, forecast: Forecast.new(stepper), stepper }
 }
@@ -53,8 +80,10 @@ pub inline fn Pacer.next_refresh<E>(edit self, draw: fn(Start) -> Nanoseconds? f
 
       start = @forecast.next_start() else return @forecast.refresh()
       if @forecast.is_used_up() { break }
-      @record_drawing(start, draw(start))
-      if not @is_following { break }
+      drawn = draw(start)
+      if drawn is some(cost) and @forecast.add_frame(start, cost) { continue }
+      @record_drawing(start, drawn)
+      break
     }
   }
 
@@ -85,8 +114,15 @@ pub fn run_to_end(
   edit starts: List<Start>,
   edit refreshes: List<Refresh>,
 ) {
+  proved require pacer.history().is_listed_in(starts, costs, refreshes)
+  claim pacer.history().is_listed_in(starts, costs, refreshes)
+
   loop {
+    invariant pacer.history().is_listed_in(starts, costs, refreshes)
+
     while pacer.next_start() is some(start) {
+      invariant pacer.history().is_listed_in(starts, costs, refreshes)
+
       drawn = costs.get(start.frame)
       if drawn is not none { starts.push(start) }
       pacer.record_drawing(start, drawn)
@@ -100,6 +136,15 @@ pub fn run_to_end(
 
 // Returns the console's next start, unless the display refreshes first.
 internal inline fn Pacer.next_start(edit self) -> Start? {
+  claim @history().adds_loans_to((old self).history())
+  claim if result is some(start) {
+    @awaits(start)
+      and not @history().ledger.picture.reads(start.buffer)
+      and @history().ledger.held[start.buffer] is none
+  } else {
+    @can_refresh()
+  }
+
   if @is_following {
     start = try @forecast.next_start()
     if not @forecast.is_used_up() { return start }
@@ -111,10 +156,11 @@ internal inline fn Pacer.next_start(edit self) -> Start? {
 
 // Takes the cost of the frame that was just started, or none if the console has no more frames.
 internal inline fn Pacer.record_drawing(edit self, start: Start, drawn: Nanoseconds?) {
-  proved require not (@is_following and @forecast.is_used_up())
+  proved require @awaits(start)
+  claim @history() == (old self).history().with_drawing(start, drawn)
 
   if @is_following {
-    if drawn is some(cost) and @forecast.add_frame(cost) { return }
+    if drawn is some(cost) and @forecast.add_frame(start, cost) { return }
     @stop_following()
   }
 
@@ -123,6 +169,15 @@ internal inline fn Pacer.record_drawing(edit self, start: Start, drawn: Nanoseco
 
 // Refreshes the display, once there's no start to come before that.
 internal inline fn Pacer.refresh(edit self) -> Refresh? {
+  spec before = (old self).history()
+
+  proved require @can_refresh()
+  claim if result is some(refresh) {
+    before.ledger.may_refresh(refresh) and @history() == before.with_refresh(refresh)
+  } else {
+    @history() == before
+  }
+
   if @is_following { return @forecast.refresh() }
   refresh = if @stepper.is_over() { none } else { @stepper.refresh() }
   if @pause > 0 { @pause -= 1 } else if @stepper.is_on_time() { @look_ahead() }
@@ -130,7 +185,8 @@ internal inline fn Pacer.refresh(edit self) -> Refresh? {
 }
 
 fn Pacer.look_ahead(edit self) {
-  claim @picture() == (old @stepper).picture()
+  proved require @stepper.is_on_time() and @stepper.has_just_refreshed()
+  claim @history() == @stepper.history
   claim never allocates
 
   @is_following = @forecast.make(@stepper)
@@ -139,7 +195,12 @@ fn Pacer.look_ahead(edit self) {
 }
 
 fn Pacer.stop_following(edit self) {
-  claim not @is_following and @picture() == (old @forecast).picture()
+  proved require not @can_refresh()
+  claim not @is_following and @history() == (old self).history()
+  claim every start: Start {
+    if @forecast.awaits(start) { @stepper.awaits(start) }
+  }
+
   claim never allocates
 
   @stepper.catch_up(@forecast)
@@ -149,6 +210,8 @@ fn Pacer.stop_following(edit self) {
 
 // What's on screen now.
 pub fn Pacer.picture(self) -> Picture {
+  claim result == @history().ledger.picture
+
   if @is_following { @forecast.picture() } else { @stepper.picture() }
 }
 

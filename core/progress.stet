@@ -1,6 +1,6 @@
 // Why it's safe to follow a schedule, for proofs alone. Each start or refresh that's read from one
 // is a step that the ledger allows.
-import ./buffers { Picture, Source, buffer_count }
+import ./buffers { Chain, Picture, buffer_count }
 import ./ledgers { Ledger }
 import ./rates { reaches_moment, ticks_are_a_period_apart, ticks_are_in_order }
 import ./scheduling { Position, Schedule, horizon }
@@ -80,6 +80,12 @@ internal spec fn Progress.shows(self, schedule: Schedule, picture: Picture) -> B
   }
 }
 
+internal spec fn Progress.fills(self, schedule: Schedule, chain: Chain) -> Bool {
+  schedule.fills(chain, @oldest, @next)
+    and @shows(schedule, chain.picture())
+    and if chain.showing == 1 { chain.was_oldest_alone() }
+}
+
 internal spec fn Progress.has_free_buffer(self) -> Bool { @next - @oldest < buffer_count }
 
 // Whether the next frame starts before the next refresh.
@@ -99,6 +105,19 @@ internal spec fn Progress.after_refresh(self, schedule: Schedule) -> Progress {
   }
 
   Progress { ..self, oldest: @newest, refreshes }
+}
+
+internal proof fn starts_from_stepper(schedule: Schedule, progress: Progress) {
+  spec chain = schedule.stepper.chain
+
+  require schedule.is_sound() and schedule.stepper.is_sound()
+  require progress
+    == Progress { next: chain.size, oldest: 0, newest: chain.showing - 1, refreshes: 0 }
+
+  claim progress.explains(schedule, schedule.stepper.history.ledger)
+
+  reads_row(schedule, chain.size)
+  unfold progress.explains(schedule, schedule.stepper.history.ledger)
 }
 
 internal proof fn start_is_allowed(

@@ -1,24 +1,34 @@
 // The rules in NOTES.md, as they look from outside. They only speak of the starts that `draw` was
 // given, the costs that it returned, and the refreshes that came out.
 import ./buffers { Picture, Source }
+import ./rates { Nanoseconds }
 import ./stepping { Refresh, Start }
 
 // Frames are numbered from 0, and each is finished before the next one is started.
-pub spec fn makes_frames_in_turn(starts: [Start], costs: [Int]) -> Bool {
+pub spec fn makes_frames_in_turn(starts: [Start], costs: [Nanoseconds]) -> Bool {
   starts.size == costs.size
     and (every n in 0..starts.size { starts[n].frame == n })
     and every n in 1..starts.size { starts[n - 1].at + costs[n - 1] <= starts[n].at }
 }
 
 // Each frame on screen was made in the buffer that's read, and has had all the time that it needed.
-pub spec fn shows_finished_frames(starts: [Start], costs: [Int], refreshes: [Refresh]) -> Bool {
+pub spec fn shows_finished_frames(
+  starts: [Start],
+  costs: [Nanoseconds],
+  refreshes: [Refresh],
+) -> Bool {
   every refresh in refreshes {
     is_finished(refresh.picture.oldest(), refresh.at, starts, costs)
       and is_finished(refresh.picture.newest(), refresh.at, starts, costs)
   }
 }
 
-internal spec fn is_finished(shown: Source?, at: Int, starts: [Start], costs: [Int]) -> Bool {
+internal spec fn is_finished(
+  shown: Source?,
+  at: Int,
+  starts: [Start],
+  costs: [Nanoseconds],
+) -> Bool {
   source = shown else return true
   0 <= source.frame < min(starts.size, costs.size)
     and starts[source.frame].buffer == source.buffer

@@ -4,7 +4,7 @@
 //
 // It only covers play in which every frame is seen, each first at a refresh of its own, and the
 // display keeps to its beat. Everything else is left to the stepper.
-import ./buffers { BufferIndex, Source, Times, buffer_count }
+import ./buffers { BufferIndex, Chain, Source, Times, buffer_count }
 import ./guessing { BeatGuess }
 import ./rulers { Offset, Period, Ruler, ShortOffset }
 import ./stepping { Start, Stepper }
@@ -122,6 +122,18 @@ internal spec fn Schedule.starts_with(self, i: Position, start: Start) -> Bool {
   start.frame == @first_frame + i
     and start.buffer == @buffer(i)
     and start.at == @origin + @starts[i]
+}
+
+// Whether a chain holds just these frames, and its free buffers are those of the next ones.
+internal spec fn Schedule.fills(self, chain: Chain, from: Int, to: Int) -> Bool {
+  0 <= from <= to < horizon
+    and chain.size == to - from
+    and chain.made == @first_frame + to
+    and (every i in 0..buffer_count { chain.slots[i].source.buffer == @buffer(from + i) })
+    and every i in 0..chain.size {
+      chain.slots[i].source.frame == @first_frame + from + i
+        and @has_times(from + i, chain.slots[i].times)
+    }
 }
 
 internal fn Schedule.new(stepper: Stepper) -> Schedule { Schedule { stepper: proof_only(stepper) } }

@@ -46,6 +46,12 @@ internal type Stepper {
 
 // Whether it has kept the rules so far, and its state is true to what it has done.
 internal spec fn Stepper.is_sound(self) -> Bool {
+  opaque
+
+  claim if result {
+    @history.is_lawful() and @history.ledger.picture == @picture()
+  }
+
   ledger = @history.ledger
   @history.is_lawful()
     and @chain.matches(ledger)
@@ -96,7 +102,8 @@ internal inline fn Stepper.is_over(self) -> Bool {
 }
 
 internal inline fn Stepper.record_drawing(edit self, start: Start, drawn: Nanoseconds?) {
-  require @now <= start.at <= @display.latest
+  proved require @is_sound() and @awaits(start)
+  claim @is_sound() and @history == (old @history).with_drawing(start, drawn)
 
   if drawn is some(cost) { @add_frame(start, cost) } else { @has_ended = true }
 }
@@ -112,8 +119,14 @@ internal spec fn Stepper.has_just_refreshed(self) -> Bool {
 
 // Takes all the steps that a forecast has been followed for, since it was made from this stepper.
 internal fn Stepper.catch_up(edit self, forecast: Forecast) {
-  claim @picture() == forecast.picture()
+  proved require forecast.is_sound() and identical(forecast.schedule.stepper, self)
+  proved require forecast.progress().is_start_next(forecast.schedule)
+  claim @is_sound() and @history == forecast.history
+  claim every start: Start {
+    if forecast.awaits(start) { @awaits(start) }
+  }
 
+  proof unfold forecast.progress().explains(forecast.schedule, forecast.history.ledger)
   new_frames = forecast.next - @chain.size
   forecast.measure(@chain.showing, edit @meter)
   @timetable.skip(new_frames)
@@ -125,14 +138,7 @@ internal fn Stepper.catch_up(edit self, forecast: Forecast) {
   @console_free = latest.ready
 
   forecast.update_chain(edit @chain)
-
-  // A forecast's times aren't proved, so the rules that the stepper relies on are checked here.
-  if @now > @display.latest { panic("a forecast skipped a refresh") }
-  for position in 0..@chain.showing {
-    if @chain.times(position).ready > @now { panic("a forecast showed an unfinished frame") }
-  }
-
-  if @picture() != forecast.picture() { panic("a forecast didn't match its stepper") }
+  @history = forecast.history
 }
 
 // What's on screen now.
@@ -159,9 +165,8 @@ internal fn Stepper.time_lost(self, after: Int) -> Int {
 // Returns the console's next start, unless the display refreshes first. The console wins a tie, so
 // that a frame that takes no time needs no lead.
 internal fn Stepper.next_start(edit self) -> Start? {
-  claim @picture() == (old self).picture()
-  claim if result is some(start) { not @picture().reads(start.buffer) }
-  claim if (old self).is_sound() { @is_sound() }
+  proved require @is_sound()
+  claim @is_sound()
   claim if result is some(start) {
     @awaits(start) and @history == (old @history).with_loan(start.buffer)
   } else {
@@ -186,9 +191,8 @@ internal fn Stepper.next_start(edit self) -> Start? {
 }
 
 fn Stepper.add_frame(edit self, start: Start, cost: Nanoseconds) {
-  proved require @now <= start.at <= @display.latest
-  claim if (old self).is_sound() and (old self).awaits(start) { @is_sound() }
-  claim @history == (old @history).with_frame(start, cost)
+  proved require @is_sound() and @awaits(start)
+  claim @is_sound() and @history == (old @history).with_frame(start, cost)
   claim never allocates
 
   // Time is only lost if the frame before this one was slow, and ended beyond the limit. A mix can
@@ -220,10 +224,9 @@ fn Stepper.refresh_time(self) -> Int {
 // Shows the newest frame that has arrived, or else the newest that's on screen already, and mixes
 // in the one after it if that's fading in.
 internal fn Stepper.refresh(edit self) -> Refresh {
-  claim result.picture == @picture() and result.picture.follows((old self).picture())
-  claim @chain.is_showing_finished_frames(result.at)
-  claim if (old self).is_sound() { @is_sound() }
-  claim @history == (old @history).with_refresh(result) and @has_just_refreshed()
+  proved require @is_sound()
+  claim (old @history).ledger.may_refresh(result)
+  claim @is_sound() and @history == (old @history).with_refresh(result) and @has_just_refreshed()
   claim never allocates
 
   at = @refresh_time()
