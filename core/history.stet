@@ -56,12 +56,18 @@ internal spec fn History.is_listed_in(
   @starts == starts and @costs.is_prefix_of(costs) and @refreshes == refreshes
 }
 
-// Whether it's an earlier history, followed by some frames and no refresh.
-internal spec fn History.adds_frames_to(self, before: History) -> Bool {
+// Whether it's an earlier history, followed by some frames, and then by this refresh if there is
+// one.
+internal spec fn History.extends(self, before: History, last: Refresh?) -> Bool {
   before.starts.is_prefix_of(@starts)
     and before.costs.is_prefix_of(@costs)
-    and @refreshes == before.refreshes
-    and @ledger.picture == before.ledger.picture
+    and if last is some(refresh) {
+      @refreshes == before.refreshes + [refresh]
+        and @ledger.picture == refresh.picture
+        and refresh.picture.follows(before.ledger.picture)
+    } else {
+      @refreshes == before.refreshes and @ledger.picture == before.ledger.picture
+    }
 }
 
 // Whether it only differs from an earlier history by the buffers that have been lent.

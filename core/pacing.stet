@@ -63,9 +63,6 @@ pub fn Pacer.new(settings: Settings) -> Pacer {
 // more frames. The result is none once the last frame has had the screen to itself.
 pub inline fn Pacer.next_refresh<E>(edit self, draw: fn(Start) -> Nanoseconds? fails E) -> Refresh?
     fails E {
-  // No frame is started in a buffer that's on screen.
-  claim before Pacer.record_drawing(_, start, _) { not (old self).picture().reads(start.buffer) }
-
   // The picture only changes at a refresh, and then only to frames that are in order.
   claim if succeeds and result is some(refresh) {
     refresh.picture == @picture() and refresh.picture.follows((old self).picture())
@@ -73,14 +70,27 @@ pub inline fn Pacer.next_refresh<E>(edit self, draw: fn(Start) -> Nanoseconds? f
     @picture() == (old self).picture()
   }
 
+  // The history, which keeps the rules, is what really happened. It has the refresh that's
+  // returned, and each start that `draw` was given, with its cost.
+  claim @history().extends((old self).history(), if succeeds { result } else { none })
+  claim every n in (old self).history().starts.size..@history().starts.size {
+    draw(@history().starts[n]) returns drawn and drawn == @history().costs[n]
+  }
+
+  // Even if no frame comes of it, `draw` is never given a buffer that's on screen.
+  claim before call_draw(start, _) { not (old self).picture().reads(start.buffer) }
+
   // This loop only saves time, by keeping the stepper's code out of the caller's loop.
   if @is_following {
     loop {
-      invariant @is_following and @picture() == (old self).picture()
+      invariant @is_following and @history().extends((old self).history(), none)
+      invariant every n in (old self).history().starts.size..@history().starts.size {
+        draw(@history().starts[n]) returns drawn and drawn == @history().costs[n]
+      }
 
       start = @forecast.next_start() else return @forecast.refresh()
       if @forecast.is_used_up() { break }
-      drawn = draw(start)
+      drawn = call_draw(start, draw)
       if drawn is some(cost) and @forecast.add_frame(start, cost) { continue }
       @record_drawing(start, drawn)
       break
@@ -91,20 +101,31 @@ pub inline fn Pacer.next_refresh<E>(edit self, draw: fn(Start) -> Nanoseconds? f
 }
 
 fn Pacer.step<E>(edit self, draw: fn(Start) -> Nanoseconds? fails E) -> Refresh? fails E {
-  claim before Pacer.record_drawing(_, start, _) { not (old self).picture().reads(start.buffer) }
-  claim if succeeds and result is some(refresh) {
-    refresh.picture == @picture() and refresh.picture.follows((old self).picture())
-  } else {
-    @picture() == (old self).picture()
+  claim @history().extends((old self).history(), if succeeds { result } else { none })
+  claim every n in (old self).history().starts.size..@history().starts.size {
+    draw(@history().starts[n]) returns drawn and drawn == @history().costs[n]
   }
 
-  while @next_start() is some(start) {
-    invariant @picture() == (old self).picture()
+  claim before call_draw(start, _) { not (old self).picture().reads(start.buffer) }
 
-    @record_drawing(start, draw(start))
+  while @next_start() is some(start) {
+    invariant @history().extends((old self).history(), none)
+    invariant every n in (old self).history().starts.size..@history().starts.size {
+      draw(@history().starts[n]) returns drawn and drawn == @history().costs[n]
+    }
+
+    @record_drawing(start, call_draw(start, draw))
   }
 
   @refresh()
+}
+
+// A claim can't name a closure's calls, so they all go through here.
+inline fn call_draw<E>(start: Start, draw: fn(Start) -> Nanoseconds? fails E) -> Nanoseconds?
+    fails E {
+  claim if succeeds { draw(start) returns drawn and drawn == result }
+
+  draw(start)
 }
 
 // Does what `run` says. It isn't a method, since callers outside the package would see that.
