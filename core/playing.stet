@@ -1,14 +1,25 @@
 // A pacer that owns the three buffers' pixels.
-import ../pixels { blend }
-import ./buffers { buffer_count }
+import ../pixels { blend, blend_pixel }
+import ./buffers { Picture, buffer_count }
 import ./pacing { Pacer }
 import ./planning { Settings }
 import ./rates { Nanoseconds }
-import ./stepping { Refresh }
+import ./stepping { Refresh, Start }
 
 // The caller is only lent the buffer that the pacer chose, so it can't write to one that's on
 // screen.
-pub type Player { pub readonly pacer: Pacer, buffers: [List<u32>; buffer_count] }
+pub type Player {
+  pub readonly pacer: Pacer,
+  buffers: [List<u32>; buffer_count],
+  // The pixels that `draw` left in each frame's buffer.
+  pub readonly frames: ProofOnly<List<List<u32>>> = proof_only([]),
+}
+  claim @frames.size == @pacer.history().starts.size
+  claim every buffer, held in @pacer.history().ledger.held {
+    if held is some(drawing) {
+      @frames.get(drawing.frame) is some(pixels) and pixels == @buffers[buffer]
+    }
+  }
 
 pub fn Player.new(settings: Settings, pixel_count: Size) -> Player {
   blank = List.filled(pixel_count, u32(0))
@@ -26,9 +37,24 @@ pub fn Player.next_refresh<E>(
 ) -> Refresh? fails E {
   require screen.size == @pixel_count()
 
+  // A buffer that's on screen is never written.
+  claim every buffer in 0..buffer_count {
+    if (old @pacer).picture().reads(buffer) { @buffers[buffer] == (old @buffers)[buffer] }
+  }
+
+  // The screen gets the frames that the refresh names, just as `draw` left them.
+  claim if succeeds and result is some(refresh) { shows(screen, refresh.picture, @frames) }
+  claim (old @frames).is_prefix_of(@frames)
+  claim @pacer.history().extends((old @pacer).history(), if succeeds { result } else { none })
+
   while @pacer.next_start() is some(start) {
-    drawn = draw(start.frame, edit @buffers[start.buffer])
-    @pacer.record_drawing(start, drawn)
+    invariant @pacer.history().extends((old @pacer).history(), none)
+    invariant (old @frames).is_prefix_of(@frames)
+    invariant every buffer in 0..buffer_count {
+      if (old @pacer).picture().reads(buffer) { @buffers[buffer] == (old @buffers)[buffer] }
+    }
+
+    @make_frame(start, draw)
   }
 
   refresh = try @pacer.refresh()
@@ -40,4 +66,52 @@ pub fn Player.next_refresh<E>(
   }
 
   refresh
+}
+
+inline fn Player.make_frame<E>(
+  edit self,
+  start: Start,
+  draw: fn(Int, edit [u32]) -> Nanoseconds? fails E,
+) fails E {
+  proved require @pacer.awaits(start) and @pacer.history().ledger.held[start.buffer] is none
+
+  // Only the buffer that the pacer chose is lent.
+  claim every other in 0..buffer_count {
+    other == start.buffer or @buffers[other] == (old @buffers)[other]
+  }
+
+  claim @pacer.history().extends((old @pacer).history(), none)
+    and (old @frames).is_prefix_of(@frames)
+
+  // The frame is what `draw` makes of that buffer and of the frame's number.
+  claim if succeeds {
+    drawn_on(start.frame, (old @buffers)[start.buffer], draw) returns (pixels, drawn)
+      and @pacer.history() == (old @pacer).history().with_drawing(start, drawn)
+      and if drawn is not none { @frames == old @frames + [pixels] }
+  }
+
+  drawn = draw(start.frame, edit @buffers[start.buffer])
+  @pacer.record_drawing(start, drawn)
+  if drawn is not none { @frames = proof_only(@frames + [@buffers[start.buffer]]) }
+}
+
+// A claim can't make a call that edits, so this makes it on a copy.
+fn drawn_on<E>(
+  frame: Int,
+  take pixels: List<u32>,
+  draw: fn(Int, edit [u32]) -> Nanoseconds? fails E,
+) -> (List<u32>, Nanoseconds?) fails E {
+  drawn = draw(frame, edit pixels)
+  (pixels, drawn)
+}
+
+spec fn shows(screen: [u32], picture: Picture, frames: [List<u32>]) -> Bool {
+  match picture {
+    :blank => every pixel in screen { pixel == 0 }
+    :single(source) => frames.get(source.frame) is some(pixels) and screen == pixels
+    :mix(mix) => frames.get(mix.older.frame) is some(older)
+      and frames.get(mix.newer.frame) is some(newer)
+      and older.size == screen.size == newer.size
+      and every i, pixel in screen { pixel == blend_pixel(older[i], newer[i], mix.weight) }
+  }
 }
