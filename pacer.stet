@@ -12,6 +12,8 @@ import ./core/rules
 import ./core/stepping
 import ./core/history
 
+pub type Terms = rules.Terms
+
 pub type History = history.History
 
 pub type Nanoseconds = rates.Nanoseconds
@@ -49,11 +51,11 @@ pub data Report {
 // once the last frame has the screen to itself.
 pub fn run(settings: Settings, costs: [Nanoseconds]) -> Report {
   spec made = costs[..result.starts.size]
+  spec terms = rules.Terms { settings, plan: result.plan }
 
-  claim result.starts.size <= costs.size and rules.makes_frames_in_turn(result.starts, made)
-  claim rules.shows_finished_frames(result.starts, made, result.refreshes)
-  claim rules.never_writes_to_screen(result.starts, result.refreshes)
-  claim rules.shows_frames_in_order(result.refreshes)
+  claim result.plan == settings.plan()
+  claim result.starts.size <= costs.size
+    and rules.are_kept(terms, result.starts, made, result.refreshes)
 
   var pacer = Pacer.new(settings), starts = List<Start>(), refreshes = List<Refresh>()
   starts.reserve_exact(costs.size)

@@ -126,6 +126,7 @@ internal spec fn Chain.matches(self, ledger: Ledger) -> Bool {
     and every position in 0..@size {
       Slot { source, times, .. } = @slots[position]
       ledger.holds(source.frame, source.buffer, times.ready)
+        and ledger.terms.due(source.frame) <= times.due
     }
 }
 

@@ -3,7 +3,7 @@
 import ./buffers { BufferIndex }
 import ./ledgers { Drawing, Ledger }
 import ./rates { Nanoseconds }
-import ./rules
+import ./rules { Terms }
 import ./stepping { Refresh, Start }
 
 pub spec data History {
@@ -13,11 +13,13 @@ pub spec data History {
   ledger: Ledger,
 }
 
-internal spec fn History.new() -> History {
+internal spec fn History.new(terms: Terms) -> History {
   claim result.is_lawful()
 
-  History { ledger: Ledger {} }
+  History { ledger: Ledger { terms } }
 }
+
+pub spec fn History.terms(self) -> Terms { @ledger.terms }
 
 internal spec fn History.with_loan(self, buffer: BufferIndex) -> History {
   claim if @is_lawful() and not @ledger.picture.reads(buffer) { result.is_lawful() }
@@ -59,7 +61,8 @@ internal spec fn History.is_listed_in(
 // Whether it's an earlier history, followed by some frames, and then by this refresh if there is
 // one.
 internal spec fn History.extends(self, before: History, last: Refresh?) -> Bool {
-  before.starts.is_prefix_of(@starts)
+  @terms() == before.terms()
+    and before.starts.is_prefix_of(@starts)
     and before.costs.is_prefix_of(@costs)
     and if last is some(refresh) {
       @refreshes == before.refreshes + [refresh]
@@ -87,12 +90,7 @@ internal spec fn History.is_lawful(self) -> Bool {
 }
 
 pub spec fn History.keeps_rules(self) -> Bool {
-  opaque
-
-  rules.makes_frames_in_turn(@starts, @costs)
-    and rules.shows_finished_frames(@starts, @costs, @refreshes)
-    and rules.never_writes_to_screen(@starts, @refreshes)
-    and rules.shows_frames_in_order(@refreshes)
+  rules.are_kept(@terms(), @starts, @costs, @refreshes)
 }
 
 spec fn History.is_summed_up(self) -> Bool {
@@ -102,6 +100,7 @@ spec fn History.is_summed_up(self) -> Bool {
       @ledger.console_free == @starts[made - 1].at + @costs[made - 1]
     })
     and @ledger.picture == (if count == 0 { :blank } else { @refreshes[count - 1].picture })
+    and @ledger.has_refreshed == (count > 0)
     and (if count > 0 { @ledger.refreshed_at == @refreshes[count - 1].at })
     and (every refresh in @refreshes { refresh.at <= @ledger.refreshed_at })
     and @is_held_rightly(0)

@@ -1,16 +1,19 @@
 // Sums up what a pacer has done, for proofs alone, and says which start or refresh may come next.
 // It knows nothing of how they're chosen.
 import ./buffers { BufferIndex, Picture, Source, buffer_count }
+import ./rules { Terms, is_due }
 import ./stepping { Refresh, Start }
 
 internal spec data Drawing { frame: Int, finished: Int }
 
 internal spec data Ledger {
+  terms: Terms,
   made: Int = 0,
   // The frame that's in each buffer. Lending a buffer spoils that, even if no frame comes of it.
   held: [Drawing?; buffer_count] = [none, none, none],
   console_free: Int = 0,
   picture: Picture = :blank,
+  has_refreshed: Bool = false,
   refreshed_at: Int = 0,
 }
 
@@ -18,6 +21,7 @@ internal spec fn Ledger.may_start(self, start: Start) -> Bool {
   start.frame == @made
     and not @picture.reads(start.buffer)
     and max(@console_free, @refreshed_at) <= start.at
+    and @terms.due(start.frame) - @terms.lead() <= start.at
 }
 
 internal spec fn Ledger.may_refresh(self, refresh: Refresh) -> Bool {
@@ -25,6 +29,14 @@ internal spec fn Ledger.may_refresh(self, refresh: Refresh) -> Bool {
     and @may_show(refresh.picture.newest(), refresh.at)
     and refresh.picture.follows(@picture)
     and @refreshed_at <= refresh.at
+    and @may_refresh_at(refresh.at)
+    and is_due(@terms, refresh.picture, refresh.at)
+}
+
+internal spec fn Ledger.may_refresh_at(self, at: Int) -> Bool {
+  if not @has_refreshed { return at == @terms.lead() }
+  display = @terms.settings.display
+  display.shortest_gap() <= at - @refreshed_at <= display.longest_gap()
 }
 
 internal spec fn Ledger.may_show(self, shown: Source?, at: Int) -> Bool {
@@ -51,5 +63,5 @@ internal spec fn Ledger.with_frame(self, start: Start, cost: Int) -> Ledger {
 }
 
 internal spec fn Ledger.with_refresh(self, refresh: Refresh) -> Ledger {
-  Ledger { ..self, picture: refresh.picture, refreshed_at: refresh.at }
+  Ledger { ..self, picture: refresh.picture, has_refreshed: true, refreshed_at: refresh.at }
 }

@@ -6,6 +6,7 @@ import ./history { History }
 import ./measuring { Figures }
 import ./planning { Plan, Settings }
 import ./rates { Nanoseconds }
+import ./rules { Terms }
 import ./stepping { Refresh, Start, Stepper }
 
 // A forecast costs about as much as stepping through this many frames.
@@ -25,7 +26,7 @@ pub type Pacer {
   pause: Int = break_even,
   patience: Int = 1,
 }
-  claim @stepper.is_sound()
+  claim @stepper.is_sound() and @plan == @stepper.plan
   claim if @is_following {
     @forecast.is_sound() and identical(@forecast.schedule.stepper, @stepper)
   }
@@ -52,7 +53,7 @@ internal spec fn Pacer.can_refresh(self) -> Bool {
 }
 
 pub fn Pacer.new(settings: Settings) -> Pacer {
-  claim result.history() == History.new()
+  claim result.history() == History.new(Terms { settings, plan: settings.plan() })
 
   stepper = Stepper.new(settings)
   Pacer { plan: stepper.plan, forecast: Forecast.new(stepper), stepper }
@@ -137,12 +138,15 @@ pub fn run_to_end(
 ) {
   proved require pacer.history().is_listed_in(starts, costs, refreshes)
   claim pacer.history().is_listed_in(starts, costs, refreshes)
+  claim pacer.history().terms() == (old pacer).history().terms()
 
   loop {
     invariant pacer.history().is_listed_in(starts, costs, refreshes)
+    invariant pacer.history().terms() == (old pacer).history().terms()
 
     while pacer.next_start() is some(start) {
       invariant pacer.history().is_listed_in(starts, costs, refreshes)
+      invariant pacer.history().terms() == (old pacer).history().terms()
 
       drawn = costs.get(start.frame)
       if drawn is not none { starts.push(start) }

@@ -3,6 +3,7 @@
 import ./buffers { Chain, Picture, buffer_count }
 import ./ledgers { Ledger }
 import ./rates { reaches_moment, ticks_are_a_period_apart, ticks_are_in_order }
+import ./rules { is_due }
 import ./scheduling { Position, Schedule, horizon }
 import ./stepping { Refresh, Start }
 
@@ -13,6 +14,7 @@ internal spec data Progress { next: Int, oldest: Int, newest: Int, refreshes: In
 internal spec fn Progress.explains(self, schedule: Schedule, ledger: Ledger) -> Bool {
   opaque
 
+  claim if result { ledger.terms == schedule.terms() }
   claim if result {
     @is_within(schedule) and schedule.is_sound() and schedule.stepper.is_sound()
   }
@@ -25,7 +27,11 @@ internal spec fn Progress.explains(self, schedule: Schedule, ledger: Ledger) -> 
     return false
   }
 
-  @has_frames(schedule, ledger) and @is_at(schedule, ledger.refreshed_at - schedule.origin)
+  ledger.terms == schedule.terms()
+    and ledger.has_refreshed
+    and is_due(ledger.terms, ledger.picture, ledger.refreshed_at)
+    and @has_frames(schedule, ledger)
+    and @is_at(schedule, ledger.refreshed_at - schedule.origin)
 }
 
 internal spec fn Progress.is_within(self, schedule: Schedule) -> Bool {
@@ -137,6 +143,7 @@ internal proof fn start_is_allowed(
 
   unfold progress.explains(schedule, ledger)
   reads_row(schedule, progress.next)
+  dues_keep_timetable(schedule, progress.next)
   unfold progress.after_start().explains(schedule, ledger.with_frame(start, cost))
 }
 
@@ -172,6 +179,12 @@ internal proof fn refresh_is_allowed(
   reads_row(schedule, progress.newest + 1)
   debuts_take_turns(schedule, progress.newest + 1)
   ticks_are_a_period_apart(schedule.beat.exact.pace, schedule.beat.exact.ticks + progress.refreshes)
+  ticks_are_a_period_apart(
+    schedule.beat.exact.pace,
+    schedule.beat.exact.ticks + progress.refreshes - 1,
+  )
+  dues_keep_timetable(schedule, progress.newest + 1)
+  unfold schedule.stepper.is_sound()
   unfold after.explains(schedule, ledger.with_refresh(refresh))
 }
 
@@ -214,6 +227,18 @@ proof fn debuts_take_turns(schedule: Schedule, i: Int) {
     beat.pace,
     beat.ticks + schedule.debut_beat(i + 1),
     beat.ticks + schedule.debut_beat(i),
+  )
+}
+
+internal proof fn dues_keep_timetable(schedule: Schedule, i: Int) {
+  require schedule.is_sound() and schedule.stepper.is_sound()
+  claim schedule.terms().due(schedule.first_frame + i)
+    <= schedule.origin + schedule.due.exact.time(i)
+
+  ticks_are_in_order(
+    schedule.due.exact.pace,
+    schedule.first_frame + i,
+    schedule.due.exact.ticks + i,
   )
 }
 

@@ -1,4 +1,5 @@
 // Decides when the display refreshes.
+import ./ledgers { Ledger }
 import ./planning { Display, Plan }
 import ./rates { Nanoseconds, Ticker }
 
@@ -15,6 +16,20 @@ internal type Refresher {
 }
   claim 0 < @shortest_gap <= @beat.period and @beat.exact.pace.longest_period() <= @longest_gap
   claim if @waits_for_frames { @earliest <= @latest } else { @earliest == @beat.at == @latest }
+
+// Whether it has the display's limits, and any time that it could choose next keeps to them.
+internal spec fn Refresher.matches(self, ledger: Ledger) -> Bool {
+  display = ledger.terms.settings.display
+  @shortest_gap == display.shortest_gap()
+    and @longest_gap == display.longest_gap()
+    and ledger.may_refresh_at(@earliest)
+    and ledger.may_refresh_at(@latest)
+}
+
+// Whether its next refresh is sure to be a gap that it allows after this time.
+spec fn Refresher.keeps_gap_after(self, at: Int) -> Bool {
+  at + @shortest_gap <= @earliest and @latest <= at + @longest_gap
+}
 
 internal fn Refresher.new(display: Display, plan: Plan, first_refresh: Int) -> Refresher {
   proved require display.allows(plan.refreshes)
@@ -47,7 +62,7 @@ internal fn Refresher.record_beats(edit self, count: Int) -> Int {
   require count >= 1
   claim result == (old @beat).exact.time(count - 1)
     and @beat.exact == (old @beat).exact.after(count)
-  claim @can_keep_beat()
+  claim @can_keep_beat() and @keeps_gap_after(result)
 
   @beat.skip(count - 1)
   at = @beat.at
@@ -57,6 +72,7 @@ internal fn Refresher.record_beats(edit self, count: Int) -> Int {
 }
 
 internal fn Refresher.record_refresh(edit self, at: Int) {
+  claim if old @earliest <= at <= old @latest { @keeps_gap_after(at) }
   claim at < @beat.at and @beat.exact.pace == (old @beat).exact.pace
   claim if at == old @beat.at {
     @beat.exact == (old @beat).exact.after(1) and @can_keep_beat()

@@ -1,8 +1,37 @@
 // The rules in NOTES.md, as they look from outside. They only speak of the starts that `draw` was
 // given, the costs that it returned, and the refreshes that came out.
 import ./buffers { Picture, Source }
+import ./planning { Plan, Settings }
 import ./rates { Nanoseconds }
 import ./stepping { Refresh, Start }
+
+// What a run is held to.
+pub spec data Terms { settings: Settings, plan: Plan }
+
+pub spec fn Terms.period(self) -> Int { @plan.frames.shortest_period() }
+
+pub spec fn Terms.lead(self) -> Int {
+  if @settings.lead is some(lead) { lead } else { @period() }
+}
+
+// When a frame is due on screen, if no time has been lost.
+pub spec fn Terms.due(self, frame: Int) -> Int { @lead() + @plan.frames.tick_time(frame) }
+
+pub spec fn are_kept(
+  terms: Terms,
+  starts: [Start],
+  costs: [Nanoseconds],
+  refreshes: [Refresh],
+) -> Bool {
+  opaque
+
+  makes_frames_in_turn(starts, costs)
+    and shows_finished_frames(starts, costs, refreshes)
+    and never_writes_to_screen(starts, refreshes)
+    and shows_frames_in_order(refreshes)
+    and never_gets_ahead(terms, starts, refreshes)
+    and keeps_display_limits(terms, refreshes)
+}
 
 // Frames are numbered from 0, and each is finished before the next one is started.
 pub spec fn makes_frames_in_turn(starts: [Start], costs: [Nanoseconds]) -> Bool {
@@ -58,4 +87,23 @@ pub spec fn shows_frames_in_order(refreshes: [Refresh]) -> Bool {
   every i in 0..refreshes.size {
     refreshes[i].picture.follows(if i == 0 { :blank } else { refreshes[i - 1].picture })
   }
+}
+
+// No frame is started or seen sooner than it would be at the planned speed.
+pub spec fn never_gets_ahead(terms: Terms, starts: [Start], refreshes: [Refresh]) -> Bool {
+  (every start in starts { terms.due(start.frame) - terms.lead() <= start.at })
+    and every refresh in refreshes { is_due(terms, refresh.picture, refresh.at) }
+}
+
+internal spec fn is_due(terms: Terms, picture: Picture, at: Int) -> Bool {
+  if picture.newest() is some(source) { terms.due(source.frame) <= at }
+}
+
+// The first refresh is at the lead, and each gap is one that the display allows.
+pub spec fn keeps_display_limits(terms: Terms, refreshes: [Refresh]) -> Bool {
+  display = terms.settings.display
+  (if refreshes.first() is some(first) { first.at == terms.lead() })
+    and every i in 1..refreshes.size {
+      display.shortest_gap() <= refreshes[i].at - refreshes[i - 1].at <= display.longest_gap()
+    }
 }

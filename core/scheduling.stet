@@ -7,6 +7,7 @@
 import ./buffers { BufferIndex, Chain, Source, Times, buffer_count }
 import ./guessing { BeatGuess }
 import ./rulers { Offset, Period, Ruler, ShortOffset }
+import ./rules { Terms }
 import ./stepping { Start, Stepper }
 
 internal const horizon = 128
@@ -110,6 +111,8 @@ internal spec fn Schedule.debut_beat(self, i: Int) -> Int { @beat.exact.ticks_un
 // When a frame is finished, if it uses all of its budget.
 internal spec fn Schedule.finish(self, i: Position) -> Int { @starts[i] + @budgets[i] }
 
+internal spec fn Schedule.terms(self) -> Terms { @stepper.history.terms() }
+
 internal spec fn Schedule.buffer(self, i: Int) -> BufferIndex {
   @buffers[i.floor_mod(buffer_count)]
 }
@@ -133,6 +136,7 @@ internal spec fn Schedule.fills(self, chain: Chain, from: Int, to: Int) -> Bool 
     and every i in 0..chain.size {
       chain.slots[i].source.frame == @first_frame + from + i
         and @has_times(from + i, chain.slots[i].times)
+        and chain.slots[i].times.due == @origin + @due.exact.time(from + i)
     }
 }
 

@@ -6,8 +6,10 @@ import ./forecasting { Forecast }
 import ./history { History }
 import ./measuring { Figures, Meter }
 import ./planning { Plan, Settings }
-import ./rates { Nanoseconds, Ticker }
+import ./progress { dues_keep_timetable }
+import ./rates { ExactClock, Nanoseconds, Ticker, ticks_are_in_order }
 import ./refreshing { Refresher }
+import ./rules { Terms, is_due }
 
 // The console starts to make a frame, and may write to this buffer until the frame is finished.
 pub data Start { at: Int, frame: Int, buffer: BufferIndex }
@@ -52,13 +54,28 @@ internal spec fn Stepper.is_sound(self) -> Bool {
     @history.is_lawful() and @history.ledger.picture == @picture()
   }
 
+  claim if result { @has_terms(@history.terms()) }
+
   ledger = @history.ledger
   @history.is_lawful()
     and @chain.matches(ledger)
     and @chain.ends_at(@console_free)
     and ledger.console_free <= @console_free
     and ledger.refreshed_at <= @now
+    and @has_terms(ledger.terms)
+    and @display.matches(ledger)
+    and is_due(ledger.terms, ledger.picture, ledger.refreshed_at)
 }
+
+internal spec fn Stepper.has_terms(self, terms: Terms) -> Bool {
+  @plan == terms.plan
+    and @lead == terms.lead()
+    and @game.exact == ExactClock { pace: @plan.frames, first: 0, ticks: @chain.made }
+    and @timetable.exact == @game.exact.after(@frames_lost())
+    and @frames_lost() >= 0
+}
+
+internal spec fn Stepper.frames_lost(self) -> Int { @timetable.exact.ticks - @game.exact.ticks }
 
 // Whether it's ready for the cost of the frame that has this start.
 internal spec fn Stepper.awaits(self, start: Start) -> Bool {
@@ -66,10 +83,12 @@ internal spec fn Stepper.awaits(self, start: Start) -> Bool {
     and start.frame == @chain.made
     and start.buffer == @chain.slots[@chain.size].source.buffer
     and max(@console_free, @now) <= start.at <= @display.latest
+    and @timetable.at <= start.at
 }
 
 internal fn Stepper.new(settings: Settings) -> Stepper {
-  claim result.is_sound() and result.history == History.new()
+  claim result.is_sound() and result.history == History.new(Terms { settings, plan: result.plan })
+  claim result.plan == settings.plan()
 
   plan = settings.plan()
   timetable = Ticker.new(plan.frames, 0)
@@ -92,7 +111,7 @@ internal fn Stepper.new(settings: Settings) -> Stepper {
     game: timetable,
     display,
     meter: Meter.new(timetable.period, turn),
-    history: proof_only(History.new()),
+    history: proof_only(History.new(Terms { settings, plan })),
   }
 }
 
@@ -127,6 +146,13 @@ internal fn Stepper.catch_up(edit self, forecast: Forecast) {
   }
 
   proof unfold forecast.progress().explains(forecast.schedule, forecast.history.ledger)
+  prove every i in 0..forecast.next {
+    @history.terms().due(forecast.schedule.first_frame + i)
+      <= forecast.schedule.origin + forecast.schedule.due.exact.time(i)
+  } by {
+    dues_keep_timetable(forecast.schedule, i)
+  }
+
   new_frames = forecast.next - @chain.size
   forecast.measure(@chain.showing, edit @meter)
   @timetable.skip(new_frames)
@@ -200,9 +226,14 @@ fn Stepper.add_frame(edit self, start: Start, cost: Nanoseconds) {
   lateness = @console_free - @next_due()
   if @was_slow and i128(lateness) > i128(@max_catch_up) * @timetable.period {
     // Skipping whole ticks keeps the timetable in step with the display.
-    while @next_due() < start.at { @timetable.tick() }
+    while @next_due() < start.at {
+      invariant @has_terms(@history.terms())
+
+      @timetable.tick()
+    }
   }
 
+  proof ticks_are_in_order(@plan.frames, @chain.made, @timetable.exact.ticks)
   @history = proof_only(@history.with_frame(start, cost))
   @now = start.at
   @console_free = start.at + cost
