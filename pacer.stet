@@ -50,12 +50,12 @@ pub data Report {
 // Paces one frame for each of the `costs`, which say how long the frames take to make. The run ends
 // once the last frame has the screen to itself.
 pub fn run(settings: Settings, costs: [Nanoseconds]) -> Report {
-  spec made = costs[..result.starts.size]
   spec terms = rules.Terms { settings, plan: result.plan }
 
   claim result.plan == settings.plan()
-  claim result.starts.size <= costs.size
-    and rules.are_kept(terms, result.starts, made, result.refreshes)
+  claim rules.are_kept(terms, result.starts, costs, result.refreshes)
+  claim rules.counts_each_frame(result.counts, result.starts, result.refreshes)
+  claim result.counts.made == costs.size and result.counts.waiting == 0
 
   var pacer = Pacer.new(settings), starts = List<Start>(), refreshes = List<Refresh>()
   starts.reserve_exact(costs.size)

@@ -39,6 +39,14 @@ pub fn Picture.reads(self, buffer: BufferIndex) -> Bool {
   }
 }
 
+internal spec fn Picture.has(self, frame: Int) -> Bool {
+  self is not :blank and (frame == @oldest_frame() or frame == @newest_frame())
+}
+
+// These are -1 for a blank picture.
+internal spec fn Picture.oldest_frame(self) -> Int { @oldest()?.frame else -1 }
+internal spec fn Picture.newest_frame(self) -> Int { @newest()?.frame else -1 }
+
 // Whether nothing in this picture is older than anything in the one before it.
 internal spec fn Picture.follows(self, before: Picture) -> Bool {
   (if self is :mix(mix) { mix.older.frame < mix.newer.frame })
@@ -64,8 +72,8 @@ internal type Chain {
   weight: u8 = 0,
   pub readonly made: Int = 0,
   // These count the frames that have left their buffers.
-  shown: Int = 0,
-  blended: Int = 0,
+  pub readonly shown: Int = 0,
+  pub readonly blended: Int = 0,
   dropped: Int = 0,
 } where 0 <= showing <= size <= buffer_count and showing <= 2
   claim are_distinct(@slots)
@@ -130,6 +138,19 @@ internal spec fn Chain.matches(self, ledger: Ledger) -> Bool {
     }
 }
 
+// Whether each frame is in the right count.
+internal spec fn Chain.counts_like(self, ledger: Ledger) -> Bool {
+  @has_counted(ledger.alone, ledger.seen) and every position in @size..buffer_count {
+    not ledger.is_waiting(@slots[position].source.buffer)
+  }
+}
+
+internal spec fn Chain.has_counted(self, alone: Int, seen: Int) -> Bool {
+  alone == @shown + Int(@showing > 0 and @slots[0].was_alone)
+    and seen == @shown + @blended + @showing
+    and every position in min(@showing, 1)..@size { not @slots[position].was_alone }
+}
+
 // Whether it still has the latest frame, and that's finished at this time.
 internal spec fn Chain.ends_at(self, finished: Int) -> Bool {
   if @size == 0 { return @made == 0 }
@@ -180,6 +201,7 @@ internal fn Chain.show(edit self, position: Int, weight: u8) {
 // and left. Any later ones are forgotten, and have to be added again.
 internal fn Chain.skip(edit self, shown: Size, blended: Size) {
   claim @size == 0 and @made == old @made - old @size + shown + blended
+  claim @shown == old @shown + shown and @blended == old @blended + blended
   claim every i in 0..buffer_count {
     @slots[i] == (old @slots)[(i + shown + blended) % buffer_count]
   }

@@ -1,9 +1,9 @@
 // Follows a schedule, which takes a few comparisons for each refresh.
-import ./buffers { Chain, Mix, Picture, buffer_count }
+import ./buffers { Chain, Counts, Mix, Picture, buffer_count }
 import ./history { History }
 import ./measuring { Meter }
 import ./progress { Progress, loan_is_harmless, refresh_is_allowed }
-import ./progress { start_is_allowed, starts_from_stepper }
+import ./progress { chain_is_restored, start_is_allowed, starts_from_stepper }
 import ./rates { Nanoseconds }
 import ./replaying { Listing, Replay }
 import ./rulers { TickIndex }
@@ -219,22 +219,43 @@ internal inline fn Forecast.picture(self) -> Picture {
 internal fn Forecast.update_chain(self, edit chain: Chain) {
   proved require @is_sound() and chain == @schedule.stepper.chain
   claim @progress().fills(@schedule, chain)
+  claim chain.has_counted(@history.ledger.alone, @history.ledger.seen)
 
+  proof unfold @progress().explains(@schedule, @history.ledger)
+  proof unfold @schedule.stepper.is_sound()
   var shown = 0, was_alone = chain.was_oldest_alone()
   if @oldest > 0 {
     shown = Int(was_alone) + @schedule.count_alone(1, @oldest)
     was_alone = @oldest == @newest or @schedule.is_ever_alone(@oldest)
   }
 
+  prove shown == @schedule.alone_before(@oldest)
+  prove shown + Int(was_alone) == @schedule.alone_before(@newest) + Int(@oldest == @newest)
   chain.skip(shown, @oldest - shown)
   for position in @oldest..@next {
     invariant chain.showing == 0 and @schedule.fills(chain, @oldest, position)
+    invariant chain.has_counted(
+      old chain.shown + shown,
+      old chain.shown + old chain.blended + @oldest,
+    )
 
     chain.add(@schedule.times(position))
   }
 
   if was_alone { chain.show(0, 0) }
   if @oldest != @newest { chain.show(0, @schedule.weights[@newest]) }
+}
+
+// The counts so far, given the chain that this was made from.
+internal fn Forecast.counts(self, original: Chain) -> Counts {
+  proved require @is_sound() and original == @schedule.stepper.chain
+  claim @history.ledger.has_counts(result)
+  claim result.shown + result.blended + result.dropped + result.waiting == result.made
+
+  var chain = copy original
+  @update_chain(edit chain)
+  proof chain_is_restored(@schedule, @progress(), @history.ledger, chain)
+  chain.counts()
 }
 
 // Records the frames that have appeared, from a position on.

@@ -1,6 +1,7 @@
 // All that a pacer has done so far, for proofs alone. It only takes the steps that its ledger
 // allows, and any run of those keeps the rules.
 import ./buffers { BufferIndex }
+import ./counting { frame_is_counted, is_counted, refresh_is_counted }
 import ./ledgers { Drawing, Ledger }
 import ./rates { Nanoseconds }
 import ./rules { Terms }
@@ -30,6 +31,8 @@ internal spec fn History.with_loan(self, buffer: BufferIndex) -> History {
 internal spec fn History.with_frame(self, start: Start, cost: Nanoseconds) -> History {
   claim if @is_lawful() and @ledger.may_start(start) { result.is_lawful() }
 
+  proof if @is_lawful() { frame_is_counted(@ledger, @refreshes) }
+
   History {
     ..self,
     starts: @starts + [start],
@@ -44,6 +47,10 @@ internal spec fn History.with_drawing(self, start: Start, drawn: Nanoseconds?) -
 
 internal spec fn History.with_refresh(self, refresh: Refresh) -> History {
   claim if @is_lawful() and @ledger.may_refresh(refresh) { result.is_lawful() }
+
+  proof if @is_lawful() and @ledger.may_refresh(refresh) {
+    refresh_is_counted(@ledger, @refreshes, refresh)
+  }
 
   History { ..self, refreshes: @refreshes + [refresh], ledger: @ledger.with_refresh(refresh) }
 }
@@ -86,7 +93,10 @@ internal spec fn History.is_lawful(self) -> Bool {
     @keeps_rules() and @ledger.made == @starts.size == @costs.size
   }
 
-  @keeps_rules() and @is_summed_up()
+  claim if result { @ledger.seen == rules.count_seen(@starts.size, @refreshes) }
+  claim if result { @ledger.alone == rules.count_alone(@starts.size, @refreshes) }
+
+  @keeps_rules() and @is_summed_up() and is_counted(@ledger, @refreshes)
 }
 
 pub spec fn History.keeps_rules(self) -> Bool {

@@ -1,6 +1,6 @@
 // Sums up what a pacer has done, for proofs alone, and says which start or refresh may come next.
 // It knows nothing of how they're chosen.
-import ./buffers { BufferIndex, Picture, Source, buffer_count }
+import ./buffers { BufferIndex, Counts, Picture, Source, buffer_count }
 import ./rules { Terms, is_due }
 import ./stepping { Refresh, Start }
 
@@ -15,6 +15,9 @@ internal spec data Ledger {
   picture: Picture = :blank,
   has_refreshed: Bool = false,
   refreshed_at: Int = 0,
+  // How many frames have been on screen, and how many of those have had it to themselves.
+  seen: Int = 0,
+  alone: Int = 0,
 }
 
 internal spec fn Ledger.may_start(self, start: Start) -> Bool {
@@ -48,6 +51,22 @@ internal spec fn Ledger.holds(self, frame: Int, buffer: BufferIndex, at: Int) ->
   @held[buffer] is some(drawing) and drawing.frame == frame and drawing.finished <= at
 }
 
+// Whether a buffer has a frame that could still be shown for the first time.
+internal spec fn Ledger.is_waiting(self, buffer: BufferIndex) -> Bool {
+  @held[buffer] is some(drawing) and drawing.frame > @picture.newest_frame()
+}
+
+internal spec fn Ledger.waiting(self) -> Int {
+  Int(@is_waiting(0)) + Int(@is_waiting(1)) + Int(@is_waiting(2))
+}
+
+internal spec fn Ledger.has_counts(self, counts: Counts) -> Bool {
+  counts.made == @made
+    and counts.shown == @alone
+    and counts.blended == @seen - @alone
+    and counts.waiting == @waiting()
+}
+
 // `draw` is about to be lent this buffer.
 internal spec fn Ledger.with_loan(self, buffer: BufferIndex) -> Ledger {
   var held = @held
@@ -63,5 +82,16 @@ internal spec fn Ledger.with_frame(self, start: Start, cost: Int) -> Ledger {
 }
 
 internal spec fn Ledger.with_refresh(self, refresh: Refresh) -> Ledger {
-  Ledger { ..self, picture: refresh.picture, has_refreshed: true, refreshed_at: refresh.at }
+  Refresh { at, picture } = refresh
+  has_new_frame = picture.newest_frame() > @picture.newest_frame()
+  has_two_new_frames = picture is :mix(_) and picture.oldest_frame() > @picture.newest_frame()
+  is_newly_alone = picture is :single(_) and (has_new_frame or @picture is :mix(_))
+  Ledger {
+    ..self,
+    picture,
+    has_refreshed: true,
+    refreshed_at: at,
+    seen: @seen + Int(has_new_frame) + Int(has_two_new_frames),
+    alone: @alone + Int(is_newly_alone),
+  }
 }

@@ -6,7 +6,7 @@ import ./history { History }
 import ./measuring { Figures }
 import ./planning { Plan, Settings }
 import ./rates { Nanoseconds }
-import ./rules { Terms }
+import ./rules { Terms, counts_each_frame }
 import ./stepping { Refresh, Start, Stepper }
 
 // A forecast costs about as much as stepping through this many frames.
@@ -47,6 +47,9 @@ internal spec fn Pacer.awaits(self, start: Start) -> Bool {
     @stepper.awaits(start)
   }
 }
+
+// Whether the console has no more frames, and its last one has the screen to itself.
+pub spec fn Pacer.is_over(self) -> Bool { not @is_following and @stepper.is_over() }
 
 internal spec fn Pacer.can_refresh(self) -> Bool {
   not (@is_following and @forecast.progress().is_start_next(@forecast.schedule))
@@ -136,16 +139,20 @@ pub fn run_to_end(
   edit starts: List<Start>,
   edit refreshes: List<Refresh>,
 ) {
+  proved require not pacer.stepper.has_ended
   proved require pacer.history().is_listed_in(starts, costs, refreshes)
   claim pacer.history().is_listed_in(starts, costs, refreshes)
   claim pacer.history().terms() == (old pacer).history().terms()
+  claim pacer.is_over() and starts.size == costs.size
 
   loop {
     invariant pacer.history().is_listed_in(starts, costs, refreshes)
+    invariant if pacer.stepper.has_ended { starts.size == costs.size }
     invariant pacer.history().terms() == (old pacer).history().terms()
 
     while pacer.next_start() is some(start) {
       invariant pacer.history().is_listed_in(starts, costs, refreshes)
+      invariant if pacer.stepper.has_ended { starts.size == costs.size }
       invariant pacer.history().terms() == (old pacer).history().terms()
 
       drawn = costs.get(start.frame)
@@ -183,6 +190,7 @@ internal inline fn Pacer.next_start(edit self) -> Start? {
 internal inline fn Pacer.record_drawing(edit self, start: Start, drawn: Nanoseconds?) {
   proved require @awaits(start)
   claim @history() == (old self).history().with_drawing(start, drawn)
+  claim @stepper.has_ended == (old @stepper.has_ended or drawn is none)
 
   if @is_following {
     if drawn is some(cost) and @forecast.add_frame(start, cost) { return }
@@ -200,7 +208,7 @@ internal inline fn Pacer.refresh(edit self) -> Refresh? {
   claim if result is some(refresh) {
     before.ledger.may_refresh(refresh) and @history() == before.with_refresh(refresh)
   } else {
-    @history() == before
+    @history() == before and @is_over()
   }
 
   if @is_following { return @forecast.refresh() }
@@ -242,11 +250,11 @@ pub fn Pacer.picture(self) -> Picture {
 
 pub fn Pacer.counts(self) -> Counts {
   claim result.shown + result.blended + result.dropped + result.waiting == result.made
+  claim counts_each_frame(result, @history().starts, @history().refreshes)
+  claim result.waiting == @history().ledger.waiting()
+  claim if @is_over() { result.waiting == 0 }
 
-  if not @is_following { return @stepper.counts() }
-  var chain = copy @stepper.chain
-  @forecast.update_chain(edit chain)
-  chain.counts()
+  if @is_following { @forecast.counts(@stepper.chain) } else { @stepper.counts() }
 }
 
 pub fn Pacer.figures(self) -> Figures {

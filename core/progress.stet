@@ -31,6 +31,7 @@ internal spec fn Progress.explains(self, schedule: Schedule, ledger: Ledger) -> 
     and ledger.has_refreshed
     and is_due(ledger.terms, ledger.picture, ledger.refreshed_at)
     and @has_frames(schedule, ledger)
+    and @has_counts(schedule, ledger)
     and @is_at(schedule, ledger.refreshed_at - schedule.origin)
 }
 
@@ -56,6 +57,13 @@ spec fn Progress.has_frames(self, schedule: Schedule, ledger: Ledger) -> Bool {
         schedule.origin + schedule.finish(i),
       )
     }
+}
+
+spec fn Progress.has_counts(self, schedule: Schedule, ledger: Ledger) -> Bool {
+  chain = schedule.stepper.chain
+  ledger.seen == chain.shown + chain.blended + @newest + 1
+    and ledger.alone == chain.shown + schedule.alone_before(@newest) + Int(@oldest == @newest)
+    and every i in @next..@oldest + buffer_count { not ledger.is_waiting(schedule.buffer(i)) }
 }
 
 // Whether this is as far as the schedule has got, just after a refresh at `now`.
@@ -230,7 +238,23 @@ proof fn debuts_take_turns(schedule: Schedule, i: Int) {
   )
 }
 
-internal proof fn dues_keep_timetable(schedule: Schedule, i: Int) {
+internal proof fn chain_is_restored(
+  schedule: Schedule,
+  progress: Progress,
+  ledger: Ledger,
+  chain: Chain,
+) {
+  require progress.explains(schedule, ledger) and progress.fills(schedule, chain)
+  require chain.has_counted(ledger.alone, ledger.seen)
+  claim chain.matches(ledger) and chain.counts_like(ledger)
+
+  unfold progress.explains(schedule, ledger)
+  dues_keep_timetable(schedule, progress.oldest)
+  dues_keep_timetable(schedule, progress.oldest + 1)
+  dues_keep_timetable(schedule, progress.oldest + 2)
+}
+
+proof fn dues_keep_timetable(schedule: Schedule, i: Int) {
   require schedule.is_sound() and schedule.stepper.is_sound()
   claim schedule.terms().due(schedule.first_frame + i)
     <= schedule.origin + schedule.due.exact.time(i)

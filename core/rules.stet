@@ -1,6 +1,6 @@
 // The rules in NOTES.md, as they look from outside. They only speak of the starts that `draw` was
 // given, the costs that it returned, and the refreshes that came out.
-import ./buffers { Picture, Source }
+import ./buffers { Counts, Picture, Source }
 import ./planning { Plan, Settings }
 import ./rates { Nanoseconds }
 import ./stepping { Refresh, Start }
@@ -106,4 +106,29 @@ pub spec fn keeps_display_limits(terms: Terms, refreshes: [Refresh]) -> Bool {
     and every i in 1..refreshes.size {
       display.shortest_gap() <= refreshes[i].at - refreshes[i - 1].at <= display.longest_gap()
     }
+}
+
+// Each frame that was started is in one count, and the refreshes say which.
+pub spec fn counts_each_frame(counts: Counts, starts: [Start], refreshes: [Refresh]) -> Bool {
+  (alone, seen) = (count_alone(starts.size, refreshes), count_seen(starts.size, refreshes))
+  counts.made == starts.size
+    and counts.shown == alone
+    and counts.blended == seen - alone
+    and counts.dropped + counts.waiting == starts.size - seen
+}
+
+internal spec fn count_alone(frames: Int, refreshes: [Refresh]) -> Int {
+  range_list(0, frames).count(frame => was_alone(frame, refreshes))
+}
+
+internal spec fn count_seen(frames: Int, refreshes: [Refresh]) -> Int {
+  range_list(0, frames).count(frame => was_seen(frame, refreshes))
+}
+
+internal spec fn was_alone(frame: Int, refreshes: [Refresh]) -> Bool {
+  any refresh in refreshes { refresh.picture is :single(source) and source.frame == frame }
+}
+
+internal spec fn was_seen(frame: Int, refreshes: [Refresh]) -> Bool {
+  any refresh in refreshes { refresh.picture.has(frame) }
 }

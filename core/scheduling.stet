@@ -280,8 +280,23 @@ internal inline fn Schedule.is_ever_alone(self, position: Position) -> Bool {
   @takeovers[position] < @debuts[position + 1]
 }
 
+// How many of the frames before a position have the screen to themselves.
+internal spec fn Schedule.alone_before(self, i: Int) -> Int {
+  if i <= 0 or i >= horizon { return 0 }
+  if i == 1 { return Int(@stepper.chain.was_oldest_alone()) }
+  @alone_before(i - 1) + Int(@takeovers[i - 1] < @debuts[i])
+}
+
 internal simd fn Schedule.count_alone(self, from: Position, to: Position) -> Int {
+  proved require 1 <= from <= to
+  claim result == @alone_before(to) - @alone_before(from)
+
   var count = 0
-  for i in from..to { count += Int(@is_ever_alone(i)) }
+  for i in from..to {
+    invariant count == @alone_before(i) - @alone_before(from)
+
+    count += Int(@is_ever_alone(i))
+  }
+
   count
 }

@@ -6,7 +6,7 @@ import ./forecasting { Forecast }
 import ./history { History }
 import ./measuring { Figures, Meter }
 import ./planning { Plan, Settings }
-import ./progress { dues_keep_timetable }
+import ./progress { chain_is_restored }
 import ./rates { ExactClock, Nanoseconds, Ticker, ticks_are_in_order }
 import ./refreshing { Refresher }
 import ./rules { Terms, is_due }
@@ -36,7 +36,7 @@ internal type Stepper {
   was_slow: Bool = false,
   // The time of the latest start or refresh.
   pub readonly now: Int = 0,
-  has_ended: Bool = false,
+  pub readonly has_ended: Bool = false,
   // The longest that any frame has taken to make.
   longest_cost: ProofOnly<Int> = proof_only(0),
   pub readonly history: ProofOnly<History>,
@@ -59,6 +59,7 @@ internal spec fn Stepper.is_sound(self) -> Bool {
   ledger = @history.ledger
   @history.is_lawful()
     and @chain.matches(ledger)
+    and @chain.counts_like(ledger)
     and @chain.ends_at(@console_free)
     and ledger.console_free <= @console_free
     and ledger.refreshed_at <= @now
@@ -123,6 +124,7 @@ internal inline fn Stepper.is_over(self) -> Bool {
 internal inline fn Stepper.record_drawing(edit self, start: Start, drawn: Nanoseconds?) {
   proved require @is_sound() and @awaits(start)
   claim @is_sound() and @history == (old @history).with_drawing(start, drawn)
+  claim @has_ended == (old @has_ended or drawn is none)
 
   if drawn is some(cost) { @add_frame(start, cost) } else { @has_ended = true }
 }
@@ -146,13 +148,6 @@ internal fn Stepper.catch_up(edit self, forecast: Forecast) {
   }
 
   proof unfold forecast.progress().explains(forecast.schedule, forecast.history.ledger)
-  prove every i in 0..forecast.next {
-    @history.terms().due(forecast.schedule.first_frame + i)
-      <= forecast.schedule.origin + forecast.schedule.due.exact.time(i)
-  } by {
-    dues_keep_timetable(forecast.schedule, i)
-  }
-
   new_frames = forecast.next - @chain.size
   forecast.measure(@chain.showing, edit @meter)
   @timetable.skip(new_frames)
@@ -165,12 +160,15 @@ internal fn Stepper.catch_up(edit self, forecast: Forecast) {
 
   forecast.update_chain(edit @chain)
   @history = forecast.history
+  proof chain_is_restored(forecast.schedule, forecast.progress(), @history.ledger, @chain)
 }
 
 // What's on screen now.
 internal fn Stepper.picture(self) -> Picture { @chain.picture() }
 
 internal fn Stepper.counts(self) -> Counts {
+  proved require @is_sound()
+  claim @history.ledger.has_counts(result)
   claim result.shown + result.blended + result.dropped + result.waiting == result.made
 
   @chain.counts()
