@@ -135,6 +135,7 @@ internal spec fn Chain.matches(self, ledger: Ledger) -> Bool {
       Slot { source, times, .. } = @slots[position]
       ledger.holds(source.frame, source.buffer, times.ready)
         and ledger.terms.due(source.frame) <= times.due
+        and (ledger.has_slow_frame or ledger.terms.due(source.frame) == times.due)
     }
 }
 
@@ -151,11 +152,13 @@ internal spec fn Chain.has_counted(self, alone: Int, seen: Int) -> Bool {
     and every position in min(@showing, 1)..@size { not @slots[position].was_alone }
 }
 
-// Whether it still has the latest frame, and that's finished at this time.
+// Whether it still has the latest frame, and that's the last to be finished, at this time.
 internal spec fn Chain.ends_at(self, finished: Int) -> Bool {
   if @size == 0 { return @made == 0 }
   Slot { source, times, .. } = @slots[@size - 1]
-  source.frame == @made - 1 and times.started <= times.ready == finished
+  source.frame == @made - 1
+    and times.started <= times.ready == finished
+    and every position in 0..@size { @slots[position].times.ready <= finished }
 }
 
 // The number and the buffer that the next frame will have.

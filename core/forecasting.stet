@@ -29,9 +29,11 @@ internal spec fn Forecast.progress(self) -> Progress {
   Progress { next: @next, oldest: @oldest, newest: @newest, refreshes: @refreshes }
 }
 
+internal spec fn Forecast.is_start_next(self) -> Bool { @progress().is_start_next(@schedule) }
+
 // Whether this start is the next event.
 internal spec fn Forecast.awaits(self, start: Start) -> Bool {
-  @progress().is_start_next(@schedule) and @schedule.starts_with(@next, start)
+  @is_start_next() and @schedule.starts_with(@next, start)
 }
 
 internal fn Forecast.new(stepper: Stepper) -> Forecast {
@@ -63,7 +65,7 @@ internal inline fn Forecast.next_start(edit self) -> Start? {
       and @history == (old @history).with_loan(start.buffer)
       and not @history.ledger.picture.reads(start.buffer)
   } else {
-    not @progress().is_start_next(@schedule) and @history == old @history
+    not @is_start_next() and @history == old @history
   }
 
   if @schedule.starts[@next] > @schedule.beat.tick(@refreshes) or @next - @oldest >= buffer_count {
@@ -92,7 +94,7 @@ internal inline fn Forecast.add_frame(edit self, start: Start, cost: Nanoseconds
 }
 
 internal inline fn Forecast.refresh(edit self) -> Refresh {
-  proved require @is_sound() and not @progress().is_start_next(@schedule)
+  proved require @is_sound() and not @is_start_next()
   claim (old @history).ledger.may_refresh(result)
   claim @is_sound() and @history == (old @history).with_refresh(result)
 

@@ -93,6 +93,8 @@ internal spec fn History.is_lawful(self) -> Bool {
     @keeps_rules() and @ledger.made == @starts.size == @costs.size
   }
 
+  claim if result { @ledger.has_slow_frame != @terms().is_kept_up_with(@costs) }
+
   claim if result { @ledger.seen == rules.count_seen(@starts.size, @refreshes) }
   claim if result { @ledger.alone == rules.count_alone(@starts.size, @refreshes) }
 
@@ -110,6 +112,7 @@ spec fn History.is_summed_up(self) -> Bool {
       @ledger.console_free == @starts[made - 1].at + @costs[made - 1]
     })
     and @ledger.picture == (if count == 0 { :blank } else { @refreshes[count - 1].picture })
+    and @ledger.has_slow_frame != @terms().is_kept_up_with(@costs)
     and @ledger.has_refreshed == (count > 0)
     and (if count > 0 { @ledger.refreshed_at == @refreshes[count - 1].at })
     and (every refresh in @refreshes { refresh.at <= @ledger.refreshed_at })

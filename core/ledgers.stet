@@ -12,6 +12,7 @@ internal spec data Ledger {
   // The frame that's in each buffer. Lending a buffer spoils that, even if no frame comes of it.
   held: [Drawing?; buffer_count] = [none, none, none],
   console_free: Int = 0,
+  has_slow_frame: Bool = false,
   picture: Picture = :blank,
   has_refreshed: Bool = false,
   refreshed_at: Int = 0,
@@ -25,6 +26,22 @@ internal spec fn Ledger.may_start(self, start: Start) -> Bool {
     and not @picture.reads(start.buffer)
     and max(@console_free, @refreshed_at) <= start.at
     and @terms.due(start.frame) - @terms.lead() <= start.at
+    and @is_in_time(start.at)
+}
+
+// Whether the next frame could start this late.
+internal spec fn Ledger.is_in_time(self, at: Int) -> Bool {
+  @has_slow_frame or at <= @terms.deadline(@made)
+}
+
+// Whether the frames on screen were due, and a mix is of one that had only just become so.
+internal spec fn Ledger.has_timely_picture(self) -> Bool {
+  is_due(@terms, @picture, @refreshed_at)
+    and if @picture is :mix(mix) {
+      @has_refreshed
+        and @terms.plan.method is :blend
+        and (@has_slow_frame or @refreshed_at < @terms.deadline(mix.newer.frame))
+    }
 }
 
 internal spec fn Ledger.may_refresh(self, refresh: Refresh) -> Bool {
@@ -78,7 +95,13 @@ internal spec fn Ledger.with_loan(self, buffer: BufferIndex) -> Ledger {
 internal spec fn Ledger.with_frame(self, start: Start, cost: Int) -> Ledger {
   var held = @held
   held[start.buffer] = Drawing { frame: start.frame, finished: start.at + cost }
-  Ledger { ..self, made: @made + 1, held, console_free: start.at + cost }
+  Ledger {
+    ..self,
+    made: @made + 1,
+    held,
+    console_free: start.at + cost,
+    has_slow_frame: @has_slow_frame or cost > @terms.period(),
+  }
 }
 
 internal spec fn Ledger.with_refresh(self, refresh: Refresh) -> Ledger {

@@ -52,7 +52,7 @@ internal spec fn Pacer.awaits(self, start: Start) -> Bool {
 pub spec fn Pacer.is_over(self) -> Bool { not @is_following and @stepper.is_over() }
 
 internal spec fn Pacer.can_refresh(self) -> Bool {
-  not (@is_following and @forecast.progress().is_start_next(@forecast.schedule))
+  if @is_following { not @forecast.is_start_next() } else { @stepper.can_refresh() }
 }
 
 pub fn Pacer.new(settings: Settings) -> Pacer {
@@ -228,7 +228,7 @@ fn Pacer.look_ahead(edit self) {
 }
 
 fn Pacer.stop_following(edit self) {
-  proved require not @can_refresh()
+  proved require @is_following and @forecast.is_start_next()
   claim not @is_following and @history() == (old self).history()
   claim every start: Start {
     if @forecast.awaits(start) { @stepper.awaits(start) }
@@ -265,7 +265,7 @@ pub fn Pacer.figures(self) -> Figures {
 
 // How long the game has stood still, because the console was too far behind to catch up.
 pub fn Pacer.time_lost(self) -> Int {
-  claim if @stepper.has_had_no_slow_frame() { result == 0 }
+  claim if @history().terms().is_kept_up_with(@history().costs) { result == 0 }
 
   @stepper.time_lost(after: if @is_following { @forecast.next - @stepper.chain.size } else { 0 })
 }

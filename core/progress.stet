@@ -3,7 +3,6 @@
 import ./buffers { Chain, Picture, buffer_count }
 import ./ledgers { Ledger }
 import ./rates { reaches_moment, ticks_are_a_period_apart, ticks_are_in_order }
-import ./rules { is_due }
 import ./scheduling { Position, Schedule, horizon }
 import ./stepping { Refresh, Start }
 
@@ -15,6 +14,10 @@ internal spec fn Progress.explains(self, schedule: Schedule, ledger: Ledger) -> 
   opaque
 
   claim if result { ledger.terms == schedule.terms() }
+  claim if result {
+    ledger.has_slow_frame == schedule.stepper.history.ledger.has_slow_frame
+  }
+
   claim if result {
     @is_within(schedule) and schedule.is_sound() and schedule.stepper.is_sound()
   }
@@ -29,7 +32,8 @@ internal spec fn Progress.explains(self, schedule: Schedule, ledger: Ledger) -> 
 
   ledger.terms == schedule.terms()
     and ledger.has_refreshed
-    and is_due(ledger.terms, ledger.picture, ledger.refreshed_at)
+    and ledger.has_timely_picture()
+    and ledger.has_slow_frame == schedule.stepper.history.ledger.has_slow_frame
     and @has_frames(schedule, ledger)
     and @has_counts(schedule, ledger)
     and @is_at(schedule, ledger.refreshed_at - schedule.origin)
@@ -50,6 +54,7 @@ spec fn Progress.has_frames(self, schedule: Schedule, ledger: Ledger) -> Bool {
     and @shows(schedule, ledger.picture)
     and ledger.console_free <= schedule.origin + schedule.finish(@next - 1)
     and schedule.starts[@next - 1] <= schedule.finish(@next - 1) <= schedule.starts[@next]
+    and (every i in @oldest..@next { schedule.finish(i) <= schedule.finish(@next - 1) })
     and every i in @oldest..@next {
       ledger.holds(
         schedule.first_frame + i,
@@ -152,6 +157,7 @@ internal proof fn start_is_allowed(
   unfold progress.explains(schedule, ledger)
   reads_row(schedule, progress.next)
   dues_keep_timetable(schedule, progress.next)
+  start_is_in_time(schedule, progress.next)
   unfold progress.after_start().explains(schedule, ledger.with_frame(start, cost))
 }
 
@@ -252,6 +258,25 @@ internal proof fn chain_is_restored(
   dues_keep_timetable(schedule, progress.oldest)
   dues_keep_timetable(schedule, progress.oldest + 1)
   dues_keep_timetable(schedule, progress.oldest + 2)
+}
+
+// The wait for a buffer ends when the frame that's two before takes over. That's before the next
+// one could be seen, or else one refresh after a mix.
+internal proof fn start_is_in_time(schedule: Schedule, i: Position) {
+  require schedule.is_sound() and schedule.stepper.is_sound()
+  require schedule.stepper.chain.size <= i <= schedule.end
+  claim schedule.stepper.history.ledger.has_slow_frame
+    or schedule.origin + schedule.starts[i] <= schedule.terms().deadline(schedule.first_frame + i)
+
+  (beat, due) = (schedule.beat.exact, schedule.due.exact)
+  unfold schedule.stepper.is_sound()
+  reads_row(schedule, i)
+  reads_row(schedule, i - 2)
+  debuts_take_turns(schedule, i - 2)
+  reaches_moment(beat, schedule.onset(i - 1), schedule.debut_beat(i - 2))
+  ticks_are_a_period_apart(beat.pace, beat.ticks + schedule.debut_beat(i - 2))
+  ticks_are_a_period_apart(due.pace, due.ticks + i - 2)
+  ticks_are_a_period_apart(due.pace, due.ticks + i - 1)
 }
 
 proof fn dues_keep_timetable(schedule: Schedule, i: Int) {

@@ -24,11 +24,16 @@ internal spec fn Refresher.matches(self, ledger: Ledger) -> Bool {
     and @longest_gap == display.longest_gap()
     and ledger.may_refresh_at(@earliest)
     and ledger.may_refresh_at(@latest)
+    and @waits_for_frames == ledger.terms.plan.waits_for_frames
+    and @beat.exact.pace == ledger.terms.plan.refreshes
+    and if ledger.has_refreshed { @keeps_gap_after(ledger.refreshed_at) }
 }
 
 // Whether its next refresh is sure to be a gap that it allows after this time.
 spec fn Refresher.keeps_gap_after(self, at: Int) -> Bool {
-  at + @shortest_gap <= @earliest and @latest <= at + @longest_gap
+  at + @shortest_gap <= @earliest
+    and @latest <= at + @longest_gap
+    and (@waits_for_frames or @beat.period <= @beat.at - at <= @beat.exact.pace.longest_period())
 }
 
 internal fn Refresher.new(display: Display, plan: Plan, first_refresh: Int) -> Refresher {
@@ -81,7 +86,8 @@ internal fn Refresher.record_refresh(edit self, at: Int) {
   while @beat.at <= at {
     invariant @beat.exact.pace == (old @beat).exact.pace
     invariant if at == old @beat.at and @beat.exact != (old @beat).exact {
-      @beat.exact == (old @beat).exact.after(1) and @shortest_gap <= @beat.at - at <= @longest_gap
+      @beat.exact == (old @beat).exact.after(1)
+        and @beat.period <= @beat.at - at <= @beat.exact.pace.longest_period()
     }
 
     @beat.tick()

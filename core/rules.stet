@@ -17,6 +17,16 @@ pub spec fn Terms.lead(self) -> Int {
 // When a frame is due on screen, if no time has been lost.
 pub spec fn Terms.due(self, frame: Int) -> Int { @lead() + @plan.frames.tick_time(frame) }
 
+// The latest that a frame is started, if none has been slow. A mix can hold it up by a period.
+pub spec fn Terms.deadline(self, frame: Int) -> Int {
+  @due(frame) + if @plan.method is :blend { @period() } else { 0 }
+}
+
+// Whether no frame takes longer than the planned frame period.
+pub spec fn Terms.is_kept_up_with(self, costs: [Nanoseconds]) -> Bool {
+  every cost in costs { cost <= @period() }
+}
+
 pub spec fn are_kept(
   terms: Terms,
   starts: [Start],
@@ -30,6 +40,7 @@ pub spec fn are_kept(
     and never_writes_to_screen(starts, refreshes)
     and shows_frames_in_order(refreshes)
     and never_gets_ahead(terms, starts, refreshes)
+    and keeps_pace(terms, starts, costs)
     and keeps_display_limits(terms, refreshes)
 }
 
@@ -97,6 +108,13 @@ pub spec fn never_gets_ahead(terms: Terms, starts: [Start], refreshes: [Refresh]
 
 internal spec fn is_due(terms: Terms, picture: Picture, at: Int) -> Bool {
   if picture.newest() is some(source) { terms.due(source.frame) <= at }
+}
+
+// If the machine keeps up, then so does the game, however long it runs.
+pub spec fn keeps_pace(terms: Terms, starts: [Start], costs: [Nanoseconds]) -> Bool {
+  if terms.is_kept_up_with(costs) {
+    every start in starts { start.at <= terms.deadline(start.frame) }
+  }
 }
 
 // The first refresh is at the lead, and each gap is one that the display allows.

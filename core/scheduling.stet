@@ -84,6 +84,7 @@ internal spec fn Schedule.has_debut(self, i: Position) -> Bool {
   is_mixed = @weights[i] > 0
   @debuts[i] == @beat.exact.time(@debut_beat(i))
     and @takeovers[i] == @beat.exact.time(@debut_beat(i) + Int(is_mixed))
+    and if is_mixed { @debuts[i] - @due.exact.time(i) < @stepper.fade }
 }
 
 // A frame starts by the timetable, once it has a buffer and the console is free.

@@ -6,10 +6,10 @@ import ./forecasting { Forecast }
 import ./history { History }
 import ./measuring { Figures, Meter }
 import ./planning { Plan, Settings }
-import ./progress { chain_is_restored }
+import ./progress { chain_is_restored, start_is_in_time }
 import ./rates { ExactClock, Nanoseconds, Ticker, ticks_are_in_order }
 import ./refreshing { Refresher }
-import ./rules { Terms, is_due }
+import ./rules { Terms }
 
 // The console starts to make a frame, and may write to this buffer until the frame is finished.
 pub data Start { at: Int, frame: Int, buffer: BufferIndex }
@@ -37,14 +37,12 @@ internal type Stepper {
   // The time of the latest start or refresh.
   pub readonly now: Int = 0,
   pub readonly has_ended: Bool = false,
-  // The longest that any frame has taken to make.
-  longest_cost: ProofOnly<Int> = proof_only(0),
   pub readonly history: ProofOnly<History>,
 }
   claim @now <= @display.latest and @chain.is_showing_finished_frames(@now)
-  claim @timetable.period == @plan.frames.seconds * 1_000_000_000 / @plan.frames.count
   claim 0 <= @fade <= @timetable.period
-  claim if @longest_cost <= @timetable.period { @timetable == @game and not @was_slow }
+  claim if @fade > 0 { @plan.method is :blend }
+  claim if @plan.method is :blend { @plan.suits_blending() }
 
 // Whether it has kept the rules so far, and its state is true to what it has done.
 internal spec fn Stepper.is_sound(self) -> Bool {
@@ -65,7 +63,10 @@ internal spec fn Stepper.is_sound(self) -> Bool {
     and ledger.refreshed_at <= @now
     and @has_terms(ledger.terms)
     and @display.matches(ledger)
-    and is_due(ledger.terms, ledger.picture, ledger.refreshed_at)
+    and ledger.has_timely_picture()
+    and (ledger.has_slow_frame or (@frames_lost() == 0 and not @was_slow))
+    and ledger.is_in_time(@console_free)
+    and (@has_ended or ledger.is_in_time(@now))
 }
 
 internal spec fn Stepper.has_terms(self, terms: Terms) -> Bool {
@@ -85,6 +86,12 @@ internal spec fn Stepper.awaits(self, start: Start) -> Bool {
     and start.buffer == @chain.slots[@chain.size].source.buffer
     and max(@console_free, @now) <= start.at <= @display.latest
     and @timetable.at <= start.at
+    and @history.ledger.is_in_time(start.at)
+}
+
+// Whether the next frame can wait until after the next refresh.
+internal spec fn Stepper.can_refresh(self) -> Bool {
+  @has_ended or if @refresh_time() returns at { @history.ledger.is_in_time(at) }
 }
 
 internal fn Stepper.new(settings: Settings) -> Stepper {
@@ -141,13 +148,14 @@ internal spec fn Stepper.has_just_refreshed(self) -> Bool {
 // Takes all the steps that a forecast has been followed for, since it was made from this stepper.
 internal fn Stepper.catch_up(edit self, forecast: Forecast) {
   proved require forecast.is_sound() and identical(forecast.schedule.stepper, self)
-  proved require forecast.progress().is_start_next(forecast.schedule)
+  proved require forecast.is_start_next()
   claim @is_sound() and @history == forecast.history
   claim every start: Start {
     if forecast.awaits(start) { @awaits(start) }
   }
 
   proof unfold forecast.progress().explains(forecast.schedule, forecast.history.ledger)
+  proof start_is_in_time(forecast.schedule, forecast.next)
   new_frames = forecast.next - @chain.size
   forecast.measure(@chain.showing, edit @meter)
   @timetable.skip(new_frames)
@@ -174,14 +182,10 @@ internal fn Stepper.counts(self) -> Counts {
   @chain.counts()
 }
 
-// Whether none of the frames that it was given took longer than the planned frame period.
-internal spec fn Stepper.has_had_no_slow_frame(self) -> Bool {
-  @longest_cost * @plan.frames.count <= @plan.frames.seconds * 1_000_000_000
-}
-
 // The time lost, after some more frames that are on time. They only change how it's rounded.
 internal fn Stepper.time_lost(self, after: Int) -> Int {
-  claim if @has_had_no_slow_frame() { result == 0 }
+  proved require @is_sound()
+  claim @history.ledger.has_slow_frame or result == 0
 
   @timetable.skipped(after).at - @game.skipped(after).at
 }
@@ -194,7 +198,7 @@ internal fn Stepper.next_start(edit self) -> Start? {
   claim if result is some(start) {
     @awaits(start) and @history == (old @history).with_loan(start.buffer)
   } else {
-    @history == old @history
+    @history == old @history and @can_refresh()
   }
 
   claim never allocates
@@ -205,13 +209,37 @@ internal fn Stepper.next_start(edit self) -> Start? {
   if @chain.size == buffer_count {
     // A waiting frame is only given up if the next refresh is sure to pass it over.
     is_passed_over = @chain.showing < 2 and @has_arrived(@chain.showing + 1, @display.earliest)
-    if not is_passed_over { return none }
+    if not is_passed_over {
+      proof wait_is_short(self)
+      return none
+    }
+
     @chain.drop_oldest_waiting()
   }
 
   source = @chain.next_source()
   @history = proof_only(@history.with_loan(source.buffer))
   Start { at, frame: source.frame, buffer: source.buffer }
+}
+
+// Waiting for a buffer loses no time, since each frame is due a period or more after the one
+// before.
+proof fn wait_is_short(stepper: Stepper) {
+  spec chain = stepper.chain
+
+  require stepper.is_sound() and chain.size == buffer_count
+  require if chain.showing < 2 {
+    times = chain.slots[chain.showing + 1].times
+    stepper.display.earliest < max(times.ready, times.due + stepper.fade)
+  }
+
+  claim stepper.can_refresh()
+
+  unfold stepper.is_sound()
+  slots = stepper.chain.slots
+  ticks_are_in_order(stepper.plan.frames, slots[0].source.frame, slots[1].source.frame)
+  ticks_are_in_order(stepper.plan.frames, slots[1].source.frame, slots[2].source.frame)
+  ticks_are_in_order(stepper.plan.frames, slots[2].source.frame, stepper.chain.made)
 }
 
 fn Stepper.add_frame(edit self, start: Start, cost: Nanoseconds) {
@@ -236,7 +264,6 @@ fn Stepper.add_frame(edit self, start: Start, cost: Nanoseconds) {
   @now = start.at
   @console_free = start.at + cost
   @was_slow = cost > @timetable.period
-  @longest_cost = proof_only(max(@longest_cost, cost))
   @chain.add(Times { started: @now, ready: @console_free, due: @next_due(), game_time: @game.at })
   @timetable.tick()
   @game.tick()
@@ -253,7 +280,7 @@ fn Stepper.refresh_time(self) -> Int {
 // Shows the newest frame that has arrived, or else the newest that's on screen already, and mixes
 // in the one after it if that's fading in.
 internal fn Stepper.refresh(edit self) -> Refresh {
-  proved require @is_sound()
+  proved require @is_sound() and @can_refresh()
   claim (old @history).ledger.may_refresh(result)
   claim @is_sound() and @history == (old @history).with_refresh(result) and @has_just_refreshed()
   claim never allocates
