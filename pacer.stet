@@ -56,6 +56,7 @@ pub fn run(settings: Settings, costs: [Nanoseconds]) -> Report {
   claim rules.are_kept(terms, result.starts, costs, result.refreshes)
   claim rules.counts_each_frame(result.counts, result.starts, result.refreshes)
   claim result.counts.made == costs.size and result.counts.waiting == 0
+  claim result.figures.stutters >= rules.count_freezes(terms, result.refreshes)
   claim if terms.is_kept_up_with(costs) { result.time_lost == 0 }
 
   var pacer = Pacer.new(settings), starts = List<Start>(), refreshes = List<Refresh>()

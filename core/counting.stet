@@ -1,7 +1,7 @@
 // Why a ledger's running counts are those that the rules find by searching all the refreshes. It's
 // for proofs alone.
 import ./ledgers { Ledger }
-import ./rules { count_alone, count_seen, was_alone, was_seen }
+import ./rules { count_alone, count_freezes, count_seen, up_since, was_alone, was_seen }
 import ./stepping { Refresh }
 
 internal spec fn is_counted(ledger: Ledger, refreshes: [Refresh]) -> Bool {
@@ -9,6 +9,8 @@ internal spec fn is_counted(ledger: Ledger, refreshes: [Refresh]) -> Bool {
   -1 <= newest < ledger.made
     and ledger.alone == count_alone(ledger.made, refreshes)
     and ledger.seen == count_seen(ledger.made, refreshes)
+    and ledger.freezes == count_freezes(ledger.terms, refreshes)
+    and ledger.up_since == up_since(refreshes)
     and has_nothing_after(newest, refreshes)
     and was_seen(newest, refreshes) == (ledger.picture is not :blank)
     and was_alone(newest, refreshes) == (ledger.picture is :single(_))
@@ -31,6 +33,8 @@ internal proof fn refresh_is_counted(ledger: Ledger, refreshes: [Refresh], refre
   spec picture = refresh.picture
 
   require is_counted(ledger, refreshes) and picture.follows(ledger.picture)
+  require ledger.has_refreshed == (refreshes.size > 0)
+  require ledger.picture == (refreshes.last()?.picture else :blank)
   require picture is :blank
     or (0 <= picture.oldest_frame() and picture.newest_frame() < ledger.made)
 

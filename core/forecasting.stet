@@ -260,11 +260,15 @@ internal fn Forecast.counts(self, original: Chain) -> Counts {
   chain.counts()
 }
 
-// Records the frames that have appeared, from a position on.
+// Records the frames that have appeared since the one at `from`, which is the meter's latest.
 internal fn Forecast.measure(self, from: Position, edit meter: Meter) {
-  if from > @newest { return }
-  meter.record_appearance(@schedule.times(from), @schedule.origin + @schedule.appearances[from])
+  proved require @is_sound() and from == @schedule.stepper.chain.showing - 1
+  proved require meter == @schedule.stepper.meter
+  claim meter.matches(@history.ledger)
 
+  proof unfold @progress().explains(@schedule, @history.ledger)
+  proof unfold @schedule.stepper.is_sound()
+  if from == @newest { return }
   to = @newest + 1
   meter.record_following(
     @schedule.starts[from..to],

@@ -93,6 +93,8 @@ internal spec fn History.is_lawful(self) -> Bool {
     @keeps_rules() and @ledger.made == @starts.size == @costs.size
   }
 
+  claim if result { @ledger.freezes == rules.count_freezes(@terms(), @refreshes) }
+
   claim if result { @ledger.has_slow_frame != @terms().is_kept_up_with(@costs) }
 
   claim if result { @ledger.seen == rules.count_seen(@starts.size, @refreshes) }

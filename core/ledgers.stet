@@ -19,6 +19,9 @@ internal spec data Ledger {
   // How many frames have been on screen, and how many of those have had it to themselves.
   seen: Int = 0,
   alone: Int = 0,
+  // When the picture came up, and how many before it stayed up too long.
+  up_since: Int = 0,
+  freezes: Int = 0,
 }
 
 internal spec fn Ledger.may_start(self, start: Start) -> Bool {
@@ -37,11 +40,17 @@ internal spec fn Ledger.is_in_time(self, at: Int) -> Bool {
 // Whether the frames on screen were due, and a mix is of one that had only just become so.
 internal spec fn Ledger.has_timely_picture(self) -> Bool {
   is_due(@terms, @picture, @refreshed_at)
+    and (@picture is :blank or (@has_refreshed and @up_since <= @refreshed_at))
     and if @picture is :mix(mix) {
-      @has_refreshed
+      @up_since == @refreshed_at
         and @terms.plan.method is :blend
         and (@has_slow_frame or @refreshed_at < @terms.deadline(mix.newer.frame))
     }
+}
+
+// The newest frame on screen counts as having appeared by this time.
+internal spec fn Ledger.appeared_by(self) -> Int {
+  @up_since + if @picture is :mix(_) { @terms.plan.refreshes.shortest_period() } else { 0 }
 }
 
 internal spec fn Ledger.may_refresh(self, refresh: Refresh) -> Bool {
@@ -109,6 +118,7 @@ internal spec fn Ledger.with_refresh(self, refresh: Refresh) -> Ledger {
   has_new_frame = picture.newest_frame() > @picture.newest_frame()
   has_two_new_frames = picture is :mix(_) and picture.oldest_frame() > @picture.newest_frame()
   is_newly_alone = picture is :single(_) and (has_new_frame or @picture is :mix(_))
+  ends_freeze = @picture is not :blank and picture != @picture and @terms.is_freeze(at - @up_since)
   Ledger {
     ..self,
     picture,
@@ -116,5 +126,7 @@ internal spec fn Ledger.with_refresh(self, refresh: Refresh) -> Ledger {
     refreshed_at: at,
     seen: @seen + Int(has_new_frame) + Int(has_two_new_frames),
     alone: @alone + Int(is_newly_alone),
+    up_since: if @has_refreshed and picture == @picture { @up_since } else { at },
+    freezes: @freezes + Int(ends_freeze),
   }
 }

@@ -1,6 +1,8 @@
 // Works out a run's delay and stutter, from when each frame appears.
 import ./buffers { Times }
+import ./ledgers { Ledger }
 import ./rulers { Offset }
+import ./rules { Terms }
 
 // Times are in nanoseconds, and are 0 until there's something to measure. Dropped frames have no
 // delay, and show up as judder in the next frame that appears. A frame that fades in counts as
@@ -28,11 +30,32 @@ internal type Meter {
   turn: Int,
   delay: Series,
   judder: Series,
-  stutters: Int,
-  latest: Appearance?,
+  pub readonly stutters: Int,
+  pub readonly latest: Appearance?,
 }
 
-type Appearance { at: Int, game_time: Int }
+internal data Appearance { at: Int, game_time: Int }
+
+// Whether it has a stutter for each freeze so far, and is timing the picture that's up now.
+internal spec fn Meter.matches(self, ledger: Ledger) -> Bool {
+  @has_terms(ledger.terms)
+    and @stutters >= ledger.freezes
+    and (ledger.picture is :blank
+      or (@latest is some(latest) and latest.at <= ledger.appeared_by()))
+}
+
+spec fn Meter.has_terms(self, terms: Terms) -> Bool {
+  @turn == terms.turn() and 0 <= 10 * @stutter_threshold <= 3 * terms.period()
+}
+
+// Two frames that appear further apart than this make a stutter.
+internal spec fn Meter.longest_gap(self) -> Int { @turn + @stutter_threshold }
+
+internal spec fn count_gaps(times: [Offset], longer_than: Int) -> Int {
+  last = times.size - 1
+  if last < 1 { return 0 }
+  count_gaps(times[..last], longer_than) + Int(times[last] - times[last - 1] > longer_than)
+}
 
 internal fn Meter.new(frame_period: Int, turn: Int) -> Meter {
   stutter_threshold = frame_period * stutter_percent / 100
@@ -60,10 +83,16 @@ internal simd fn Meter.record_following(
   game_times: [Offset],
 ) {
   require 1 <= starts.size <= 1024, appearances.size == starts.size, game_times.size == starts.size
+  claim @stutters >= old @stutters + count_gaps(appearances, @longest_gap())
+  claim old @latest is some(before)
+    and @latest is some(after)
+    and after.at - before.at == appearances[starts.size - 1] - appearances[0]
 
   (turn, threshold) = (Offset(@turn), @stutter_threshold)
   var total_delay = 0, worst_delay = 0, total_judder = 0, worst_judder = 0, stutters = 0
   for i in 1..starts.size {
+    invariant stutters >= count_gaps(appearances[..i], @longest_gap())
+
     delay = appearances[i] - starts[i]
     judder = judder_of(appearances[i] - appearances[i - 1], game_times[i] - game_times[i - 1], turn)
     (total_delay, worst_delay) = (total_delay + delay, max(worst_delay, delay))

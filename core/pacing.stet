@@ -6,7 +6,7 @@ import ./history { History }
 import ./measuring { Figures }
 import ./planning { Plan, Settings }
 import ./rates { Nanoseconds }
-import ./rules { Terms, counts_each_frame }
+import ./rules { Terms, count_freezes, counts_each_frame }
 import ./stepping { Refresh, Start, Stepper }
 
 // A forecast costs about as much as stepping through this many frames.
@@ -258,8 +258,10 @@ pub fn Pacer.counts(self) -> Counts {
 }
 
 pub fn Pacer.figures(self) -> Figures {
+  claim result.stutters >= count_freezes(@history().terms(), @history().refreshes)
+
   var meter = copy @stepper.meter
-  if @is_following { @forecast.measure(@stepper.chain.showing, edit meter) }
+  if @is_following { @forecast.measure(@stepper.chain.showing - 1, edit meter) }
   meter.figures()
 }
 

@@ -2,6 +2,7 @@
 // is a step that the ledger allows.
 import ./buffers { Chain, Picture, buffer_count }
 import ./ledgers { Ledger }
+import ./measuring { count_gaps }
 import ./rates { reaches_moment, ticks_are_a_period_apart, ticks_are_in_order }
 import ./scheduling { Position, Schedule, horizon }
 import ./stepping { Refresh, Start }
@@ -36,13 +37,14 @@ internal spec fn Progress.explains(self, schedule: Schedule, ledger: Ledger) -> 
     and ledger.has_slow_frame == schedule.stepper.history.ledger.has_slow_frame
     and @has_frames(schedule, ledger)
     and @has_counts(schedule, ledger)
+    and @has_stutters(schedule, ledger)
     and @is_at(schedule, ledger.refreshed_at - schedule.origin)
 }
 
 internal spec fn Progress.is_within(self, schedule: Schedule) -> Bool {
   chain = schedule.stepper.chain
   0 <= @oldest <= @newest <= @oldest + 1
-    and chain.showing - 1 <= @newest < @next <= @oldest + buffer_count
+    and 0 <= chain.showing - 1 <= @newest < @next <= @oldest + buffer_count
     and chain.size <= @next <= schedule.end
     and @refreshes >= 0
 }
@@ -69,6 +71,16 @@ spec fn Progress.has_counts(self, schedule: Schedule, ledger: Ledger) -> Bool {
   ledger.seen == chain.shown + chain.blended + @newest + 1
     and ledger.alone == chain.shown + schedule.alone_before(@newest) + Int(@oldest == @newest)
     and every i in @next..@oldest + buffer_count { not ledger.is_waiting(schedule.buffer(i)) }
+}
+
+// Whether the meter will find a stutter for each freeze, once it's told of these frames.
+spec fn Progress.has_stutters(self, schedule: Schedule, ledger: Ledger) -> Bool {
+  require @is_within(schedule)
+
+  meter = schedule.stepper.meter
+  appearances = schedule.appearances[schedule.stepper.chain.showing - 1..@newest + 1]
+  schedule.origin + schedule.appearances[@newest] <= ledger.appeared_by()
+    and ledger.freezes <= meter.stutters + count_gaps(appearances, meter.longest_gap())
 }
 
 // Whether this is as far as the schedule has got, just after a refresh at `now`.

@@ -22,6 +22,15 @@ pub spec fn Terms.deadline(self, frame: Int) -> Int {
   @due(frame) + if @plan.method is :blend { @period() } else { 0 }
 }
 
+// How long a picture is meant to stay up, at most.
+pub spec fn Terms.turn(self) -> Int {
+  max(@plan.frames.longest_period(), @plan.refreshes.longest_period())
+}
+
+pub spec fn Terms.is_freeze(self, time_on_screen: Int) -> Bool {
+  10 * (time_on_screen - @turn()) > 3 * @period()
+}
+
 // Whether no frame takes longer than the planned frame period.
 pub spec fn Terms.is_kept_up_with(self, costs: [Nanoseconds]) -> Bool {
   every cost in costs { cost <= @period() }
@@ -149,4 +158,20 @@ internal spec fn was_alone(frame: Int, refreshes: [Refresh]) -> Bool {
 
 internal spec fn was_seen(frame: Int, refreshes: [Refresh]) -> Bool {
   any refresh in refreshes { refresh.picture.has(frame) }
+}
+
+// How many pictures stayed up more than 30% of a frame beyond their turn, and were then replaced.
+pub spec fn count_freezes(terms: Terms, refreshes: [Refresh]) -> Int {
+  if refreshes.size < 2 { return 0 }
+  (earlier, last) = (refreshes[..refreshes.size - 1], refreshes[refreshes.size - 1])
+  picture = earlier[earlier.size - 1].picture
+  is_replaced = picture is not :blank and picture != last.picture
+  count_freezes(terms, earlier) + Int(is_replaced and terms.is_freeze(last.at - up_since(earlier)))
+}
+
+// When the last of these pictures came up.
+internal spec fn up_since(refreshes: [Refresh]) -> Int {
+  last = refreshes.last() else return 0
+  earlier = refreshes[..refreshes.size - 1]
+  if earlier.last()?.picture == last.picture { up_since(earlier) } else { last.at }
 }

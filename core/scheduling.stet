@@ -70,6 +70,8 @@ internal spec fn Schedule.continues_stepper(self) -> Bool {
     and (every i in 0..chain.size { @has_times(i, chain.slots[i].times) })
     and chain.slots[0].source.frame == @first_frame
     and (every i in chain.showing..chain.size { @finish(i) <= @debuts[i] })
+    and (@stepper.meter.latest is some(latest)
+      and latest.at == @origin + @appearances[chain.showing - 1])
     and @origin + @takeovers[0] == @stepper.now < @origin + @onset(chain.showing)
     and if chain.picture() is :mix(mix) { @takeovers[1] == 0 and @weights[1] == mix.weight }
 }
@@ -84,6 +86,7 @@ internal spec fn Schedule.has_debut(self, i: Position) -> Bool {
   is_mixed = @weights[i] > 0
   @debuts[i] == @beat.exact.time(@debut_beat(i))
     and @takeovers[i] == @beat.exact.time(@debut_beat(i) + Int(is_mixed))
+    and @debuts[i] <= @appearances[i] <= @debuts[i] + (if is_mixed { @beat.period } else { 0 })
     and if is_mixed { @debuts[i] - @due.exact.time(i) < @stepper.fade }
 }
 
@@ -178,6 +181,9 @@ internal fn Schedule.make(edit self, stepper: Stepper) -> Bool {
   if chain.picture() is :mix(mix) {
     (@debuts[1], @takeovers[1], @weights[1]) = (now, 0, mix.weight)
   }
+
+  latest = stepper.meter.latest else return false
+  @appearances[chain.showing - 1] = Offset.of(latest.at - @origin) else return false
 
   @find_starts(game_times, lead, chain.size, Offset(max(stepper.console_free - @origin, now)))
 

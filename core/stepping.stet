@@ -63,6 +63,7 @@ internal spec fn Stepper.is_sound(self) -> Bool {
     and ledger.refreshed_at <= @now
     and @has_terms(ledger.terms)
     and @display.matches(ledger)
+    and @meter.matches(ledger)
     and ledger.has_timely_picture()
     and (ledger.has_slow_frame or (@frames_lost() == 0 and not @was_slow))
     and ledger.is_in_time(@console_free)
@@ -157,7 +158,7 @@ internal fn Stepper.catch_up(edit self, forecast: Forecast) {
   proof unfold forecast.progress().explains(forecast.schedule, forecast.history.ledger)
   proof start_is_in_time(forecast.schedule, forecast.next)
   new_frames = forecast.next - @chain.size
-  forecast.measure(@chain.showing, edit @meter)
+  forecast.measure(@chain.showing - 1, edit @meter)
   @timetable.skip(new_frames)
   @game.skip(new_frames)
   if forecast.refreshes > 0 { @now = @display.record_beats(forecast.refreshes) }
