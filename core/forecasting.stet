@@ -234,17 +234,26 @@ internal fn Forecast.update_chain(self, edit chain: Chain) {
   prove shown == @schedule.alone_before(@oldest)
   prove shown + Int(was_alone) == @schedule.alone_before(@newest) + Int(@oldest == @newest)
   chain.skip(shown, @oldest - shown)
+  @refill(edit chain, was_alone)
+}
+
+// Puts the frames that are in buffers into an empty chain, and shows the picture.
+inline fn Forecast.refill(self, edit chain: Chain, was_oldest_alone: Bool) {
+  spec seen = old chain.shown + old chain.blended
+
+  proved require @progress().is_within(@schedule) and @schedule.fills(chain, @oldest, @oldest)
+  proved require if @oldest == @newest { was_oldest_alone } else { @schedule.weights[@newest] > 0 }
+  claim @progress().fills(@schedule, chain)
+  claim chain.has_counted(old chain.shown + Int(was_oldest_alone), seen + @newest - @oldest + 1)
+
   for position in @oldest..@next {
     invariant chain.showing == 0 and @schedule.fills(chain, @oldest, position)
-    invariant chain.has_counted(
-      old chain.shown + shown,
-      old chain.shown + old chain.blended + @oldest,
-    )
+    invariant chain.has_counted(old chain.shown, old chain.shown + old chain.blended)
 
     chain.add(@schedule.times(position))
   }
 
-  if was_alone { chain.show(0, 0) }
+  if was_oldest_alone { chain.show(0, 0) }
   if @oldest != @newest { chain.show(0, @schedule.weights[@newest]) }
 }
 

@@ -248,19 +248,11 @@ fn Stepper.add_frame(edit self, start: Start, cost: Nanoseconds) {
   claim @is_sound() and @history == (old @history).with_frame(start, cost)
   claim never allocates
 
-  // Time is only lost if the frame before this one was slow, and ended beyond the limit. A mix can
-  // make the console late too, by holding its buffers, but that wait is short and doesn't add up.
-  lateness = @console_free - @next_due()
-  if @was_slow and i128(lateness) > i128(@max_catch_up) * @timetable.period {
-    // Skipping whole ticks keeps the timetable in step with the display.
-    while @next_due() < start.at {
-      invariant @has_terms(@history.terms())
+  if @was_slow { @limit_lateness(start.at) }
 
-      @timetable.tick()
-    }
-  }
-
+  proof unfold @is_sound()
   proof ticks_are_in_order(@plan.frames, @chain.made, @timetable.exact.ticks)
+  prove @history.ledger.may_start(start)
   @history = proof_only(@history.with_frame(start, cost))
   @now = start.at
   @console_free = start.at + cost
@@ -268,6 +260,23 @@ fn Stepper.add_frame(edit self, start: Start, cost: Nanoseconds) {
   @chain.add(Times { started: @now, ready: @console_free, due: @next_due(), game_time: @game.at })
   @timetable.tick()
   @game.tick()
+}
+
+// Time is only lost if a slow frame ended beyond the limit. A mix can make the console late too, by
+// holding its buffers, but that wait is short and doesn't add up.
+fn Stepper.limit_lateness(edit self, next_start: Int) {
+  proved require @is_sound() and @was_slow
+  claim @is_sound()
+
+  lateness = @console_free - @next_due()
+  if i128(lateness) <= i128(@max_catch_up) * @timetable.period { return }
+
+  // Skipping whole ticks keeps the timetable in step with the display.
+  while @next_due() < next_start {
+    invariant @has_terms(@history.terms())
+
+    @timetable.tick()
+  }
 }
 
 fn Stepper.next_due(self) -> Int { @timetable.at + @lead }
@@ -286,6 +295,7 @@ internal fn Stepper.refresh(edit self) -> Refresh {
   claim @is_sound() and @history == (old @history).with_refresh(result) and @has_just_refreshed()
   claim never allocates
 
+  proof unfold @is_sound()
   at = @refresh_time()
   @display.record_refresh(at)
   @now = at
