@@ -46,3 +46,25 @@ test "a display that's too fast to forecast is stepped through" {
   expect refreshes_followed(settings, 17_000) > 16_000
   expect refreshes_followed(Settings { ..settings, display: fixed(20_001) }, 2000) == 0
 }
+
+test "a slow frame ends a forecast, even if it's ready in time" {
+  settings = Settings { console: hz(50), display: fixed(60), tolerance: 0, lead: 60_000_000 }
+
+  // Frames start as buffers come free, so some of these have two refreshes to work in.
+  slow_frame = each(40..45)
+  var pacer = Pacer.new(settings)
+  loop {
+    while pacer.next_start() is some(start) {
+      if start.frame == slow_frame {
+        expect pacer.is_following
+        pacer.record_drawing(start, 20_000_001)
+        expect not pacer.is_following
+        return
+      }
+
+      pacer.record_drawing(start, 1_000_000)
+    }
+
+    _ = pacer.refresh()
+  }
+}

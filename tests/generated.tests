@@ -1,5 +1,5 @@
 // Runs generated consoles, displays and costs.
-import pacer { Display, Nanoseconds, PartsPerMillion, Player, Rate, Settings }
+import pacer { Display, Nanoseconds, PartsPerMillion, Picture, Player, Rate, Settings }
 import pacer/pixels { blend_pixel }
 import ./audit { tick_time }
 import ./runs { audited_run }
@@ -59,6 +59,14 @@ test "a host that keeps up loses no time" (setup: Setup, loads: [u8; 16]) {
 
 fn color(frame: Int) -> u32 { u32.wrap(frame + 1) *% 0x9e37_79b1 }
 
+fn color_of(picture: Picture) -> u32 {
+  match picture {
+    :blank => 0
+    :single(source) => color(source.frame)
+    :mix(mix) => blend_pixel(color(mix.older.frame), color(mix.newer.frame), mix.weight)
+  }
+}
+
 test "a player's screen holds the pixels of the frames that the report names" (
   setup: Setup,
   micros: List<Micros>,
@@ -71,14 +79,30 @@ test "a player's screen holds the pixels of the frames that the report names" (
       costs.get(frame)
     })
 
-    pixel = match expected.picture {
-      :blank => u32(0)
-      :single(source) => color(source.frame)
-      :mix(mix) => blend_pixel(color(mix.older.frame), color(mix.newer.frame), mix.weight)
-    }
-
-    expect refresh == expected and screen == [pixel; 3]
+    expect refresh == expected and screen == [color_of(expected.picture); 3]
   }
 
   expect player.next_refresh(edit screen, (_, edit _buffer) => none) is none
+}
+
+data Jammed {}
+
+test "what a failed drawing leaves in its buffer is never seen" (setup: Setup, loads: [u8; 16]) {
+  settings = setup.settings()
+  period = tick_time(settings.plan().frames, 1)
+  costs = loads.repeat(5).map(load => Nanoseconds(period * load / 240))
+  var player = Player.new(settings, 1), screen = [u32(7)]
+  for expected in pacer.run(settings, costs).refreshes {
+    refresh = player.next_refresh(edit screen, (_, edit buffer) => {
+      buffer.fill(0xdead)
+      fail Jammed {}
+    }) catch _ {
+      player.next_refresh(edit screen, (frame, edit buffer) => {
+        buffer.fill(color(frame))
+        costs.get(frame)
+      })
+    }
+
+    expect refresh == expected and screen == [color_of(expected.picture)]
+  }
 }
