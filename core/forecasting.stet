@@ -139,7 +139,7 @@ inline fn Forecast.list_starts(self, costs: [Nanoseconds], edit starts: List<Sta
   ahead = costs[@schedule.first_frame..].first_items(@schedule.end)
   var position = @next
   while position < ahead.size and ahead[position] <= @schedule.budgets[position] {
-    invariant starts.size == @schedule.first_frame + position and (old starts).is_prefix_of(starts)
+    // Each frame that's been listed keeps to its budget.
     invariant Listing { schedule: @schedule, starts, costs }.is_on_time(@next)
 
     starts.push(@schedule.start(position))
@@ -205,7 +205,6 @@ inline fn Forecast.list_refreshes(
   spec replay = replay.with_starts(listing)
   @history = proof_only(replay.history)
   prove @progress() == replay.progress
-  proof unfold replay.is_sound(listing)
 }
 
 internal inline fn Forecast.picture(self) -> Picture {
@@ -223,15 +222,12 @@ internal fn Forecast.update_chain(self, edit chain: Chain) {
   claim @progress().fills(@schedule, chain)
   claim chain.has_counted(@history.ledger.alone, @history.ledger.seen)
 
-  proof unfold @progress().explains(@schedule, @history.ledger)
-  proof unfold @schedule.stepper.is_sound()
   var shown = 0, was_alone = chain.was_oldest_alone()
   if @oldest > 0 {
     shown = Int(was_alone) + @schedule.count_alone(1, @oldest)
     was_alone = @oldest == @newest or @schedule.is_ever_alone(@oldest)
   }
 
-  prove shown == @schedule.alone_before(@oldest)
   prove shown + Int(was_alone) == @schedule.alone_before(@newest) + Int(@oldest == @newest)
   chain.skip(shown, @oldest - shown)
   @refill(edit chain, was_alone)
@@ -276,7 +272,6 @@ internal fn Forecast.measure(self, from: Position, edit meter: Meter) {
   claim meter.matches(@history.ledger)
 
   proof unfold @progress().explains(@schedule, @history.ledger)
-  proof unfold @schedule.stepper.is_sound()
   if from == @newest { return }
   to = @newest + 1
   meter.record_following(

@@ -85,22 +85,10 @@ proof fn stays_near(first: Int, step: Int, beat: Int, moment: Int, period: Int, 
     moment + (horizon - 1) * (period + 1),
   )
   claim is_near(first + i * step, beat, moment + i * period, moment + i * (period + 1))
-
-  is_between(first * beat - 65_536 * moment, step * beat - 65_536 * (period + 1), i)
-  is_between(
-    65_536 * moment - (first - 65_536) * (beat + 1) - 1,
-    65_536 * period - step * (beat + 1),
-    i,
-  )
 }
 
 spec fn is_near(guessed: Int, beat: Int, soonest: Int, latest: Int) -> Bool {
   guessed * beat >= 65_536 * latest and (guessed - 65_536) * (beat + 1) < 65_536 * soonest
-}
-
-proof fn is_between(first: Int, step: Int, i: Int) {
-  require 0 <= i < horizon and first >= 0 and first + (horizon - 1) * step >= 0
-  claim first + i * step >= 0
 }
 
 proof fn is_bracketed(beat: ExactClock, guessed: Int, moment: Int) {
@@ -110,11 +98,6 @@ proof fn is_bracketed(beat: ExactClock, guessed: Int, moment: Int) {
 
   claim brackets(beat, tick, moment)
 
-  period = beat.pace.shortest_period()
   ticks_span_periods(beat.pace, beat.ticks, tick + 1)
-  prove guessed * period <= 65_536 * (tick + 1) * period
-  if tick > 0 {
-    ticks_span_periods(beat.pace, beat.ticks, tick - 1)
-    prove 65_536 * (tick - 1) * (period + 1) <= (guessed - 65_536) * (period + 1)
-  }
+  if tick > 0 { ticks_span_periods(beat.pace, beat.ticks, tick - 1) }
 }

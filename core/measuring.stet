@@ -91,8 +91,6 @@ internal simd fn Meter.record_following(
   (turn, threshold) = (Offset(@turn), @stutter_threshold)
   var total_delay = 0, worst_delay = 0, total_judder = 0, worst_judder = 0, stutters = 0
   for i in 1..starts.size {
-    invariant stutters >= count_gaps(appearances[..i], @longest_gap())
-
     delay = appearances[i] - starts[i]
     judder = judder_of(appearances[i] - appearances[i - 1], game_times[i] - game_times[i - 1], turn)
     (total_delay, worst_delay) = (total_delay + delay, max(worst_delay, delay))

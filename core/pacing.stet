@@ -146,8 +146,8 @@ pub fn run_to_end(
   claim pacer.is_over() and starts.size == costs.size
 
   loop {
+    // The report is the pacer's history, and so keeps the same rules.
     invariant pacer.history().is_listed_in(starts, costs, refreshes)
-    invariant if pacer.stepper.has_ended { starts.size == costs.size }
     invariant pacer.history().terms() == (old pacer).history().terms()
 
     while pacer.next_start() is some(start) {

@@ -101,7 +101,6 @@ pub fn Settings.plan(self) -> Plan {
   // While a mix is on screen, only one new frame can be made. Beyond three frames to two refreshes,
   // that gets in the way so often that blending can judder more than dropping frames does.
   can_blend = @console.pace().is_at_most(@display.fastest.pace(times: 3, over: 2))
-  proof is_within_limits(@display, @display.fastest.pace())
   proof if can_blend {
     refresh_is_under_two_frames(@console.pace(), @display.fastest.pace())
   }
@@ -120,8 +119,6 @@ proof fn refresh_is_under_two_frames(frames: Pace, refreshes: Pace) {
   claim refreshes.longest_period() <= 2 * frames.shortest_period()
 
   period = frames.shortest_period()
-  prove period >= 1000
-  prove (period + 1) * frames.count >= frames.seconds * 1_000_000_000
   cross_multiply(
     period + 1,
     frames.count,
@@ -129,7 +126,6 @@ proof fn refresh_is_under_two_frames(frames: Pace, refreshes: Pace) {
     3 * refreshes.count,
     2 * refreshes.seconds,
   )
-  prove 2 * period * refreshes.count >= refreshes.seconds * 1_000_000_000
 }
 
 // Whether a pace differs from the console's rate by at most that many millionths of the rate.

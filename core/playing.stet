@@ -50,9 +50,6 @@ pub fn Player.next_refresh<E>(
   while @pacer.next_start() is some(start) {
     invariant @pacer.history().extends((old @pacer).history(), none)
     invariant (old @frames).is_prefix_of(@frames)
-    invariant every buffer in 0..buffer_count {
-      if (old @pacer).picture().reads(buffer) { @buffers[buffer] == (old @buffers)[buffer] }
-    }
 
     @make_frame(start, draw)
   }

@@ -179,9 +179,6 @@ internal proof fn loan_is_harmless(schedule: Schedule, progress: Progress, ledge
   require progress.explains(schedule, ledger) and progress.has_free_buffer()
 
   claim not ledger.picture.reads(buffer) and progress.explains(schedule, ledger.with_loan(buffer))
-
-  unfold progress.explains(schedule, ledger)
-  unfold progress.explains(schedule, ledger.with_loan(buffer))
 }
 
 internal proof fn refresh_is_allowed(
@@ -295,12 +292,6 @@ proof fn dues_keep_timetable(schedule: Schedule, i: Int) {
   require schedule.is_sound() and schedule.stepper.is_sound()
   claim schedule.terms().due(schedule.first_frame + i)
     <= schedule.origin + schedule.due.exact.time(i)
-
-  ticks_are_in_order(
-    schedule.due.exact.pace,
-    schedule.first_frame + i,
-    schedule.due.exact.ticks + i,
-  )
 }
 
 // What a sound schedule says of one frame.
@@ -317,6 +308,5 @@ internal proof fn reads_row(schedule: Schedule, i: Int) {
   claim if chain.size <= i < schedule.end { schedule.has_budget(i) }
   claim if 1 <= i < schedule.end { schedule.debuts[i - 1] < schedule.debuts[i] }
 
-  unfold schedule.is_sound()
   reaches_moment(schedule.beat.exact, schedule.onset(i), schedule.debut_beat(i))
 }

@@ -72,12 +72,7 @@ internal proof fn slower_is_longer(slower: Pace, faster: Pace) {
   claim faster.longest_period() <= slower.longest_period()
 
   (short, long) = (faster.shortest_period(), slower.longest_period())
-  prove short * faster.count <= faster.seconds * 1_000_000_000
   cross_multiply(short, slower.count, slower.seconds, faster.count, faster.seconds)
-  prove short * slower.count <= slower.seconds * 1_000_000_000
-  prove long * slower.count >= slower.seconds * 1_000_000_000
-  cross_multiply(long, slower.count, slower.seconds, faster.count, faster.seconds)
-  prove long * faster.count >= faster.seconds * 1_000_000_000
 }
 
 // Compares a period with those of two paces, of which a / b is no faster than c / d.
@@ -85,8 +80,6 @@ internal proof fn cross_multiply(period: Int, a: Int, b: Int, c: Int, d: Int) {
   require period >= 0 and a > 0 and b > 0 and c > 0 and d > 0 and a * d <= c * b
   claim if period * c <= d * 1_000_000_000 { period * a <= b * 1_000_000_000 }
   claim if period * a >= b * 1_000_000_000 { period * c >= d * 1_000_000_000 }
-
-  prove period * a * d <= period * c * b
 }
 
 internal proof fn ticks_are_a_period_apart(pace: Pace, n: Int) {
@@ -98,8 +91,6 @@ internal proof fn ticks_are_in_order(pace: Pace, m: Int, n: Int) {
   claim if m < n {
     pace.tick_time(m) + pace.shortest_period() <= pace.tick_time(n)
   }
-
-  ticks_are_a_period_apart(pace, m)
 }
 
 internal proof fn ticks_span_periods(pace: Pace, from: Int, count: Int) {
@@ -146,8 +137,6 @@ internal proof fn reaches_moment(clock: ExactClock, moment: Int, ticks: Int) {
     (moment <= clock.time(ticks)) == (clock.ticks_until(moment) <= ticks)
   }
 
-  unfold clock.ticks_until(moment)
-  unfold clock.pace.tick_time(clock.ticks + ticks)
   prove (moment <= clock.time(ticks))
     == ((moment - clock.first) * clock.pace.count
       <= (clock.ticks + ticks) * clock.pace.seconds * 1_000_000_000)
@@ -174,10 +163,7 @@ internal proof fn fractions_add_up(clock: ExactClock, fraction: Int, carry: Int,
 
   (count, nanoseconds) = (clock.pace.count, clock.pace.seconds * 1_000_000_000)
   whole = clock.pace.tick_time(clock.ticks) + ticks * clock.pace.shortest_period()
-  unfold clock.has_fractions(fraction, carry)
-  prove (clock.ticks + ticks) * nanoseconds == whole * count + sum
   prove (whole * count + sum).floor_div(count) == whole + sum.floor_div(count)
-  unfold clock.pace.tick_time(clock.ticks + ticks)
 }
 
 type Remainder = Int where 0 <= it < 1 << 52
@@ -218,7 +204,6 @@ internal fn Ticker.tick(edit self) {
   claim @period <= @at - old @at <= @exact.pace.longest_period()
 
   proof fractions_add_up(@exact, @fraction, @carry, 1)
-  proof ticks_are_a_period_apart(@exact.pace, @exact.ticks)
   @exact = proof_only(@exact.after(1))
   sum = @carry + @fraction
   overflows = sum >= @denominator

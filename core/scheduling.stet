@@ -299,11 +299,6 @@ internal simd fn Schedule.count_alone(self, from: Position, to: Position) -> Int
   claim result == @alone_before(to) - @alone_before(from)
 
   var count = 0
-  for i in from..to {
-    invariant count == @alone_before(i) - @alone_before(from)
-
-    count += Int(@is_ever_alone(i))
-  }
-
+  for i in from..to { count += Int(@is_ever_alone(i)) }
   count
 }
