@@ -61,6 +61,9 @@ pub data Counts { made: Int, shown: Int, blended: Int, dropped: Int, waiting: In
 // `game_time` is how much time has passed in the game.
 internal data Times { started: Int, ready: Int, due: Int, game_time: Int }
 
+// When a frame is both finished and faded in.
+internal spec fn Times.arrival(self, fade: Int) -> Int { max(@ready, @due + fade) }
+
 internal data Slot { source: Source, times: Times, was_alone: Bool }
 
 // The first `size` slots hold frames, oldest first, and the first `showing` of those are on screen.

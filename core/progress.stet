@@ -229,6 +229,8 @@ internal proof fn debut_is_on_beat(schedule: Schedule, progress: Progress, ledge
   unfold progress.explains(schedule, ledger)
   beat = schedule.beat.exact
   reads_row(schedule, coming)
+  unfold schedule.stepper.is_sound()
+  ticks_are_in_order(beat.pace, beat.ticks, beat.ticks + progress.refreshes)
   reaches_moment(beat, schedule.onset(coming), progress.refreshes)
   ticks_are_in_order(
     beat.pace,

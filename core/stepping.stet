@@ -230,8 +230,7 @@ proof fn wait_is_short(stepper: Stepper) {
 
   require stepper.is_sound() and chain.size == buffer_count
   require if chain.showing < 2 {
-    times = chain.slots[chain.showing + 1].times
-    stepper.display.earliest < max(times.ready, times.due + stepper.fade)
+    stepper.display.earliest < chain.slots[chain.showing + 1].times.arrival(stepper.fade)
   }
 
   claim stepper.can_refresh()
@@ -243,16 +242,24 @@ proof fn wait_is_short(stepper: Stepper) {
   ticks_are_in_order(stepper.plan.frames, slots[2].source.frame, stepper.chain.made)
 }
 
+proof fn awaited_start_is_allowed(stepper: Stepper, start: Start) {
+  require stepper.is_sound() and stepper.awaits(start)
+  claim stepper.history.ledger.may_start(start)
+
+  unfold stepper.is_sound()
+  ticks_are_in_order(stepper.plan.frames, start.frame, stepper.timetable.exact.ticks)
+}
+
 fn Stepper.add_frame(edit self, start: Start, cost: Nanoseconds) {
   proved require @is_sound() and @awaits(start)
   claim @is_sound() and @history == (old @history).with_frame(start, cost)
   claim never allocates
 
+  proof awaited_start_is_allowed(self, start)
   if @was_slow { @limit_lateness(start.at) }
 
   proof unfold @is_sound()
-  proof ticks_are_in_order(@plan.frames, @chain.made, @timetable.exact.ticks)
-  prove @history.ledger.may_start(start)
+  proof ticks_are_in_order(@plan.frames, start.frame, start.frame + 1)
   @history = proof_only(@history.with_frame(start, cost))
   @now = start.at
   @console_free = start.at + cost
@@ -296,8 +303,7 @@ internal fn Stepper.refresh(edit self) -> Refresh {
   @display.record_refresh(at)
   @now = at
 
-  var position = @chain.showing - 1
-  while position + 1 < @chain.size and @has_arrived(position + 1, @now) { position += 1 }
+  position = @newest_arrival()
   if position >= 0 {
     weight = @weight(position + 1)
     @measure_new_frames(position, weight)
@@ -305,8 +311,23 @@ internal fn Stepper.refresh(edit self) -> Refresh {
   }
 
   refresh = Refresh { at: @now, picture: @chain.picture() }
+  prove @history.ledger.may_refresh(refresh) by { cases position }
   @history = proof_only(@history.with_refresh(refresh))
+  prove @chain.matches(@history.ledger) by { cases position }
+  prove @chain.counts_like(@history.ledger) by { cases position }
+  prove @meter.matches(@history.ledger) by { cases position }
   refresh
+}
+
+// The position of the newest frame that has arrived or is on screen already, or -1 if there's none.
+fn Stepper.newest_arrival(self) -> Int {
+  claim @chain.showing - 1 <= result < @chain.size
+  claim result < @chain.showing or @chain.slots[result].times.arrival(@fade) <= @now
+  claim result + 1 == @chain.size or @chain.slots[result + 1].times.arrival(@fade) > @now
+
+  var position = @chain.showing - 1
+  while position + 1 < @chain.size and @has_arrived(position + 1, @now) { position += 1 }
+  position
 }
 
 fn Stepper.measure_new_frames(edit self, position: Int, weight: u8) {
