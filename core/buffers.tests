@@ -32,3 +32,13 @@ test "a waiting frame's buffer can be taken back without touching the screen" {
   expect chain.next_source() == Source { frame: 3, buffer: 1 }
   expect chain.counts() == Counts { made: 3, shown: 1, blended: 0, dropped: 1, waiting: 1 }
 }
+
+// The rules are stated with these, so a slip in one would weaken a proof without failing it.
+test "a picture names its frames and their buffers" {
+  (older, newer) = (Source { frame: 7, buffer: 2 }, Source { frame: 8, buffer: 0 })
+  pictures: List<Picture> = [:blank, :single(older), :mix(Mix { older, newer, weight: 1 })]
+  expect pictures.map(picture => picture.oldest()) == [none, older, older]
+  expect pictures.map(picture => picture.newest()) == [none, older, newer]
+  expect pictures.map(picture => [0, 1, 2].filter(buffer => picture.reads(buffer)))
+    == [[], [2], [0, 2]]
+}
