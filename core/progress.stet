@@ -229,7 +229,6 @@ internal proof fn debut_is_on_beat(schedule: Schedule, progress: Progress, ledge
   unfold progress.explains(schedule, ledger)
   beat = schedule.beat.exact
   reads_row(schedule, coming)
-  unfold schedule.stepper.is_sound()
   ticks_are_in_order(beat.pace, beat.ticks, beat.ticks + progress.refreshes)
   reaches_moment(beat, schedule.onset(coming), progress.refreshes)
   ticks_are_in_order(
@@ -265,10 +264,7 @@ internal proof fn chain_is_restored(
   require chain.has_counted(ledger.alone, ledger.seen)
   claim chain.matches(ledger) and chain.counts_like(ledger)
 
-  unfold progress.explains(schedule, ledger)
   dues_keep_timetable(schedule, progress.oldest)
-  dues_keep_timetable(schedule, progress.oldest + 1)
-  dues_keep_timetable(schedule, progress.oldest + 2)
 }
 
 // The wait for a buffer ends when the frame that's two before takes over. That's before the next

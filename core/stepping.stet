@@ -246,7 +246,6 @@ proof fn awaited_start_is_allowed(stepper: Stepper, start: Start) {
   require stepper.is_sound() and stepper.awaits(start)
   claim stepper.history.ledger.may_start(start)
 
-  unfold stepper.is_sound()
   ticks_are_in_order(stepper.plan.frames, start.frame, stepper.timetable.exact.ticks)
 }
 
