@@ -62,13 +62,31 @@ These times are from one core of an EPYC server with AVX-512. To take your own, 
 A Pacer takes 7 KB, and a Player adds its three pictures. The package starts no threads.
 
 ## What's proved
-These are about a `Pacer`, whether or not it's following a forecast, and about blending.
-- A frame is never started in a buffer that's on screen, and a refresh only shows frames whose recorded finish time has passed. Two parts of that are checked as it runs instead, and would panic: that a forecast only shows frames that were started, and that the picture is the same, and finished, when a forecast ends.
+These hold for a report from `run`, for a `Pacer` and for a `Player`, with any settings and costs, whether or not a forecast is being followed. core/rules.stet states them in terms of the starts, the costs and the refreshes.
+- A frame is never started in a buffer that's on screen. Each frame on screen was made in the buffer that's read, and has had all the time that it cost.
 - A refresh never shows a frame that's older than one in the refresh before it.
-- The planned speed is within the tolerance, and is the true speed unless the method is `speed_change`.
-- No time is reported as lost unless some frame took longer than the planned frame period, whatever the settings.
-- The shown, blended, dropped and waiting frames always add up to the count of frames made.
+- The planned speed is within the tolerance, and is the true speed unless the method is `speed_change`. No frame is started or seen sooner than it would be at that speed, counting from time 0.
+- If no frame takes longer than the planned frame period, no time is reported as lost, and the game really keeps pace. Each frame is started by the time that it's due on screen, or within a period of that when blending.
+- The first refresh is at the lead, and each gap after it is within the display's limits, rounded outward to whole nanoseconds.
+- `made` is the number of frames drawn. `shown` counts those that had the screen to themselves, `blended` those that were only in mixes, `waiting` the newer ones that are still in a buffer, and `dropped` the rest. A report has a frame for each cost, and none waiting.
+- There are at least as many stutters as pictures that stayed up more than 30% of a frame beyond their turn, and were then replaced.
+
+These are about pixels and memory.
+- A `Player` only lends the buffer that its pacer chose. Its screen gets the frames that the refresh names, just as `draw` left them, or their blend.
 - Each channel of a blended pixel is the rounded, weighted mean of that channel alone.
 - Starting a frame, refreshing and blending don't allocate, apart from what your `draw` does.
 
-The rest is only tested, mostly by auditing whole runs of generated consoles, displays and costs, and comparing them with a plain pacer in tests/plain.tests. That includes that forecasts give the same answers as stepping, that each frame's buffer, cost and finish time are recorded correctly, that a run keeps to its planned speed and its display's limits, that slow frames lose the right amount of time, that the plan's speed change is the smallest, that each frame is in the right count and none is left waiting, the figures, that every freeze is a stutter, and that a `Player` passes on what its pacer decided. `run` lists a forecast's frames in a loop of its own, so it's only tested that a report matches what a Pacer gives. Rates, the tolerance and the sizes of pictures are checked at run time, and a bad one panics.
+### Where the proofs stop
+- They're about calls that return. It isn't proved that a run ends, or that nothing overflows or indexes out of range, which would panic.
+- It's only tested that a `Pacer` or a `Player` goes on asking for frames until `draw` returns none. A report is proved to have them all.
+- A claim can't list a closure's calls. What `draw` is given is proved through what it returns, and only for a `draw` with no effects of its own. So only tests would see an extra call whose answer is ignored.
+
+### What's only tested
+Tests audit whole runs of generated consoles, displays and costs, and compare them with a plain pacer in tests/plain.tests. They alone check:
+- that forecasts give the very same answers as stepping, and that a report matches what a Pacer gives
+- that each refresh shows the newest frame that it could, with the right weight, and that a variable display waits for a late one
+- that slow frames lose the right amount of time, and that the console then keeps to the timetable that was moved
+- that the plan's speed change is the smallest
+- the delay and judder figures, and the exact number of stutters
+
+Rates, the tolerance and the sizes of pictures are checked at run time, and a bad one panics.

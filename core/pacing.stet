@@ -36,7 +36,7 @@ pub spec fn Pacer.history(self) -> History {
   if @is_following { @forecast.history } else { @stepper.history }
 }
 
-// Whatever calls a Pacer has had, it has kept every rule in rules.stet.
+// Whatever calls a Pacer has had, its starts and refreshes keep the rules.
 pub proof fn keeps_rules(pacer: Pacer) { claim pacer.history().keeps_rules() }
 
 // Whether it's ready for the cost of the frame that has this start.

@@ -36,6 +36,7 @@ pub spec fn Terms.is_kept_up_with(self, costs: [Nanoseconds]) -> Bool {
   every cost in costs { cost <= @period() }
 }
 
+// The rules about starts and refreshes. Those about counts and freezes are at the end of this file.
 pub spec fn are_kept(
   terms: Terms,
   starts: [Start],
