@@ -1,4 +1,4 @@
-import pacer { Display, Report, Settings }
+import pacer { Display, Rate, Report, Settings }
 import /core/fixtures { game_boy, hz, nes, variable }
 import ./audit { tick_time }
 import ./runs { audited_run, ms, sequence, steady }
@@ -30,6 +30,19 @@ test "a console below the display's range has its frames repeated evenly" {
   report = audited_run(Settings { ..fifty, console: hz(25) }, steady(3, 5 * ms))
   expect sequence(report) == "0 0 1 1 2"
   expect times_in_ms(report) == [40.0, 60.0, 80.0, 100.0, 120.0]
+}
+
+test "the display slows down to show every second frame of a fast console, at its true speed" {
+  double_speed = Rate { ..game_boy, count: 2 * game_boy.count }
+  settings = Settings {
+    console: each(hz(100), double_speed),
+    display: variable(48, 60),
+    tolerance: each(0, 5000),
+  }
+
+  report = audited_run(settings, steady(601, 2 * ms))
+  expect report.plan.method == :exact and report.figures.worst_judder == 0
+  for n, refresh in report.refreshes { expect refresh.picture.newest()?.frame == 2 * n }
 }
 
 test "the display waits for a late frame, and then returns to its beat" {
