@@ -81,6 +81,15 @@ pub fn Settings.plan(self) -> Plan {
   claim is_tolerable(result.frames, @console, @tolerance)
   claim if result.method is not :speed_change { is_tolerable(result.frames, @console, 0) }
 
+  // The game's speed is only changed once the display has gone as far as it can to meet it.
+  claim if is_faster(result.frames, @console.pace()) {
+    not is_faster(result.refreshes, @display.slowest.pace())
+  }
+
+  claim if is_faster(@console.pace(), result.frames) {
+    not is_faster(@display.fastest.pace(), result.refreshes)
+  }
+
   // The display can refresh at the planned pace.
   claim @display.allows(result.refreshes)
   claim if result.method is :blend { result.suits_blending() }
@@ -134,6 +143,8 @@ spec fn is_tolerable(pace: Pace, console: Rate, tolerance: Int) -> Bool {
   speed = pace.count * console.seconds
   true_speed * (1_000_000 - tolerance) <= speed * 1_000_000 <= true_speed * (1_000_000 + tolerance)
 }
+
+spec fn is_faster(a: Pace, b: Pace) -> Bool { a.count * b.seconds > b.count * a.seconds }
 
 // A pace for the console and one for the display, of which one is a multiple of the other.
 type Fit { frames: Pace, refreshes: Pace }

@@ -49,7 +49,12 @@ test "no cadence needs a smaller speed change" (console: SmallRate, a: SmallRate
   for n in 1..=41 {
     nearest = wanted.clamp(F64(slowest) / F64(n), F64(fastest) / F64(n))
     least = min(least, (nearest - wanted).abs())
-    if console > fastest { least = min(least, (F64(fastest * u32(n)) - wanted).abs()) }
+  }
+
+  // A fast console has every nth frame shown, for the n that's nearest at the display's top rate.
+  if console > fastest {
+    n = (wanted / F64(fastest) - 0.5).ceil()
+    least = min(least, (wanted.clamp(F64(slowest) * n, F64(fastest) * n) - wanted).abs())
   }
 
   settings = Settings {
@@ -59,6 +64,7 @@ test "no cadence needs a smaller speed change" (console: SmallRate, a: SmallRate
   }
 
   expect ((settings.plan().frames.hertz() - wanted).abs() - least).abs() < 1e-9
+  expect (Settings { ..settings, tolerance: 0 }.plan().method is :exact) == (least == 0.0)
 }
 
 test "the planned refresh rate is one that the display has" (settings: Settings) {
