@@ -24,7 +24,8 @@ None.
 - Time is lost when a frame takes longer than the planned frame period, and ends more than the catch-up limit after the next one was due on screen, even if a mix delayed its start. The timetable then moves by whole frames, and the next frame starts without waiting for it, so that one frame can have more than a short `lead`.
 - A waiting frame is only overwritten if the next refresh is sure to pass it over. Otherwise the console waits.
 - Of two equal speed changes, the slower speed is chosen.
-- A console that's slower than a variable display's range gets the fewest refreshes per frame that fit. One that's faster than the display can be fitted to a multiple of the display's top rate, and then only every second or third frame is shown, which isn't judder.
+- A console that's slower than a variable display's range gets the fewest refreshes per frame that fit.
+- A console that's faster than the display can be fitted to the nearest multiple of the display's top rate, and then only every second or third frame may be shown, which isn't judder. Where that would speed the game up, a variable display slows down instead, as far as it can.
 - A variable display that can't be put in step with the console runs as a fixed one, at its top rate.
 - If `draw` fails, the failure is passed on, and the same frame is asked for by the next call.
 - Channels are blended as they're stored, with no gamma correction.

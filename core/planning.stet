@@ -1,5 +1,5 @@
 // Chooses how to fit a console's frame rate to a display.
-import ./rates { Nanoseconds, Pace, Rate, cross_multiply, slower_is_longer }
+import ./rates { Factor, Nanoseconds, Pace, Rate, cross_multiply, slower_is_longer }
 
 const million = 1_000_000
 
@@ -153,12 +153,7 @@ fn nearest_fit(console: Rate, display: Display) -> Fit {
   claim display.includes(result.refreshes)
 
   Display { slowest, fastest } = display
-  if not console.pace().is_at_most(fastest.pace()) {
-    frames = whole_times(fastest, into: console)
-    slower = Fit { frames: fastest.pace(times: frames), refreshes: fastest.pace() }
-    faster = Fit { frames: fastest.pace(times: frames + 1), refreshes: fastest.pace() }
-    return nearer(slower, faster, console)
-  }
+  if not console.pace().is_at_most(fastest.pace()) { return fit_by_dropping(console, display) }
 
   // Find the fewest refreshes for each frame that aren't too slow for the display.
   var refreshes = whole_times(console, into: slowest)
@@ -174,6 +169,25 @@ fn nearest_fit(console: Rate, display: Display) -> Fit {
   slower = Fit { frames: fastest.pace(over: refreshes), refreshes: fastest.pace() }
   faster = Fit { frames: slowest.pace(over: refreshes - 1), refreshes: slowest.pace() }
   nearer(slower, faster, console)
+}
+
+// Shows every nth frame of a console that's too fast for the display. The n is chosen at the top
+// rate, so that a console that's only a little too fast doesn't lose half its frames.
+fn fit_by_dropping(console: Rate, display: Display) -> Fit {
+  claim display.includes(result.refreshes)
+
+  Display { slowest, fastest } = display
+  n = whole_times(fastest, into: console)
+  slower = every_nth_frame(n, fastest)
+  if nearer(slower, every_nth_frame(n + 1, fastest), console) == slower { return slower }
+
+  // The display slows down to meet the console, as far as it can.
+  exact = Fit { frames: console.pace(), refreshes: console.pace(over: n + 1) }
+  if slowest.pace().is_at_most(exact.refreshes) { exact } else { every_nth_frame(n + 1, slowest) }
+}
+
+fn every_nth_frame(n: Factor, display: Rate) -> Fit {
+  Fit { frames: display.pace(times: n), refreshes: display.pace() }
 }
 
 fn whole_times(rate: Rate, into: Rate) -> Int {
