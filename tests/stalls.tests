@@ -1,5 +1,5 @@
-import pacer { Nanoseconds, Settings }
-import /core/fixtures { fixed, hz, nes }
+import pacer { Nanoseconds, Pacer, Settings }
+import /core/fixtures { fixed, game_boy, hz, nes }
 import ./runs { audited_run, ms, sequence, steady }
 
 const fifty_on_fifty = Settings { console: hz(50), display: fixed(50), tolerance: 0 }
@@ -33,6 +33,18 @@ test "with no catching up, a slow frame still loses time" {
   expect sequence(report).starts_with("0 0 0 2 3 ")
   expect report.time_lost == 20 * ms
   expect report.figures.stutters == 1 and report.figures.worst_judder == 40 * ms
+}
+
+test "the time lost changes once for one stall" {
+  var pacer = Pacer.new(Settings { console: game_boy, display: fixed(60), tolerance: 5000 })
+  var readings = List<Int>()
+  costs = with_stall(165 * ms)
+  while pacer.next_refresh(start => costs.get(start.frame)) is not none {
+    readings.push(pacer.time_lost())
+  }
+
+  readings.dedup()
+  expect readings == [0, 133_333_333]
 }
 
 test "a long lead doesn't hide a stall, since the buffers can't hold that many frames" {
