@@ -1,8 +1,8 @@
 // Runs generated consoles, displays and costs.
-import pacer { Display, Nanoseconds, PartsPerMillion, Picture, Player, Rate, Settings }
+import pacer { Display, Nanoseconds, Pacer, PartsPerMillion, Picture, Player, Rate, Settings }
 import pacer/pixels { blend_pixel }
 import ./audit { tick_time }
-import ./runs { audited_run }
+import ./runs { audited_run, steady }
 
 type Hertz = u32 where 10 <= it <= 250
 type Micros = Int where 0 <= it <= 60_000
@@ -54,6 +54,26 @@ test "a host that keeps up loses no time" (setup: Setup, loads: [u8; 16]) {
   slowest_speed = F64(settings.console.count) / 256.0 * (1.0 - F64(settings.tolerance) / 1e6)
   for start in report.starts {
     expect F64(start.at - report.refreshes[0].at) / 1e9 * slowest_speed <= F64(start.frame + 2)
+  }
+}
+
+test "the time lost only grows, and only when a slow frame ends" (
+  setup: Setup,
+  micros: List<Micros>,
+) {
+  costs = micros.map(cost => nanoseconds(cost)) + steady(10, 0)
+  var pacer = Pacer.new(setup.settings())
+  period = tick_time(pacer.plan.frames, 1)
+  loop {
+    before = pacer.time_lost()
+    var has_slow_frame_ended = false
+    refresh = pacer.next_refresh(start => {
+      if start.frame > 0 and costs[start.frame - 1] > period { has_slow_frame_ended = true }
+      costs.get(start.frame)
+    })
+
+    expect pacer.time_lost() == before or (has_slow_frame_ended and pacer.time_lost() > before)
+    if refresh is none { break }
   }
 }
 

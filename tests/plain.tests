@@ -51,7 +51,7 @@ pub fn PlainPacer.counts(self) -> Counts {
   Counts { made: @made, shown: @shown, blended, dropped: @dropped, waiting }
 }
 
-pub fn PlainPacer.time_lost(self) -> Int { @timetable() - tick_time(@plan.frames, @made) }
+pub fn PlainPacer.time_lost(self) -> Int { tick_time(@plan.frames, @lost) }
 
 fn PlainPacer.timetable(self) -> Int { tick_time(@plan.frames, @made + @lost) }
 
