@@ -269,5 +269,6 @@ pub fn Pacer.figures(self) -> Figures {
 pub fn Pacer.time_lost(self) -> Int {
   claim if @history().terms().is_kept_up_with(@history().costs) { result == 0 }
 
-  @stepper.time_lost(after: if @is_following { @forecast.next - @stepper.chain.size } else { 0 })
+  // None is lost while a forecast is followed.
+  @stepper.time_lost()
 }

@@ -231,3 +231,13 @@ internal fn Ticker.skipped(take self, ticks: Int) -> Ticker {
   @skip(ticks)
   self
 }
+
+// How far it is ahead of a ticker of the same clock, exactly and then rounded down.
+internal fn Ticker.time_since(self, other: Ticker) -> Int {
+  spec ticks = @exact.ticks - other.exact.ticks
+
+  proved require @exact == other.exact.after(ticks)
+  claim result == @exact.pace.tick_time(ticks)
+
+  @at - other.at - Int(@carry < other.carry)
+}

@@ -183,12 +183,12 @@ internal fn Stepper.counts(self) -> Counts {
   @chain.counts()
 }
 
-// The time lost, after some more frames that are on time. They only change how it's rounded.
-internal fn Stepper.time_lost(self, after: Int) -> Int {
+internal fn Stepper.time_lost(self) -> Int {
   proved require @is_sound()
+  claim result == @plan.frames.tick_time(@frames_lost())
   claim @history.ledger.has_slow_frame or result == 0
 
-  @timetable.skipped(after).at - @game.skipped(after).at
+  @timetable.time_since(@game)
 }
 
 // Returns the console's next start, unless the display refreshes first. The console wins a tie, so
