@@ -1,5 +1,6 @@
 import pacer { Display, Nanoseconds, Pacer, Settings }
-import /core/fixtures { extreme_rates, hz }
+import /core/fixtures { extreme_rates, fixed, hz, variable }
+import ./audit { audit }
 
 const longest: Nanoseconds = 1 << 60
 
@@ -20,4 +21,15 @@ test "the most extreme settings and costs don't overflow" {
   }
 
   expect pacer.counts().made >= 1
+}
+
+// The plain pacer would count through each of the 86 billion frames that are lost.
+test "a long stall of a very fast console is quick to pace" {
+  a_day = 24 * 3600 * 1_000_000_000
+  costs: List<Nanoseconds> = [0, a_day, 0]
+  display = each(fixed(1), variable(1, 1_000_000))
+  settings = Settings { console: hz(1_000_000), display, tolerance: 0 }
+  report = pacer.run(settings, costs)
+  audit(settings, costs, report)
+  expect report.time_lost == a_day - 2000
 }
