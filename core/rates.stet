@@ -220,9 +220,24 @@ internal fn Ticker.skip(edit self, ticks: Int) {
 
   proof fractions_add_up(@exact, @fraction, @carry, ticks)
   @exact = proof_only(@exact.after(ticks))
-  sum = @carry + ticks * @fraction
-  @at += ticks * @period + sum.floor_div(@denominator)
-  @carry = sum.floor_mod(@denominator)
+  sum = i128(ticks) * @fraction + @carry
+  whole = sum.floor_div(@denominator)
+  @at += ticks * @period + Int(whole)
+  @carry = Int(sum - whole * @denominator)
+}
+
+// Moves on to its first tick that's no sooner than a moment, unless it's there already.
+internal fn Ticker.skip_to(edit self, moment: Int) {
+  claim @exact == (old @exact).after((old @exact).ticks_until(moment)) and moment <= @at
+
+  proof reaches_moment(@exact, moment, 0)
+  proof reaches_moment(@exact, moment, @exact.ticks_until(moment))
+  if moment <= @at { return }
+
+  // These count the parts of a nanosecond, as `carry` does.
+  distance = i128(moment - @at) * @denominator - @carry
+  period = i128(@period) * @denominator + @fraction
+  @skip(Int((distance + period - 1) / period))
 }
 
 internal fn Ticker.skipped(take self, ticks: Int) -> Ticker {

@@ -46,3 +46,18 @@ test "skipping is the same as ticking, and can be undone" (rate: Rate, ticks: u8
   skipped.skip(-Int(ticks))
   expect state(skipped) == state(first)
 }
+
+test "skipping to a moment stops at the first tick that's no sooner" (
+  rate: Rate,
+  times: Factor,
+  moment: Nanoseconds,
+) {
+  var ticker = Ticker.new(rate.pace(times, over: times), 0)
+  ticker.skip_to(moment)
+  expect ticker.skipped(-1).at < moment <= ticker.at
+
+  var again = Ticker.new(rate.pace(times, over: times), 0)
+  again.skip_to(ticker.at)
+  again.skip_to(0)
+  expect state(again) == state(ticker)
+}

@@ -83,15 +83,9 @@ internal fn Refresher.record_refresh(edit self, at: Int) {
     @beat.exact == (old @beat).exact.after(1) and @can_keep_beat()
   }
 
-  while @beat.at <= at {
-    invariant @beat.exact.pace == (old @beat).exact.pace
-    invariant if at == old @beat.at and @beat.exact != (old @beat).exact {
-      @beat.exact == (old @beat).exact.after(1)
-        and @beat.period <= @beat.at - at <= @beat.exact.pace.longest_period()
-    }
-
-    @beat.tick()
-  }
+  // One tick is enough, unless the display has waited past a whole beat.
+  if @beat.at <= at { @beat.tick() }
+  if @beat.at <= at { @beat.skip_to(at + 1) }
 
   if @waits_for_frames {
     @earliest = at + @shortest_gap

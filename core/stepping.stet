@@ -283,7 +283,7 @@ fn Stepper.limit_lateness(edit self, next_start: Int) {
   if i128(lateness) <= i128(@max_catch_up) * @timetable.period { return }
 
   // Skipping whole ticks keeps the timetable in step with the display.
-  while @next_due() < next_start { @timetable.tick() }
+  @timetable.skip_to(next_start - @lead)
 }
 
 fn Stepper.next_due(self) -> Int { @timetable.at + @lead }
