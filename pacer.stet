@@ -58,6 +58,11 @@ pub fn run(settings: Settings, costs: [Nanoseconds]) -> Report {
   claim result.counts.made == costs.size and result.counts.waiting == 0
   claim result.figures.stutters >= rules.count_freezes(terms, result.refreshes)
   claim if terms.is_kept_up_with(costs) { result.time_lost == 0 }
+  claim if costs.size > 0 {
+    result.refreshes.last() is some(last)
+      and last.picture is :single(source)
+      and source.frame == costs.size - 1
+  }
 
   var pacer = Pacer.new(settings), starts = List<Start>(), refreshes = List<Refresh>()
   starts.reserve_exact(costs.size)

@@ -90,6 +90,14 @@ pub fn Settings.plan(self) -> Plan {
     not is_faster(@display.fastest.pace(), result.refreshes)
   }
 
+  // The method is what it says, and is one that the user allowed.
+  claim if result.method is :exact | :speed_change {
+    is_multiple(result.refreshes, of: result.frames)
+      or is_multiple(result.frames, of: result.refreshes)
+  }
+
+  claim if result.method is :blend { @may_blend }
+
   // The display can refresh at the planned pace.
   claim @display.allows(result.refreshes)
   claim if result.method is :blend { result.suits_blending() }
@@ -145,6 +153,10 @@ spec fn is_tolerable(pace: Pace, console: Rate, tolerance: Int) -> Bool {
 }
 
 spec fn is_faster(a: Pace, b: Pace) -> Bool { a.count * b.seconds > b.count * a.seconds }
+
+spec fn is_multiple(pace: Pace, of: Pace) -> Bool {
+  (pace.count * of.seconds) % (of.count * pace.seconds) == 0
+}
 
 // A pace for the console and one for the display, of which one is a multiple of the other.
 type Fit { frames: Pace, refreshes: Pace }

@@ -1,9 +1,11 @@
 // A pacer that owns the three buffers' pixels.
 import ../pixels { blend, blend_pixel }
 import ./buffers { Picture, buffer_count }
+import ./history { History }
 import ./pacing { Pacer }
 import ./planning { Settings }
 import ./rates { Nanoseconds }
+import ./rules { Terms }
 import ./stepping { Refresh, Start }
 
 // The caller is only lent the buffer that the pacer chose, so it can't write to one that's on
@@ -22,6 +24,8 @@ pub type Player {
   }
 
 pub fn Player.new(settings: Settings, pixel_count: Size) -> Player {
+  claim result.pacer.history() == History.new(Terms { settings, plan: settings.plan() })
+
   blank = List.filled(pixel_count, u32(0))
   Player { pacer: Pacer.new(settings), buffers: [blank, blank, blank] }
 }

@@ -1,6 +1,6 @@
 // Runs the built package at full size: a day of frames, a second of 4K pictures, and every pair of
 // channel values at every weight through the vector code. It prints how long each took.
-import pacer { Display, Pacer, Player, Rate, Settings }
+import pacer { Display, Pacer, Player, Rate, Refresh, Settings }
 import pacer/pixels { Weight, blend }
 
 const game_boy = Rate { count: 4_194_304, seconds: 70_224 }
@@ -18,10 +18,17 @@ fn check(holds: Bool, what: Str) {
   if not holds { fail Wrong { what } }
 }
 
+// A caller can rely on this claim, whether or not a forecast is being followed.
+fn pace_once(edit pacer: Pacer) -> Refresh? {
+  claim never allocates
+
+  pacer.next_refresh(start => 4_000_000 + start.frame * 7919 % 12_000_000)
+}
+
 fn pace_a_day() {
   var pacer = Pacer.new(blending)
   for n in 0..=24 * 3600 * 60 {
-    refresh = pacer.next_refresh(start => 4_000_000 + start.frame * 7919 % 12_000_000)
+    refresh = pace_once(edit pacer)
     check(refresh?.at == 16_742_706 + n * 1_000_000_000 / 60, "the display drifted")
   }
 
