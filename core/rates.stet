@@ -166,6 +166,36 @@ internal proof fn fractions_add_up(clock: ExactClock, fraction: Int, carry: Int,
   prove (whole * count + sum).floor_div(count) == whole + sum.floor_div(count)
 }
 
+// Dividing the distance to a moment by the period counts the ticks until then. Both are in parts of
+// a nanosecond. Importers prove this again without our saved proofs, so it has to be quick.
+proof fn ticks_cover_distance(
+  clock: ExactClock,
+  fraction: Int,
+  carry: Int,
+  moment: Int,
+  distance: Int,
+  period: Int,
+  ticks: Int,
+) {
+  spec count = clock.pace.count
+
+  require clock.has_fractions(fraction, carry)
+  require distance == (moment - clock.time(0)) * count - carry and distance > 0
+  require period == clock.pace.shortest_period() * count + fraction
+  require period > 0 and ticks == (distance + period - 1) / period
+
+  claim ticks == clock.ticks_until(moment)
+
+  prove period == clock.pace.seconds * 1_000_000_000
+  prove (moment - clock.first) * count == clock.ticks * period + distance
+  whole_periods_divide(clock.ticks, period, distance)
+}
+
+proof fn whole_periods_divide(whole: Int, period: Int, rest: Int) {
+  require period > 0 and rest > 0
+  claim (whole * period + rest).ceil_div(period) == whole + (rest + period - 1) / period
+}
+
 type Remainder = Int where 0 <= it < 1 << 52
 
 // A clock that ticks at an exact pace. Its period is `period + fraction / denominator` nanoseconds,
@@ -237,7 +267,9 @@ internal fn Ticker.skip_to(edit self, moment: Int) {
   // These count the parts of a nanosecond, as `carry` does.
   distance = i128(moment - @at) * @denominator - @carry
   period = i128(@period) * @denominator + @fraction
-  @skip(Int((distance + period - 1) / period))
+  ticks = Int((distance + period - 1) / period)
+  proof ticks_cover_distance(@exact, @fraction, @carry, moment, distance, period, ticks)
+  @skip(ticks)
 }
 
 internal fn Ticker.skipped(take self, ticks: Int) -> Ticker {
