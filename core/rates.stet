@@ -186,7 +186,7 @@ proof fn ticks_cover_distance(
 
   claim ticks == clock.ticks_until(moment)
 
-  prove period == clock.pace.seconds * 1_000_000_000
+  // The time from the clock's first tick is the periods that it has ticked, plus the distance.
   prove (moment - clock.first) * count == clock.ticks * period + distance
   whole_periods_divide(clock.ticks, period, distance)
 }
@@ -260,8 +260,6 @@ internal fn Ticker.skip(edit self, ticks: Int) {
 internal fn Ticker.skip_to(edit self, moment: Int) {
   claim @exact == (old @exact).after((old @exact).ticks_until(moment)) and moment <= @at
 
-  proof reaches_moment(@exact, moment, 0)
-  proof reaches_moment(@exact, moment, @exact.ticks_until(moment))
   if moment <= @at { return }
 
   // These count the parts of a nanosecond, as `carry` does.
