@@ -1,7 +1,11 @@
 # Notes
 
 ## Open questions
-None.
+The spec doesn't settle these. Each says what happens today, and then the alternative.
+1. **Should a variable display wait for a late frame when it already runs at its top rate?** It does, and then can't get back to its beat. For an NES on 48-60 Hz, with a tolerance of half a percent and a 6 ms lead, one frame of 52 ms raises the delay to 18.5 ms for the rest of the run. A 30 Hz console on 40-60 Hz, with no lead and frames of 23 ms, stutters 599 times a minute. A fixed 60 Hz display has neither problem. Running as a fixed one would cure both, but then a frame that's only slightly late would be a stutter.
+2. **Should a variable display lose only the time that a frame was late by?** Time is lost in whole frames, as a fixed display needs. With no lead and a catch-up limit of 0, a 50 Hz console whose frames take 20.001 ms needs 90 s for a minute of play, even on 40-144 Hz. With a limit of 1, it takes a minute. The alternative is to move the display's beat along with the timetable.
+3. **Is even motion worth half the frames?** A 120 Hz console on 48-100 Hz has five frames in six shown, with 20 stutters a second. It could have every second frame shown at 60 Hz, with none. The same rule would show an NES at 30 Hz on a 30-60 Hz display.
+4. **Should a run's last frame count as a stutter when it breaks the pattern?** It's never dropped, so a 120 Hz console on 60 Hz has one stutter in 120 frames, and none in 121. That frame could be left out of the judder.
 
 ## Rules that must always hold
 1. A buffer is never written while it's being shown, and a half-made frame is never shown.
@@ -14,14 +18,14 @@ None.
 8. If my machine keeps up, so that no frame takes longer than the planned frame period, the game keeps to my tolerance and loses no time, whatever my other settings are.
 
 ## Other rules
-- Rates are from 1 Hz to 1 MHz, and a cost or a lead is at most 36 years, since times are 64-bit counts of nanoseconds. A time is its exact value rounded down, so a gap between refreshes can miss the display's limit by less than a nanosecond.
+- Rates are from 1 Hz to 1 MHz, and a cost or a lead is at most 36 years, since times are 64-bit counts of nanoseconds. A run that passes 292 years panics. A time is its exact value rounded down, so a gap between refreshes can miss the display's limit by less than a nanosecond.
 - Time 0 is the first frame's start, and the first refresh is one `lead` later. The screen is blank until a frame arrives, so a blended run always starts with a blank refresh.
 - A run ends when the last frame has had the screen to itself, so that frame is never dropped.
 - A frame counts as shown if it ever has the screen to itself, as blended if it only appears in mixes, and otherwise as dropped.
 - Two frames that appear one after the other give one judder and at most one stutter, however long the screen froze between them. A frame that fades in appears when a clean cut would have given it the same light.
 - A mix is made as the display reads its two buffers, so both count as being shown. The console may then have to wait for a refresh to get a buffer, and a frame that needs most of its period can be too late to fade in. It then appears with a clean cut.
 - Waiting for a mix's buffers loses no time, and is made up even with a catch-up limit of 0. It leaves the console less than a frame late.
-- Time is lost when a frame takes longer than the planned frame period, and ends more than the catch-up limit after the next one was due on screen, even if a mix delayed its start. The timetable then moves by whole frames, and the next frame starts without waiting for it, so that one frame can have more than a short `lead`.
+- Time is lost when a frame takes longer than the planned frame period, and ends more than the catch-up limit after the next one was due on screen, even if a mix delayed its start. The timetable then moves by whole frames, and the next frame starts without waiting for it, so that one frame can have more than a short `lead`. The loss is reported once that frame is made, so a run's last frame never loses any.
 - A waiting frame is only overwritten if the next refresh is sure to pass it over. Otherwise the console waits.
 - Of two equal speed changes, the slower speed is chosen.
 - A console that's slower than a variable display's range gets the fewest refreshes per frame that fit.

@@ -33,7 +33,9 @@ It uses the first method that works.
 | `blend` | `may_blend` is set, and the console is at most 1.5 times as fast as the display | The true speed, with a mix of two frames where a refresh straddles them |
 | `repeat` | Otherwise | The true speed, with frames repeated or dropped |
 
-A variable display is `Display { slowest, fastest }`. With the first two methods, it also waits for a late frame, as far as its limits allow. Two more settings matter when frames are slow. `lead` is how long before its turn a frame is started, which trades delay against stutter. `max_catch_up` is how many frames of lateness are made up. If a slow frame leaves the console further behind than that, the game resumes at its normal speed and the report has a `time_lost`.
+A variable display is `Display { slowest, fastest }`. With the first two methods, it also waits for a late frame, as far as its limits allow, unless the console is run faster than its top rate. Such a console has every second or third frame shown, or fewer, whichever fits the top rate best.
+
+Two more settings matter when frames are slow. `lead` is how long before its turn a frame is started, which trades delay against stutter. `max_catch_up` is how many frames of lateness are made up. If a slow frame leaves the console further behind than that, the game resumes at its normal speed and the report has a `time_lost`.
 
 ## Calls
 | Call | What it does |
@@ -66,9 +68,10 @@ These hold for a report from `run`, for a `Pacer` and for a `Player`, with any s
 - A frame is never started in a buffer that's on screen. Each frame on screen was made in the buffer that's read, and has had all the time that it cost.
 - A refresh never shows a frame that's older than one in the refresh before it.
 - The planned speed is within the tolerance, and is the true speed unless the method is `speed_change`. No frame is started or seen sooner than it would be at that speed, counting from time 0.
-- If no frame takes longer than the planned frame period, no time is reported as lost, and the game really keeps pace. Each frame is started by the time that it's due on screen, or within a period of that when blending.
+- With `exact` and `speed_change`, one planned rate is a whole multiple of the other. The game is only sped up with the display at its slowest, and only slowed with it at its fastest. The method is only `blend` if you allow that.
+- If no frame takes longer than the planned frame period, no time is reported as lost, and each frame is started by the time that it's due on screen, or within a period of that when blending.
 - The first refresh is at the lead, and each gap after it is within the display's limits, rounded outward to whole nanoseconds.
-- `made` is the number of frames drawn. `shown` counts those that had the screen to themselves, `blended` those that were only in mixes, `waiting` the newer ones that are still in a buffer, and `dropped` the rest. A report has a frame for each cost, and none waiting.
+- `made` is the number of frames drawn. `shown` counts those that had the screen to themselves, `blended` those that were only in mixes, `waiting` the newer ones that are still in a buffer, and `dropped` the rest. A report has a frame for each cost and none waiting, and ends with the last frame alone on screen.
 - There are at least as many stutters as pictures that stayed up more than 30% of a frame beyond their turn, and were then replaced.
 
 These are about pixels and memory.
@@ -78,6 +81,7 @@ These are about pixels and memory.
 
 ### Where the proofs stop
 - They're about calls that return. It isn't proved that a run ends, or that nothing overflows or indexes out of range, which would panic.
+- They don't say how soon a finished frame is shown, or that it isn't dropped for no reason. That's only tested.
 - It's only tested that a `Pacer` or a `Player` goes on asking for frames until `draw` returns none. A report is proved to have them all.
 - A claim can't list a closure's calls. What `draw` is given is proved through what it returns, and only for a `draw` with no effects of its own. So only tests would see an extra call whose answer is ignored.
 
@@ -86,7 +90,7 @@ Tests audit whole runs of generated consoles, displays and costs, and compare th
 - that forecasts give the very same answers as stepping, and that a report matches what a Pacer gives
 - that each refresh shows the newest frame that it could, with the right weight, and that a variable display waits for a late one
 - that slow frames lose the right amount of time, and that the console then keeps to the timetable that was moved
-- that the plan's speed change is the smallest
+- that the plan has the first method that works, and the smallest speed change
 - the delay and judder figures, and the exact number of stutters
 
 Rates, the tolerance and the sizes of pictures are checked at run time, and a bad one panics.
