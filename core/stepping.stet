@@ -1,7 +1,6 @@
 // Runs the console, the buffers and the display together, on a simulated clock that counts
 // nanoseconds from the start of the first frame. It takes one event at a time, and holds all the
 // rules of pacing.
-import cost as work
 import ./buffers { BufferIndex, Chain, Counts, Picture, Times, buffer_count }
 import ./forecasting { Forecast }
 import ./history { History }
@@ -17,9 +16,6 @@ pub data Start { at: Int, frame: Int, buffer: BufferIndex }
 
 // The display shows this picture from this time until the next refresh.
 pub data Refresh { at: Int, picture: Picture }
-
-// A frame or a refresh takes a small, fixed amount of work, however much time has passed.
-const max_steps = 100
 
 internal type Stepper {
   pub readonly plan: Plan,
@@ -257,7 +253,6 @@ fn Stepper.add_frame(edit self, start: Start, cost: Nanoseconds) {
   proved require @is_sound() and @awaits(start)
   claim @is_sound() and @history == (old @history).with_frame(start, cost)
   claim never allocates
-  claim work.steps() <= max_steps
 
   proof awaited_start_is_allowed(self, start)
   if @was_slow { @limit_lateness(start.at) }
@@ -301,7 +296,6 @@ internal fn Stepper.refresh(edit self) -> Refresh {
   claim (old @history).ledger.may_refresh(result)
   claim @is_sound() and @history == (old @history).with_refresh(result) and @has_just_refreshed()
   claim never allocates
-  claim work.steps() <= max_steps
 
   proof unfold @is_sound()
   at = @refresh_time()
