@@ -16,6 +16,7 @@ The spec doesn't settle these. Each says what happens today, and then the altern
 6. Blending never lets one color channel spill into another.
 7. A picture that stays up more than 30% of a frame beyond its turn, before the next frame appears, is always counted as a stutter.
 8. If my machine keeps up, so that no frame takes longer than the planned frame period, the game keeps to my tolerance and loses no time, whatever my other settings are.
+9. If my frames all take the same time and my machine keeps up, a display that waits for them settles into even motion. With any lead of up to two frames, the run has at most 4 stutters, however long it is.
 
 ## Other rules
 - Rates are from 1 Hz to 1 MHz, and a cost or a lead is at most 36 years, since times are 64-bit counts of nanoseconds. A run that passes 292 years panics. A time is its exact value rounded down, so a gap between refreshes can miss the display's limit by less than a nanosecond.

@@ -12,6 +12,7 @@ pub fn audit(settings: Settings, costs: [Nanoseconds], report: Report) {
   audit_display(settings, report)
   audit_freezes(report)
   audit_figures(report)
+  if report.plan.waits_for_frames { audit_even_motion(settings, costs, report) }
 }
 
 pub fn sources(picture: Picture) -> List<Source> {
@@ -188,4 +189,13 @@ fn audit_freezes(report: Report) {
   }
 
   expect report.figures.stutters >= freezes
+}
+
+// Frames that all take the same time settle into even motion, if the machine keeps up.
+fn audit_even_motion(settings: Settings, costs: [Nanoseconds], report: Report) {
+  period = tick_time(report.plan.frames, 1)
+  is_steady = costs.all(cost => cost == costs[0] and cost <= period)
+  if is_steady and (settings.lead else period) <= tick_time(report.plan.frames, 2) {
+    expect report.figures.stutters <= 4
+  }
 }
