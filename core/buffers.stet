@@ -117,6 +117,12 @@ internal fn Chain.times(self, position: Int) -> Times {
   @slots[position].times
 }
 
+// How long after it was due the oldest frame on screen was finished, or 0 if it wasn't late.
+internal fn Chain.lateness(self) -> Int {
+  times = @slots[0].times
+  if @showing == 0 { 0 } else { max(times.ready - times.due, 0) }
+}
+
 // The buffers of the frames that it holds, and then the free ones, in the order that they'll be
 // used.
 internal fn Chain.buffers(self) -> [BufferIndex; buffer_count] {

@@ -8,13 +8,20 @@ import ./rates { Nanoseconds, Ticker }
 internal type Refresher {
   pub readonly beat: Ticker,
   waits_for_frames: Bool,
+  // Whether it's planned to refresh more than once for each frame.
+  repeats_frames: Bool,
   shortest_gap: Nanoseconds,
+  // The beat's period, rounded up.
+  planned_gap: Nanoseconds,
   longest_gap: Nanoseconds,
   // The next refresh has to be between these times.
   pub readonly earliest: Int,
   pub readonly latest: Int,
+  // How late it expects the next frame to be. Its repeats are timed by that, unless it's 0.
+  expected_lateness: Int = 0,
 }
-  claim 0 < @shortest_gap <= @beat.period and @beat.exact.pace.longest_period() <= @longest_gap
+  claim 0 < @shortest_gap <= @beat.period
+  claim @beat.exact.pace.longest_period() == @planned_gap <= @longest_gap
   claim if @waits_for_frames { @earliest <= @latest } else { @earliest == @beat.at == @latest }
 
 // Whether it has the display's limits, and any time that it could choose next keeps to them.
@@ -42,8 +49,10 @@ internal fn Refresher.new(display: Display, plan: Plan, first_refresh: Int) -> R
   Refresher {
     beat: Ticker.new(plan.refreshes, first_refresh),
     waits_for_frames: plan.waits_for_frames,
+    repeats_frames: not plan.refreshes.is_at_most(plan.frames),
     // Rounding outward lets a beat at the very edge of the range be followed exactly.
     shortest_gap: display.fastest.period_rounded_down(),
+    planned_gap: plan.refreshes.period_rounded_up(),
     longest_gap: display.slowest.pace().period_rounded_up(),
     earliest: first_refresh,
     latest: first_refresh,
@@ -56,11 +65,46 @@ internal fn Refresher.period(self) -> Int { @beat.period }
 // hasn't been started. Waiting until a frame is ready needs no foresight, so a real display could
 // do the same.
 internal fn Refresher.next_time(self, now: Int, due: Int, ready: Int?) -> Int {
-  wanted = if due <= @beat.at { max(due, ready else @latest) } else { @beat.at }
+  arrival = max(due, ready else @latest)
+  wanted = if @expected_lateness > 0 {
+    min(arrival, @repeat_time(due + @expected_lateness))
+  } else if due <= @beat.at {
+    arrival
+  } else {
+    @beat.at
+  }
+
   max(wanted, now).clamp(@earliest, @latest)
 }
 
-internal fn Refresher.can_keep_beat(self) -> Bool { @earliest <= @beat.at <= @latest }
+// When to repeat the picture, if the next frame hasn't come. The display has to rest after that, so
+// it's the last moment that still leaves it free when the frame is expected.
+fn Refresher.repeat_time(self, expected: Int) -> Int {
+  last_refresh = @earliest - @shortest_gap
+  gaps = @gaps_to_span(expected - last_refresh)
+  if gaps == 1 { @latest } else { expected - (gaps - 1) * @shortest_gap }
+}
+
+// How many gaps to divide the time until the next frame into. They should leave half of the
+// display's range to spare, in case the frame is later than expected.
+fn Refresher.gaps_to_span(self, time: Int) -> Int {
+  // They can always be stretched that far, so the display doesn't have to give up on the frame.
+  claim result >= 1 and time <= result * @longest_gap
+
+  // Repeats only hold the frame up if the plan itself has that many in the time.
+  claim if result > 1 {
+    result * @shortest_gap <= time or (result - 1) * @planned_gap < time
+  }
+
+  if time <= @shortest_gap { return 1 }
+  spare = (@longest_gap - @shortest_gap) / 2
+  gaps = (time + spare).ceil_div(@longest_gap)
+  if gaps * @shortest_gap <= time { gaps } else { min(gaps, time.ceil_div(@planned_gap)) }
+}
+
+internal fn Refresher.can_keep_beat(self) -> Bool {
+  @expected_lateness == 0 and @earliest <= @beat.at <= @latest
+}
 
 // Records a number of refreshes that were all on the beat, and returns the time of the last.
 internal fn Refresher.record_beats(edit self, count: Int) -> Int {
@@ -72,21 +116,23 @@ internal fn Refresher.record_beats(edit self, count: Int) -> Int {
   @beat.skip(count - 1)
   at = @beat.at
   (@earliest, @latest) = (at, at)
-  @record_refresh(at)
+  @record_refresh(at, lateness: 0)
   at
 }
 
-internal fn Refresher.record_refresh(edit self, at: Int) {
+// `lateness` is how long after it was due the frame that's now on screen was finished, or else 0.
+internal fn Refresher.record_refresh(edit self, at: Int, lateness: Int) {
   claim if old @earliest <= at <= old @latest { @keeps_gap_after(at) }
   claim at < @beat.at and @beat.exact.pace == (old @beat).exact.pace
   claim if at == old @beat.at {
-    @beat.exact == (old @beat).exact.after(1) and @can_keep_beat()
+    @beat.exact == (old @beat).exact.after(1) and if lateness == 0 { @can_keep_beat() }
   }
 
   // One tick is enough, unless the display has waited past a whole beat.
   if @beat.at <= at { @beat.tick() }
   if @beat.at <= at { @beat.skip_to(at + 1) }
 
+  @expected_lateness = if @waits_for_frames and @repeats_frames { lateness } else { 0 }
   if @waits_for_frames {
     @earliest = at + @shortest_gap
     @latest = at + @longest_gap

@@ -298,9 +298,7 @@ internal fn Stepper.refresh(edit self) -> Refresh {
   claim never allocates
 
   proof unfold @is_sound()
-  at = @refresh_time()
-  @display.record_refresh(at)
-  @now = at
+  @now = @refresh_time()
 
   position = @newest_arrival()
   if position >= 0 {
@@ -308,6 +306,8 @@ internal fn Stepper.refresh(edit self) -> Refresh {
     @measure_new_frames(position, weight)
     @chain.show(position, weight)
   }
+
+  @display.record_refresh(@now, @chain.lateness())
 
   refresh = Refresh { at: @now, picture: @chain.picture() }
   prove @history.ledger.may_refresh(refresh) by { cases position }

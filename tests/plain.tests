@@ -11,6 +11,8 @@ pub type PlainPacer {
   plan: Plan,
   period: Int,
   lead: Int,
+  shortest_gap: Int,
+  longest_gap: Int,
   // The frames that are in buffers, oldest first. The first `showing` of them are on screen.
   frames: List<Frame> = [],
   showing: Int = 0,
@@ -24,6 +26,7 @@ pub type PlainPacer {
   beat: Int = 0,
   earliest: Int,
   latest: Int,
+  refreshed_at: Int = 0,
   console_free: Int = 0,
   was_slow: Bool = false,
   now: Int = 0,
@@ -34,7 +37,19 @@ pub fn PlainPacer.new(settings: Settings) -> PlainPacer {
   plan = settings.plan()
   period = tick_time(plan.frames, 1)
   lead = settings.lead else period
-  PlainPacer { settings, plan, period, lead, earliest: lead, latest: lead }
+  (slowest, fastest) = (settings.display.slowest, settings.display.fastest)
+  shortest_gap = tick_time(Pace { count: fastest.count, seconds: fastest.seconds }, 1)
+  longest_gap = period_rounded_up(Pace { count: slowest.count, seconds: slowest.seconds })
+  PlainPacer {
+    settings,
+    plan,
+    period,
+    lead,
+    shortest_gap,
+    longest_gap,
+    earliest: lead,
+    latest: lead,
+  }
 }
 
 pub fn PlainPacer.next_refresh(edit self, draw: fn(Start) -> Nanoseconds?) -> Refresh? {
@@ -97,17 +112,43 @@ fn PlainPacer.release(edit self, position: Int) {
 fn PlainPacer.refresh_time(self) -> Int {
   next = @frames.get(@showing)
   (due, ready) = (next?.due else @next_due(), next?.ready else @latest)
-  wanted = if due <= @next_beat() { max(due, ready) } else { @next_beat() }
+  var wanted = if due <= @next_beat() { max(due, ready) } else { @next_beat() }
+  if @plan.waits_for_frames and @refreshes_per_frame() > 1 and @lateness() > 0 {
+    wanted = min(max(due, ready), @repeat_time(due + @lateness()))
+  }
+
   max(wanted, @now).clamp(@earliest, @latest)
+}
+
+fn PlainPacer.refreshes_per_frame(self) -> Int {
+  Plan { frames, refreshes, .. } = @plan
+  Int(i128(refreshes.count) * frames.seconds / (i128(frames.count) * refreshes.seconds))
+}
+
+// How late the frame on screen was. It's negative for one that was early.
+fn PlainPacer.lateness(self) -> Int {
+  if @showing > 0 { @frames[0].ready - @frames[0].due } else { 0 }
+}
+
+// Adds repeats until the display could wait half its range beyond the expected time. One that the
+// plan has no time for is only added if it wouldn't hold the frame up.
+fn PlainPacer.repeat_time(self, expected: Int) -> Int {
+  var repeats = 0
+  while @latest + repeats * @longest_gap < expected + (@longest_gap - @shortest_gap) / 2 {
+    is_planned = @refreshed_at + (repeats + 1) * period_rounded_up(@plan.refreshes) < expected
+    if not is_planned and @earliest + (repeats + 1) * @shortest_gap > expected { break }
+    repeats += 1
+  }
+
+  if repeats == 0 { @latest } else { expected - repeats * @shortest_gap }
 }
 
 fn PlainPacer.refresh(edit self) -> Refresh {
   @now = @refresh_time()
+  @refreshed_at = @now
   while @next_beat() <= @now { @beat += 1 }
   if @plan.waits_for_frames {
-    (slowest, fastest) = (@settings.display.slowest, @settings.display.fastest)
-    @earliest = @now + tick_time(Pace { count: fastest.count, seconds: fastest.seconds }, 1)
-    @latest = @now + period_rounded_up(Pace { count: slowest.count, seconds: slowest.seconds })
+    (@earliest, @latest) = (@now + @shortest_gap, @now + @longest_gap)
   } else {
     (@earliest, @latest) = (@next_beat(), @next_beat())
   }
