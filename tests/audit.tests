@@ -130,7 +130,7 @@ fn audit_display(settings: Settings, report: Report) {
 
 // When each frame that was seen appeared, in order. A mix counts as its older frame followed by its
 // newer one, each for its share of the refresh.
-fn appearances(report: Report) -> Map<Int, Int> {
+pub fn appearances(report: Report) -> Map<Int, Int> {
   var appeared = Map<Int, Int>()
   for refresh in report.refreshes {
     if sources(refresh.picture).first() is some(source) {

@@ -1,11 +1,12 @@
 // A display that waits for late frames has to settle afterward.
-import pacer { Display, Nanoseconds, Rate, Settings }
+import pacer { Display, Nanoseconds, Rate, Report, Settings }
 import random { Rng }
-import /core/fixtures { hz, variable }
-import ./audit { tick_time }
+import /core/fixtures { hz, nes, variable }
+import ./audit { appearances, tick_time }
 import ./runs { audited_run, ms, steady }
 
 const thirty = Settings { console: hz(30), display: variable(40, 60), tolerance: 5000, lead: 0 }
+const sixty = Settings { console: nes, display: variable(48, 60), tolerance: 5000, lead: 6 * ms }
 
 test "frames that are all equally late move evenly" {
   settings = each(
@@ -32,6 +33,30 @@ test "late frames move evenly below the display's top rate too" {
   report = audited_run(settings, steady(600, ms))
   expect report.figures.stutters <= 4
   expect report.counts.dropped == 0 and report.figures.worst_delay <= 20 * ms
+}
+
+fn with_hitch(cost: Nanoseconds) -> List<Nanoseconds> {
+  steady(100, 3 * ms) + [cost] + steady(1699, 3 * ms)
+}
+
+fn expect_shown_within(delay: Int, report: Report, from: Int) {
+  appeared = appearances(report)
+  for start in report.starts[from..] {
+    expect appeared.get(start.frame) is some(at) and at - start.at <= delay
+  }
+}
+
+test "a display at or near its top rate gets its delay back after a hitch" {
+  (console, delay) = each((nes, 11 * ms), (Rate { count: 60_000, seconds: 1001 }, 11_005_000))
+  report = audited_run(Settings { ..sixty, console }, with_hitch(52 * ms))
+  expect_shown_within(delay, report, from: 410)
+  expect report.figures.stutters <= 2 and report.time_lost == 0
+}
+
+test "a display that repeats frames gets its delay back after a hitch" {
+  report = audited_run(Settings { ..thirty, lead: 6 * ms }, with_hitch(52 * ms))
+  expect_shown_within(16 * ms, report, from: 410)
+  expect report.figures.stutters <= 3 and report.time_lost == 0
 }
 
 // Draws settings whose display waits for frames. It favors narrow ranges, and beats at their edges.
