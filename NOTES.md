@@ -17,6 +17,8 @@ The spec doesn't settle these. Each says what happens today, and then the altern
 7. A picture that stays up more than 30% of a frame beyond its turn, before the next frame appears, is always counted as a stutter.
 8. If my machine keeps up, so that no frame takes longer than the planned frame period, the game keeps to my tolerance and loses no time, whatever my other settings are.
 9. If my frames all take the same time and my machine keeps up, a display that waits for them settles into even motion. With any lead of up to two frames, the run has at most 4 stutters, however long it is.
+10. A hitch doesn't cost me delay for good. On a display that waits for frames, once 300 in a row have been finished by when they were due, and while that goes on, every frame appears within 30% of a frame of when it's due. A frame is due one lead after its place on the timetable, as moved by any time lost. A display whose top rate is less than 1% above its slowest is excused.
+11. A frame may be dropped to get my delay back, but never to make up 30% of a frame or less.
 
 ## Other rules
 - Rates are from 1 Hz to 1 MHz, and a cost or a lead is at most 36 years, since times are 64-bit counts of nanoseconds. A run that passes 292 years panics. A time is its exact value rounded down, so a gap between refreshes can miss the display's limit by less than a nanosecond.

@@ -12,7 +12,10 @@ pub fn audit(settings: Settings, costs: [Nanoseconds], report: Report) {
   audit_display(settings, report)
   audit_freezes(report)
   audit_figures(report)
-  if report.plan.waits_for_frames { audit_even_motion(settings, costs, report) }
+  if report.plan.waits_for_frames {
+    audit_even_motion(settings, costs, report)
+    audit_recovery(settings, costs, report)
+  }
 }
 
 pub fn sources(picture: Picture) -> List<Source> {
@@ -197,5 +200,30 @@ fn audit_even_motion(settings: Settings, costs: [Nanoseconds], report: Report) {
   is_steady = costs.all(cost => cost == costs[0] and cost <= period)
   if is_steady and (settings.lead else period) <= tick_time(report.plan.frames, 2) {
     expect report.figures.stutters <= 4
+  }
+}
+
+// Of the frames after the last late one, all but the first 300 appear within 30% of a frame of when
+// they're due. Once one has, so do the rest, and so none is dropped to make up that little.
+fn audit_recovery(settings: Settings, costs: [Nanoseconds], report: Report) {
+  frames = report.plan.frames
+  nanoseconds = i128(frames.seconds) * 1_000_000_000
+  frames_lost = Int((i128(report.time_lost) * frames.count + nanoseconds - 1) / nanoseconds)
+  lead = settings.lead else tick_time(frames, 1)
+  dues = List.filled_by(costs.size, n => lead + tick_time(frames, n + frames_lost))
+  last_late =
+    report.starts.find_last_where(start => start.at + costs[start.frame] > dues[start.frame])
+  first_on_time = (last_late else -1) + 1
+
+  (slowest, fastest) = (settings.display.slowest, settings.display.fastest)
+  is_excused =
+    i128(fastest.count) * slowest.seconds * 100 < i128(slowest.count) * fastest.seconds * 101
+
+  appeared = appearances(report)
+  var has_recovered = false
+  for n in first_on_time..costs.size {
+    is_prompt = appeared.get(n) is some(at) and at - dues[n] <= tick_time(frames, 3) / 10
+    if has_recovered or (n >= first_on_time + 300 and not is_excused) { expect is_prompt }
+    has_recovered = is_prompt
   }
 }

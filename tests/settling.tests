@@ -94,3 +94,22 @@ test "any frames of one cost settle into even motion" {
   lead = up_to(edit rng, one_of(edit rng, [0, period / 2, 2 * period]))
   _ = audited_run(Settings { ..settings, lead }, steady(100, up_to(edit rng, period)))
 }
+
+test "no hitch costs delay for good" {
+  var rng = random.new(each(0..500))
+  settings = waiting_settings(edit rng)
+  period = tick_time(settings.plan().frames, 1)
+  lead = up_to(edit rng, one_of(edit rng, [0, period / 2, period, 4 * period]))
+
+  // The second hitch may come at any stage of getting over the first.
+  var costs = List<Nanoseconds>()
+  for frames_on_time in [rng.below(300), 340] {
+    for _ in 0..=rng.below(3) {
+      costs.push(lead + up_to(edit rng, one_of(edit rng, [period / 3, period, 8 * period])))
+    }
+
+    for _ in 0..frames_on_time { costs.push(up_to(edit rng, min(lead, period / 2))) }
+  }
+
+  _ = audited_run(Settings { ..settings, lead }, costs)
+}
