@@ -33,6 +33,7 @@ The spec doesn't settle these. Each says what happens today, and then the altern
 - Of two equal speed changes, the slower speed is chosen.
 - A console that's slower than a variable display's range gets the fewest refreshes per frame that fit.
 - While a late frame is on screen, such a display expects the next to be just as late, and times its repeats so as to be free then. It may use a refresh more or fewer than planned, and a frame that comes sooner may wait until the expected time.
+- A display that's behind first tries to catch up at its top rate. If after 200 frames on time it can't expect to get within 30% of a frame, it slows down until it meets its next planned refresh. The delay grows meanwhile, and getting back costs one stutter. A late frame starts the count again.
 - A console that's faster than the display can be fitted to the nearest multiple of the display's top rate, and then only every second or third frame may be shown, which isn't judder. Where that would speed the game up, a variable display slows down instead, as far as it can.
 - A variable display that can't be put in step with the console runs as a fixed one, at its top rate.
 - If `draw` fails, the failure is passed on, and the same frame is asked for by the next call.

@@ -104,7 +104,7 @@ internal fn Stepper.new(settings: Settings) -> Stepper {
   lead: Nanoseconds = settings.lead else timetable.period
 
   // The display's first refresh is when the first frame is due, which keeps the two in step.
-  display = Refresher.new(settings.display, plan, lead)
+  display = Refresher.new(settings.display, plan, timetable.period, first_refresh: lead)
 
   // A fade of one refresh gives each frame exactly its share of the light, and mixes no more
   // pictures than that takes. It can't be longer than a frame, or three frames would overlap.

@@ -27,6 +27,8 @@ pub type PlainPacer {
   earliest: Int,
   latest: Int,
   refreshed_at: Int = 0,
+  // The last refresh that waited for a late frame, or showed one.
+  held_up_at: Int = 0,
   console_free: Int = 0,
   was_slow: Bool = false,
   now: Int = 0,
@@ -146,6 +148,7 @@ fn PlainPacer.repeat_time(self, expected: Int) -> Int {
 fn PlainPacer.refresh(edit self) -> Refresh {
   @now = @refresh_time()
   @refreshed_at = @now
+  has_waited = @now > @earliest and @now > @next_beat()
   while @next_beat() <= @now { @beat += 1 }
   if @plan.waits_for_frames {
     (@earliest, @latest) = (@now + @shortest_gap, @now + @longest_gap)
@@ -154,7 +157,26 @@ fn PlainPacer.refresh(edit self) -> Refresh {
   }
 
   picture = @show_newest()
+  if has_waited or @lateness() > 0 { @held_up_at = @now }
+  if @plan.waits_for_frames and @has_to_fall_back() {
+    following_beat = @lead + tick_time(@plan.refreshes, @beat + 1)
+    @earliest = min(min(@now + tick_time(@plan.refreshes, 1) * 5 / 4, @latest), following_beat)
+  }
+
   Refresh { at: @now, picture }
+}
+
+// After 200 frames on time, the display falls back if 90 more wouldn't bring it within 30%.
+fn PlainPacer.has_to_fall_back(self) -> Bool {
+  gap = tick_time(@plan.refreshes, 1)
+
+  // With one refresh for each frame, at least 0.4% below the top rate, it never has to.
+  if @refreshes_per_frame() == 1 and @shortest_gap * 1000 <= gap * 996 { return false }
+
+  lag_left = @earliest - @next_beat() - 90 * @period / gap * (gap - @shortest_gap)
+  @now >= @held_up_at + 200 * @period
+    and lag_left > @period * 3 / 10
+    and 2 * gap < @shortest_gap + @longest_gap
 }
 
 fn PlainPacer.show_newest(edit self) -> Picture {

@@ -59,6 +59,41 @@ test "a display that repeats frames gets its delay back after a hitch" {
   expect report.figures.stutters <= 3 and report.time_lost == 0
 }
 
+test "a slightly late frame doesn't become a stutter, even at the display's top rate" {
+  costs = List.filled_by(3600, n => Nanoseconds(if n % 300 == 150 { 7 * ms } else { 3 * ms }))
+  report = audited_run(sixty, costs)
+  expect report.figures.stutters == 0 and report.counts.dropped == 0
+  expect report.figures.worst_delay == 7 * ms
+}
+
+const wide_sixty = Settings { ..sixty, display: variable(40, 60) }
+
+test "a frame is only dropped to make up more than 30% of a frame" {
+  // Frames last exactly 20 ms, so the display doesn't gain even a nanosecond.
+  fifty = Settings { ..sixty, console: hz(50), display: variable(30, 50) }
+  expect audited_run(fifty, with_hitch(12 * ms)).counts.dropped == 0
+  expect audited_run(fifty, with_hitch(12 * ms + 1)).counts.dropped == 1
+  expect audited_run(wide_sixty, with_hitch(11 * ms)).counts.dropped == 0
+}
+
+test "no frame is dropped if the display can catch up in time" {
+  // The hitch is 55% of a frame late, and the display gains 0.1% at each refresh.
+  settings = Settings {
+    ..sixty,
+    console: Rate { count: 60_000, seconds: 1001 },
+    display: variable(30, 60),
+  }
+
+  expect audited_run(settings, with_hitch(15_200_000)).counts.dropped == 0
+}
+
+test "no frame is dropped while late ones keep coming" {
+  interval = each(1, 2, 150)
+  costs = List.filled_by(900, n => Nanoseconds(if n % interval == 0 { 13 * ms } else { 3 * ms }))
+  report = audited_run(wide_sixty, steady(1, 0) + costs)
+  expect report.counts.dropped == 0 and report.figures.stutters == 1
+}
+
 // Draws settings whose display waits for frames. It favors narrow ranges, and beats at their edges.
 // Periods are in thirds of a nanosecond, and the short ones make ties and rounding matter.
 fn waiting_settings(edit rng: Rng) -> Settings {
