@@ -99,6 +99,14 @@ internal fn Refresher.next_time(self, now: Int, due: Int, ready: Int?) -> Int {
   max(wanted, now).clamp(@earliest, @latest)
 }
 
+// A refresh that comes before a frame is ready is at the same time however much longer that takes.
+pub proof fn needs_no_foresight(display: Refresher, now: Int, due: Int, ready: Int, later: Int) {
+  require ready <= later
+  claim if display.next_time(now, due, ready) returns at and at < ready {
+    display.next_time(now, due, later) == at
+  }
+}
+
 // When to repeat the picture, if the next frame hasn't come. The display has to rest after that, so
 // it's the last moment that still leaves it free when the frame is expected.
 fn Refresher.repeat_time(self, expected: Int) -> Int {

@@ -148,3 +148,33 @@ test "no hitch costs delay for good" {
 
   _ = audited_run(Settings { ..settings, lead }, costs)
 }
+
+test "the display stays on its beat while every frame is on time" {
+  var rng = random.new(each(0..100))
+  settings = waiting_settings(edit rng)
+  period = tick_time(settings.plan().frames, 1)
+  lead = up_to(edit rng, one_of(edit rng, [0, period, 4 * period]))
+  costs = List.filled_by(250, _ => up_to(edit rng, min(lead, period)))
+  report = audited_run(Settings { ..settings, lead }, costs)
+  for n, refresh in report.refreshes {
+    expect refresh.at == lead + tick_time(report.plan.refreshes, n)
+  }
+}
+
+test "no refresh depends on how long an unfinished frame will take" {
+  var rng = random.new(each(0..500))
+  usual = waiting_settings(edit rng)
+  period = tick_time(usual.plan().frames, 1)
+  settings = Settings { ..usual, lead: up_to(edit rng, 2 * period) }
+
+  // The last frame comes among late ones, or at about the time when the display would fall back.
+  frames_on_time = one_of(edit rng, [0, 195 + rng.below(15)])
+  costs = List.filled_by(5, _ => up_to(edit rng, 2 * period)) + steady(frames_on_time, 0)
+  cost = up_to(edit rng, 2 * period)
+  sooner = pacer.run(settings, costs + [cost])
+  later = pacer.run(settings, costs + [Nanoseconds(cost + up_to(edit rng, 2 * period))])
+
+  ready = sooner.starts[costs.size].at + cost
+  expect sooner.refreshes.filter(refresh => refresh.at < ready)
+    == later.refreshes.filter(refresh => refresh.at < ready)
+}
