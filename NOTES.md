@@ -1,11 +1,7 @@
 # Notes
 
 ## Open questions
-The spec doesn't settle these. Each says what happens today, and then the alternative.
-1. **Should a variable display wait for a late frame when it already runs at its top rate?** It does, and then can't get back to its beat. For an NES on 48-60 Hz, with a tolerance of half a percent and a 6 ms lead, one frame of 52 ms raises the delay to 18.5 ms for the rest of the run. A 30 Hz console on 40-60 Hz, with no lead and frames of 23 ms, stutters 599 times a minute. A fixed 60 Hz display has neither problem. Running as a fixed one would cure both, but then a frame that's only slightly late would be a stutter.
-2. **Should a variable display lose only the time that a frame was late by?** Time is lost in whole frames, as a fixed display needs. With no lead and a catch-up limit of 0, a 50 Hz console whose frames take 20.001 ms needs 90 s for a minute of play, even on 40-144 Hz. With a limit of 1, it takes a minute. The alternative is to move the display's beat along with the timetable.
-3. **Is even motion worth half the frames?** A 120 Hz console on 48-100 Hz has five frames in six shown, with 20 stutters a second. It could have every second frame shown at 60 Hz, with none. The same rule would show an NES at 30 Hz on a 30-60 Hz display.
-4. **Should a run's last frame count as a stutter when it breaks the pattern?** It's never dropped, so a 120 Hz console on 60 Hz has one stutter in 120 frames, and none in 121. That frame could be left out of the judder.
+1. **Should a display at its top rate get its delay back when frames are always late?** It may not, since rule 10 needs frames that are on time, and with no lead they never are. An NES on 48-60 Hz, with a tolerance of half a percent, no lead and frames of 3 ms, has a delay of 16.7 ms for the whole run. A 3 ms lead gives 3 ms. The alternative is to drop a frame here too, for one stutter.
 
 ## Rules that must always hold
 1. A buffer is never written while it's being shown, and a half-made frame is never shown.
@@ -23,18 +19,19 @@ The spec doesn't settle these. Each says what happens today, and then the altern
 ## Other rules
 - Rates are from 1 Hz to 1 MHz, and a cost or a lead is at most 36 years, since times are 64-bit counts of nanoseconds. A run that passes 292 years panics. A time is its exact value rounded down, so a gap between refreshes can miss the display's limit by less than a nanosecond.
 - Time 0 is the first frame's start, and the first refresh is one `lead` later. The screen is blank until a frame arrives, so a blended run always starts with a blank refresh.
-- A run ends when the last frame has had the screen to itself, so that frame is never dropped.
+- A run ends when the last frame has had the screen to itself, so that frame is never dropped. It counts in the judder like any other, even if it breaks a pattern.
 - A frame counts as shown if it ever has the screen to itself, as blended if it only appears in mixes, and otherwise as dropped.
 - Two frames that appear one after the other give one judder and at most one stutter, however long the screen froze between them. A frame that fades in appears when a clean cut would have given it the same light.
 - A mix is made as the display reads its two buffers, so both count as being shown. The console may then have to wait for a refresh to get a buffer, and a frame that needs most of its period can be too late to fade in. It then appears with a clean cut.
 - Waiting for a mix's buffers loses no time, and is made up even with a catch-up limit of 0. It leaves the console less than a frame late.
-- Time is lost when a frame takes longer than the planned frame period, and ends more than the catch-up limit after the next one was due on screen, even if a mix delayed its start. The timetable then moves by whole frames, and the next frame starts without waiting for it, so that one frame can have more than a short `lead`. The loss is reported once that frame is made, so a run's last frame never loses any.
+- Time is lost when a frame takes longer than the planned frame period, and ends more than the catch-up limit after the next one was due on screen, even if a mix delayed its start. The timetable then moves by whole frames, even on a variable display, and the next frame starts without waiting for it, so that one frame can have more than a short `lead`. The loss is reported once that frame is made, so a run's last frame never loses any.
 - A waiting frame is only overwritten if the next refresh is sure to pass it over. Otherwise the console waits.
 - Of two equal speed changes, the slower speed is chosen.
 - A console that's slower than a variable display's range gets the fewest refreshes per frame that fit.
 - While a late frame is on screen, such a display expects the next to be just as late, and times its repeats so as to be free then. It may use a refresh more or fewer than planned, and a frame that comes sooner may wait until the expected time.
+- A display waits for a late frame even at its top rate, so that a slightly late frame doesn't become a stutter.
 - A display that's behind first tries to catch up at its top rate. If after 200 frames on time it can't expect to get within 30% of a frame, it slows down until it meets its next planned refresh. The delay grows meanwhile, and getting back costs one stutter. A late frame starts the count again.
 - A console that's faster than the display can be fitted to the nearest multiple of the display's top rate, and then only every second or third frame may be shown, which isn't judder. Where that would speed the game up, a variable display slows down instead, as far as it can.
-- A variable display that can't be put in step with the console runs as a fixed one, at its top rate.
+- A variable display that can't be put in step with the console runs as a fixed one, at its top rate. Even motion isn't worth half the frames, so 120 Hz on 48-100 Hz isn't shown at 60 Hz.
 - If `draw` fails, the failure is passed on, and the same frame is asked for by the next call.
 - Channels are blended as they're stored, with no gamma correction.

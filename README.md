@@ -33,9 +33,17 @@ It uses the first method that works.
 | `blend` | `may_blend` is set, and the console is at most 1.5 times as fast as the display | The true speed, with a mix of two frames where a refresh straddles them |
 | `repeat` | Otherwise | The true speed, with frames repeated or dropped |
 
-A variable display is `Display { slowest, fastest }`. With the first two methods, it also waits for a late frame, as far as its limits allow, unless the console is run faster than its top rate. Such a console has every second or third frame shown, or fewer, whichever fits the top rate best.
+A variable display is `Display { slowest, fastest }`. With the first two methods, it also waits for a late frame, as far as its limits allow, unless the console is run faster than its top rate. Such a console has every second or third frame shown, or fewer, whichever fits the top rate best. If none fits, the display stays at its top rate, so a 120 Hz console on 48-100 Hz has five frames in six shown, and stutters. To have even motion with half the frames, give the display a lower top rate, such as 48-60 Hz.
 
 Two more settings matter when frames are slow. `lead` is how long before its turn a frame is started, which trades delay against stutter. `max_catch_up` is how many frames of lateness are made up. If a slow frame leaves the console further behind than that, the game resumes at its normal speed and the report has a `time_lost`.
+
+**Keep `max_catch_up` at 1 or more.** Time is lost in whole frames, so with no lead and a limit of 0, a slightly slow machine can lose a lot. A 50 Hz console whose frames take 20.001 ms then loses 30 seconds in a minute of play. With a limit of 1, it loses none in that minute.
+
+## After late frames
+A frame is *due* one `lead` after its place on the console's timetable, as moved by any time lost. It's *late* if it isn't finished by then. A display that waits for late frames settles afterward.
+- If every frame takes the same time, no longer than the planned frame period, the motion becomes even. With a lead of up to two frames, the whole run has at most 4 stutters. Late frames whose costs vary can still stutter, so give them a lead that covers the slowest.
+- Once 300 frames in a row have been on time, and for as long as that goes on, every frame appears at most 30% of a frame after it's due. Getting back can cost a stutter and a dropped frame, but never to make up 30% or less.
+- That recovery needs a display whose top rate is at least 1% above its slowest. A narrower one may take longer, or keep the extra delay.
 
 ## Calls
 | Call | What it does |
@@ -74,6 +82,10 @@ These hold for a report from `run`, for a `Pacer` and for a `Player`, with any s
 - `made` is the number of frames drawn. `shown` counts those that had the screen to themselves, `blended` those that were only in mixes, `waiting` the newer ones that are still in a buffer, and `dropped` the rest. A report has a frame for each cost and none waiting, and ends with the last frame alone on screen.
 - There are at least as many stutters as pictures that stayed up more than 30% of a frame beyond their turn, and were then replaced.
 
+These are about a single decision of a display that waits.
+- The time that it chooses for a refresh, if that's before the next frame is ready, is the same however much longer the frame takes.
+- It only slows down to get back to its planned refreshes when it's more than 30% of a frame behind them.
+
 These are about pixels and memory.
 - A `Player` only lends the buffer that its pacer chose. Its screen gets the frames that the refresh names, just as `draw` left them, or their blend.
 - Each channel of a blended pixel is the rounded, weighted mean of that channel alone.
@@ -89,6 +101,7 @@ These are about pixels and memory.
 Tests audit whole runs of generated consoles, displays and costs, and compare them with a plain pacer in tests/plain.tests. They alone check:
 - that forecasts give the very same answers as stepping, and that a report matches what a Pacer gives
 - that each refresh shows the newest frame that it could, with the right weight, and that a variable display waits for a late one
+- all that "After late frames" says of whole runs, and that no refresh in a run depends on an unfinished frame's cost
 - that slow frames lose the right amount of time, and that the console then keeps to the timetable that was moved
 - that the plan has the first method that works, and the smallest speed change
 - the delay and judder figures, and the exact number of stutters

@@ -1,5 +1,5 @@
 import pacer { Display, Rate, Report, Settings }
-import /core/fixtures { game_boy, hz, nes, variable }
+import /core/fixtures { fixed, game_boy, hz, nes, variable }
 import ./audit { tick_time }
 import ./runs { audited_run, ms, sequence, steady }
 
@@ -61,4 +61,29 @@ test "with no lead, each frame is shown as soon as it's finished" {
   report = audited_run(Settings { ..fifty, lead: 0 }, [0, 4 * ms, 2 * ms, 6 * ms])
   expect sequence(report) == "0 1 2 3"
   expect times_in_ms(report) == [0.0, 24.0, 42.0, 66.0]
+}
+
+test "time is lost in whole frames, so a slightly slow machine needs some catching up" {
+  settings = Settings { console: hz(50), display: variable(40, 144), tolerance: 5000, lead: 0 }
+  costs = steady(3000, 20_001_000)
+  expect audited_run(Settings { ..settings, max_catch_up: 0 }, costs).time_lost == 30_000 * ms
+
+  report = audited_run(Settings { ..settings, max_catch_up: 1 }, costs)
+  expect report.time_lost == 0 and report.figures.stutters == 0
+}
+
+const fast = Settings { console: hz(120), display: variable(48, 100), tolerance: 5000 }
+
+test "half the frames are only given up for even motion if the top rate is lowered" {
+  uneven = audited_run(fast, steady(7200, ms))
+  expect uneven.plan.method == :repeat
+  expect uneven.counts.dropped == 1199 and uneven.figures.stutters == 1199
+
+  even = audited_run(Settings { ..fast, display: variable(48, 60) }, steady(7201, ms))
+  expect even.plan.method == :exact
+  expect even.counts.dropped == 3600 and even.figures.stutters == 0
+}
+
+test "a run's last frame counts in the judder like any other" {
+  expect audited_run(Settings { ..fast, display: fixed(60) }, steady(120, ms)).figures.stutters == 1
 }
