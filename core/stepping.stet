@@ -297,7 +297,6 @@ internal fn Stepper.refresh(edit self) -> Refresh {
   claim @is_sound() and @history == (old @history).with_refresh(result) and @has_just_refreshed()
   claim never allocates
 
-  proof unfold @is_sound()
   @now = @refresh_time()
 
   position = @newest_arrival()
@@ -310,11 +309,11 @@ internal fn Stepper.refresh(edit self) -> Refresh {
   @display.record_refresh(@now, @chain.lateness())
 
   refresh = Refresh { at: @now, picture: @chain.picture() }
-  prove @history.ledger.may_refresh(refresh) by { cases position }
+  prove @history.ledger.may_refresh(refresh)
   @history = proof_only(@history.with_refresh(refresh))
-  prove @chain.matches(@history.ledger) by { cases position }
-  prove @chain.counts_like(@history.ledger) by { cases position }
-  prove @meter.matches(@history.ledger) by { cases position }
+  prove @chain.matches(@history.ledger)
+  prove @chain.counts_like(@history.ledger)
+  prove @meter.matches(@history.ledger)
   refresh
 }
 
