@@ -47,6 +47,15 @@ fn keep_up_for_a_day() {
   check(pacer.counts().made >= 5_160_456, "the console fell behind")
 }
 
+// Every frame is late, and the display is at its top rate. Rounding has a day to upset the motion.
+fn run_late_for_a_day() {
+  display = Display { slowest: Rate { count: 40 }, fastest: Rate { count: 60 } }
+  var pacer = Pacer.new(Settings { console: Rate { count: 30 }, display, tolerance: 0, lead: 0 })
+  for _ in 0..=24 * 3600 * 60 { _ = pacer.next_refresh(_ => 23_000_000) }
+
+  check(pacer.counts().dropped == 0 and pacer.figures().stutters <= 4, "it didn't settle")
+}
+
 // A caller can rely on this claim, so a player can't use threads, which count as allocating.
 fn flash(edit player: Player, edit screen: [u32]) {
   claim never allocates
@@ -92,6 +101,7 @@ fn timed(name: Str, work: fn() fails Wrong) {
 fn main() {
   timed("a day of frames", pace_a_day)
   timed("a day at full load", keep_up_for_a_day)
+  timed("a day of late frames", run_late_for_a_day)
   timed("60 refreshes of 4K", play_4k)
   timed("every blend", blend_every_value)
 }
