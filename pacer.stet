@@ -21,6 +21,7 @@ pub type Rate = rates.Rate
 pub type Pace = rates.Pace
 pub type Display = planning.Display
 pub type PartsPerMillion = planning.PartsPerMillion
+pub type StretchLength = planning.StretchLength
 pub type Settings = planning.Settings
 pub type Method = planning.Method
 pub type Plan = planning.Plan

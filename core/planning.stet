@@ -39,6 +39,8 @@ proof fn is_within_limits(display: Display, pace: Pace) {
 
 pub type PartsPerMillion = Int where 0 <= it <= million
 
+pub type StretchLength = Int where 1 <= it <= million
+
 pub data Settings {
   console: Rate,
   display: Display,
@@ -48,12 +50,18 @@ pub data Settings {
   may_blend: Bool = false,
   // How long before its turn on screen a frame is started. The default is one frame. Less cuts the
   // delay, but a frame that takes longer than this is late. More rides out slower frames, as far as
-  // three buffers allow.
+  // three buffers allow. With a margin, it's the longest head start that a frame may have.
   lead: Nanoseconds? = none,
   // How many frames' worth of lateness the console makes up, by running frames back to back. If a
   // slow frame leaves it further behind than that, it resumes at its normal speed, and the time is
   // lost. Frames that take no longer than the planned frame period never lose any.
   max_catch_up: Size = 4,
+  // With a margin, even of 0, each frame is started as late as it safely can be. Its head start is
+  // the longest recent cost plus this, up to the lead.
+  margin: Nanoseconds? = none,
+  // Frames are counted off in stretches of this many, and a cost is recent until the stretch after
+  // its own ends. The first stretch has the whole lead. Misses make the later ones longer.
+  stretch: StretchLength = 300,
 }
 
 // With `exact` and `speed_change`, a frame lasts a whole number of refreshes, or a refresh a whole
