@@ -46,6 +46,10 @@ pub data Report {
   counts: Counts,
   figures: Figures,
   time_lost: Int,
+  // How many frames took longer than a head start that was less than the lead.
+  misses: Int,
+  // The head start that one more frame would get.
+  next_head_start: Nanoseconds,
 }
 
 // Paces one frame for each of the `costs`, which say how long the frames take to make. The run ends
@@ -77,6 +81,8 @@ pub fn run(settings: Settings, costs: [Nanoseconds]) -> Report {
     counts: pacer.counts(),
     figures: pacer.figures(),
     time_lost: pacer.time_lost(),
+    misses: pacer.misses(),
+    next_head_start: pacer.next_head_start(),
   }
 }
 

@@ -42,7 +42,7 @@ internal fn Forecast.new(stepper: Stepper) -> Forecast {
 
 // Looks ahead from a stepper that's just refreshed and is on time. Returns false if it can't.
 internal fn Forecast.make(edit self, stepper: Stepper) -> Bool {
-  proved require stepper.is_sound() and stepper.is_on_time() and stepper.has_just_refreshed()
+  proved require stepper.is_sound() and stepper.is_foreseeable() and stepper.has_just_refreshed()
   claim if result {
     @is_sound() and @history == stepper.history and identical(@schedule.stepper, stepper)
   }

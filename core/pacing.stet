@@ -1,5 +1,5 @@
-// The pacer that callers hold. It follows a forecast for as long as frames are on time, and
-// otherwise steps through each event. The two give the same answers.
+// The pacer that callers hold. With no margin, it follows a forecast for as long as frames are on
+// time. Otherwise it steps through each event. The two give the same answers.
 import ./buffers { Counts, Picture }
 import ./forecasting { Forecast }
 import ./history { History }
@@ -213,12 +213,12 @@ internal inline fn Pacer.refresh(edit self) -> Refresh? {
 
   if @is_following { return @forecast.refresh() }
   refresh = if @stepper.is_over() { none } else { @stepper.refresh() }
-  if @pause > 0 { @pause -= 1 } else if @stepper.is_on_time() { @look_ahead() }
+  if @pause > 0 { @pause -= 1 } else if @stepper.is_foreseeable() { @look_ahead() }
   refresh
 }
 
 fn Pacer.look_ahead(edit self) {
-  proved require @stepper.is_on_time() and @stepper.has_just_refreshed()
+  proved require @stepper.is_foreseeable() and @stepper.has_just_refreshed()
   claim @history() == @stepper.history
   claim never allocates
 
@@ -272,3 +272,9 @@ pub fn Pacer.time_lost(self) -> Int {
   // None is lost while a forecast is followed.
   @stepper.time_lost()
 }
+
+// How many frames have taken longer than a head start that was less than the lead.
+pub fn Pacer.misses(self) -> Int { @stepper.starter.misses }
+
+// How long before it's due the next frame would be started, if it didn't have to wait.
+pub fn Pacer.next_head_start(self) -> Nanoseconds { @stepper.starter.head_start }

@@ -59,7 +59,7 @@ internal spec fn Schedule.is_sound(self) -> Bool {
 
 internal spec fn Schedule.continues_stepper(self) -> Bool {
   (chain, beat) = (@stepper.chain, @stepper.display.beat)
-  @stepper.is_on_time()
+  @stepper.is_foreseeable()
     and @stepper.has_just_refreshed()
     and @origin == beat.at
     and @beat.exact == beat.exact.since(@origin)
@@ -149,7 +149,7 @@ internal fn Schedule.new(stepper: Stepper) -> Schedule { Schedule { stepper: pro
 // Looks ahead from a stepper that's just refreshed and is on time. Returns false if it can't.
 internal fn Schedule.make(edit self, stepper: Stepper) -> Bool {
   claim if result { identical(@stepper, stepper) }
-  claim if result and stepper.is_on_time() and stepper.has_just_refreshed() { @is_sound() }
+  claim if result and stepper.is_foreseeable() and stepper.has_just_refreshed() { @is_sound() }
 
   @stepper = proof_only(stepper)
   chain = stepper.chain

@@ -10,6 +10,7 @@ import ./progress { chain_is_restored, start_is_in_time }
 import ./rates { ExactClock, Nanoseconds, Ticker, ticks_are_in_order }
 import ./refreshing { Refresher }
 import ./rules { Terms }
+import ./starting { Starter }
 
 // The console starts to make a frame, and may write to this buffer until the frame is finished.
 pub data Start { at: Int, frame: Int, buffer: BufferIndex }
@@ -24,10 +25,11 @@ internal type Stepper {
   pub readonly fade: Int,
   max_catch_up: Size,
   pub readonly chain: Chain,
-  // When the next frame should start. It's due on screen `lead` later.
+  // The soonest that the next frame may start. It's due on screen `lead` later.
   pub readonly timetable: Ticker,
   // The next frame's time in the game. It falls behind the timetable when time is lost.
   pub readonly game: Ticker,
+  pub readonly starter: Starter,
   pub readonly display: Refresher,
   pub readonly meter: Meter,
   // The console is idle from this time on.
@@ -118,6 +120,7 @@ internal fn Stepper.new(settings: Settings) -> Stepper {
     chain: Chain.new(),
     timetable,
     game: timetable,
+    starter: Starter.new(settings, lead),
     display,
     meter: Meter.new(timetable.period, turn),
     history: proof_only(History.new(Terms { settings, plan })),
@@ -137,9 +140,13 @@ internal inline fn Stepper.record_drawing(edit self, start: Start, drawn: Nanose
   if drawn is some(cost) { @add_frame(start, cost) } else { @has_ended = true }
 }
 
-// Whether it's worth trying a forecast from here.
-internal fn Stepper.is_on_time(self) -> Bool {
-  not @has_ended and not @was_slow and @chain.showing > 0 and @display.can_keep_beat()
+// Whether it's worth trying a forecast from here. With a margin, any cost can move the next start.
+internal fn Stepper.is_foreseeable(self) -> Bool {
+  @starter.margin is none
+    and not @has_ended
+    and not @was_slow
+    and @chain.showing > 0
+    and @display.can_keep_beat()
 }
 
 internal spec fn Stepper.has_just_refreshed(self) -> Bool {
@@ -204,7 +211,7 @@ internal fn Stepper.next_start(edit self) -> Start? {
 
   claim never allocates
 
-  at = max(@timetable.at, max(@console_free, @now))
+  at = max(@next_due() - @starter.head_start, max(@console_free, @now))
   if @has_ended or at > @refresh_time() { return none }
 
   if @chain.size == buffer_count {
@@ -263,6 +270,7 @@ fn Stepper.add_frame(edit self, start: Start, cost: Nanoseconds) {
   @now = start.at
   @console_free = start.at + cost
   @was_slow = cost > @timetable.period
+  @starter.record_cost(cost)
   @chain.add(Times { started: @now, ready: @console_free, due: @next_due(), game_time: @game.at })
   @timetable.tick()
   @game.tick()

@@ -11,6 +11,7 @@ pub type PlainPacer {
   plan: Plan,
   period: Int,
   lead: Int,
+  head_starts: List<Int>,
   shortest_gap: Int,
   longest_gap: Int,
   // The frames that are in buffers, oldest first. The first `showing` of them are on screen.
@@ -20,6 +21,7 @@ pub type PlainPacer {
   made: Int = 0,
   shown: Int = 0,
   dropped: Int = 0,
+  pub readonly misses: Int = 0,
   // How many ticks of the timetable have been skipped.
   lost: Int = 0,
   // The display's next planned refresh, and the limits on its next real one.
@@ -35,7 +37,7 @@ pub type PlainPacer {
   has_ended: Bool = false,
 }
 
-pub fn PlainPacer.new(settings: Settings) -> PlainPacer {
+pub fn PlainPacer.new(settings: Settings, costs: [Nanoseconds]) -> PlainPacer {
   plan = settings.plan()
   period = tick_time(plan.frames, 1)
   lead = settings.lead else period
@@ -47,12 +49,37 @@ pub fn PlainPacer.new(settings: Settings) -> PlainPacer {
     plan,
     period,
     lead,
+    head_starts: head_starts(settings, lead, costs),
     shortest_gap,
     longest_gap,
     earliest: lead,
     latest: lead,
   }
 }
+
+// The head start of each frame, and of one more.
+fn head_starts(settings: Settings, lead: Int, costs: [Nanoseconds]) -> List<Int> {
+  var chosen = List.filled(costs.size + 1, lead)
+  margin = settings.margin else return chosen
+  var previous = 0, first: Int = settings.stretch, length: Int = settings.stretch
+  while first <= costs.size {
+    var longest = costs[previous..first].max() else panic("a stretch is empty")
+    var has_miss = false
+    for n in first..min(first + length, chosen.size) {
+      chosen[n] = min(margin + longest, lead)
+      cost = costs.get(n) else break
+      if is_miss(cost, chosen[n], lead) { has_miss = true }
+      longest = max(longest, cost)
+    }
+
+    (previous, first) = (first, first + length)
+    if has_miss and length < 16 * settings.stretch { length *= 2 }
+  }
+
+  chosen
+}
+
+fn is_miss(cost: Int, head_start: Int, lead: Int) -> Bool { head_start < min(lead, cost) }
 
 pub fn PlainPacer.next_refresh(edit self, draw: fn(Start) -> Nanoseconds?) -> Refresh? {
   while @next_start() is some(start) {
@@ -70,6 +97,8 @@ pub fn PlainPacer.counts(self) -> Counts {
 
 pub fn PlainPacer.time_lost(self) -> Int { tick_time(@plan.frames, @lost) }
 
+pub fn PlainPacer.next_head_start(self) -> Int { @head_starts[@made] }
+
 fn PlainPacer.timetable(self) -> Int { tick_time(@plan.frames, @made + @lost) }
 
 fn PlainPacer.next_due(self) -> Int { @timetable() + @lead }
@@ -85,7 +114,7 @@ fn PlainPacer.has_arrived(self, position: Int, at: Int) -> Bool {
 }
 
 fn PlainPacer.next_start(edit self) -> Start? {
-  at = max(@timetable(), max(@console_free, @now))
+  at = max(@next_due() - @next_head_start(), max(@console_free, @now))
   if @has_ended or at > @refresh_time() { return none }
   if @free.is_empty() {
     if not @has_arrived(@showing + 1, @earliest) { return none }
@@ -103,6 +132,7 @@ fn PlainPacer.add_frame(edit self, started: Int, cost: Nanoseconds) {
   (@now, @console_free, @was_slow) = (started, started + cost, cost > @period)
   source = Source { frame: @made, buffer: @free.remove(0) }
   @frames.push(Frame { source, ready: @console_free, due: @next_due() })
+  if is_miss(cost, @next_head_start(), @lead) { @misses += 1 }
   @made += 1
 }
 

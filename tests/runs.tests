@@ -14,15 +14,17 @@ pub fn audited_run(settings: Settings, costs: [Nanoseconds]) -> Report {
 
 // The report, a Pacer and the plain version all have to agree, at every refresh.
 fn compare_with_plain(settings: Settings, costs: [Nanoseconds], report: Report) {
-  var plain = PlainPacer.new(settings), stepped = Pacer.new(settings)
+  var plain = PlainPacer.new(settings, costs), stepped = Pacer.new(settings)
   for i in 0..=report.refreshes.size {
     expected = plain.next_refresh(start => checked_cost(start, costs, report))
     expect report.refreshes.get(i) == expected
     expect stepped.next_refresh(start => checked_cost(start, costs, report)) == expected
     expect stepped.counts() == plain.counts() and stepped.time_lost() == plain.time_lost()
+    expect (stepped.misses(), stepped.next_head_start()) == (plain.misses, plain.next_head_start())
   }
 
   expect report.counts == plain.counts() and report.time_lost == plain.time_lost()
+  expect report.misses == plain.misses and report.next_head_start == plain.next_head_start()
 
   // The audit has worked the report's figures out for itself.
   expect stepped.figures() == report.figures
