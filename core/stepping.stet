@@ -29,7 +29,6 @@ internal type Stepper {
   pub readonly timetable: Ticker,
   // The next frame's time in the game. It falls behind the timetable when time is lost.
   pub readonly game: Ticker,
-  pub readonly starter: Starter,
   pub readonly display: Refresher,
   pub readonly meter: Meter,
   // The console is idle from this time on.
@@ -39,6 +38,7 @@ internal type Stepper {
   // The time of the latest start or refresh.
   pub readonly now: Int = 0,
   pub readonly has_ended: Bool = false,
+  pub readonly starter: Starter,
   pub readonly history: ProofOnly<History>,
 }
   claim @now <= @display.latest and @chain.is_showing_finished_frames(@now)
@@ -120,9 +120,9 @@ internal fn Stepper.new(settings: Settings) -> Stepper {
     chain: Chain.new(),
     timetable,
     game: timetable,
-    starter: Starter.new(settings, lead),
     display,
     meter: Meter.new(timetable.period, turn),
+    starter: Starter.new(settings, lead),
     history: proof_only(History.new(Terms { settings, plan })),
   }
 }
@@ -212,7 +212,9 @@ internal fn Stepper.next_start(edit self) -> Start? {
   claim never allocates
 
   at = max(@next_due() - @starter.head_start, max(@console_free, @now))
-  if @has_ended or at > @refresh_time() { return none }
+
+  // The first comparison only saves time, since no refresh is sooner than the earliest.
+  if @has_ended or (at > @display.earliest and at > @refresh_time()) { return none }
 
   if @chain.size == buffer_count {
     // A waiting frame is only given up if the next refresh is sure to pass it over.
@@ -256,7 +258,7 @@ proof fn awaited_start_is_allowed(stepper: Stepper, start: Start) {
   ticks_are_in_order(stepper.plan.frames, start.frame, stepper.timetable.exact.ticks)
 }
 
-fn Stepper.add_frame(edit self, start: Start, cost: Nanoseconds) {
+inline fn Stepper.add_frame(edit self, start: Start, cost: Nanoseconds) {
   proved require @is_sound() and @awaits(start)
   claim @is_sound() and @history == (old @history).with_frame(start, cost)
   claim never allocates
@@ -270,10 +272,10 @@ fn Stepper.add_frame(edit self, start: Start, cost: Nanoseconds) {
   @now = start.at
   @console_free = start.at + cost
   @was_slow = cost > @timetable.period
-  @starter.record_cost(cost)
   @chain.add(Times { started: @now, ready: @console_free, due: @next_due(), game_time: @game.at })
   @timetable.tick()
   @game.tick()
+  @starter.record_cost(cost)
 }
 
 // Time is only lost if a slow frame ended beyond the limit. A mix can make the console late too, by
