@@ -3,6 +3,7 @@ import /core/fixtures { extreme_rates, fixed, hz, variable }
 import ./audit { audit }
 
 const longest: Nanoseconds = 1 << 60
+const margins: List<Nanoseconds?> = [none, 0, longest]
 const a_day: Nanoseconds = 24 * 3600 * 1_000_000_000
 
 test "the most extreme settings and costs don't overflow" {
@@ -14,6 +15,8 @@ test "the most extreme settings and costs don't overflow" {
     may_blend: true,
     lead: each(0, longest),
     max_catch_up: each(0, 1 << 56),
+    margin: each(margins),
+    stretch: 1,
   })
 
   cost = each(0, longest)

@@ -6,6 +6,7 @@ import ./runs { audited_run, steady }
 
 type Hertz = u32 where 10 <= it <= 250
 type Micros = Int where 0 <= it <= 60_000
+type ShortStretch = Int where 1 <= it <= 8
 
 // A rate of `whole + extra / 256` Hz.
 type Speed { whole: Hertz, extra: u8 }
@@ -20,8 +21,11 @@ type Setup {
   may_blend: Bool,
   lead: Micros?,
   max_catch_up: u8,
+  margin: Micros,
+  stretch: ShortStretch,
 }
 
+// Each setup is tried with and without its margin.
 fn Setup.settings(self) -> Settings {
   (a, b) = (@display.rate(), (@other_limit else @display).rate())
   (slowest, fastest) = if a.count <= b.count { (a, b) } else { (b, a) }
@@ -32,6 +36,8 @@ fn Setup.settings(self) -> Settings {
     may_blend: @may_blend,
     lead: @lead.map(micros => nanoseconds(micros)),
     max_catch_up: @max_catch_up,
+    margin: if each(false, true) { nanoseconds(@margin) } else { none },
+    stretch: @stretch,
   }
 }
 
@@ -92,8 +98,9 @@ test "a player's screen holds the pixels of the frames that the report names" (
   micros: List<Micros>,
 ) {
   costs = micros.map(cost => nanoseconds(cost))
-  var player = Player.new(setup.settings(), 3), screen = [u32(7); 3]
-  for expected in pacer.run(setup.settings(), costs).refreshes {
+  settings = setup.settings()
+  var player = Player.new(settings, 3), screen = [u32(7); 3]
+  for expected in pacer.run(settings, costs).refreshes {
     refresh = player.next_refresh(edit screen, (frame, edit buffer) => {
       buffer.fill(color(frame))
       costs.get(frame)

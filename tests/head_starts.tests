@@ -1,5 +1,6 @@
 // With a margin, each frame is started as late as it safely can be.
 import pacer { Nanoseconds, Pacer, Player, Report, Settings, StretchLength }
+import random { Rng }
 import /core/fixtures { fixed, hz, nes, variable }
 import ./audit { appearances, tick_time }
 import ./runs { audited_run, ms, sequence, steady }
@@ -184,4 +185,48 @@ test "a wide margin or a long stretch leaves every frame the whole lead" {
 test "a stretch is from 1 to 1,000,000 frames" {
   expect [0, 1, 1_000_000, 1_000_001].filter(length => StretchLength.of(length) is not none)
     == [1, 1_000_000]
+}
+
+// Draws settings for any method. Periods of a few thousand nanoseconds make ties common.
+fn settings_with_margin(edit rng: Rng) -> Settings {
+  fastest = 200_000 + 5000 * rng.below(60)
+  slowest = fastest - rng.below(2) * rng.below(fastest * 3 / 4)
+  Settings {
+    console: hz(u32(50_000 + 5000 * rng.below(1 + rng.below(190)))),
+    display: variable(u32(slowest), u32(fastest)),
+    tolerance: rng.below(2) * 200_000,
+    may_blend: rng.below(2) == 0,
+    lead: if rng.below(3) == 0 { none } else { Nanoseconds(rng.below(20_000)) },
+    max_catch_up: rng.below(3),
+    margin: Nanoseconds(rng.below(2) * rng.below(500)),
+    stretch: 1 + rng.below(5),
+  }
+}
+
+test "a margin changes no picture while every frame keeps to its head start" {
+  var rng = random.new(each(0..1000))
+  settings = settings_with_margin(edit rng)
+  var costs = List<Nanoseconds>()
+  period = tick_time(settings.plan().frames, 1)
+
+  // Half of the frames take the most that they can, without being slow or a miss.
+  for _ in 0..60 {
+    head_start = pacer.run(settings, costs).next_head_start
+    most = if head_start == (settings.lead else period) { period } else { min(head_start, period) }
+    costs.push(Nanoseconds(most - rng.below(2) * rng.below(most + 1)))
+  }
+
+  // The audit then compares it with a run that has no margin.
+  expect audited_run(settings, costs).misses == 0
+}
+
+test "no start depends on the cost of its own frame or a later one" {
+  var rng = random.new(each(0..500))
+  settings = settings_with_margin(edit rng)
+  period = tick_time(settings.plan().frames, 1)
+  costs = List.filled_by(40, _ => Nanoseconds(rng.below(3 * period) >> rng.below(8)))
+  frame = rng.below(costs.size)
+  changed = costs[..frame] + steady(5, Nanoseconds(rng.below(3 * period)))
+  expect audited_run(settings, costs).starts[..frame + 1]
+    == audited_run(settings, changed).starts[..frame + 1]
 }

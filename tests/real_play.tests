@@ -20,6 +20,9 @@ test "real consoles and displays keep the rules through hitches and a stall" {
   for n in 50..costs.size by 97 { costs[n] = 25 * ms }
   costs[400] = 150 * ms
   expect audited_run(settings, costs).time_lost > 0
+
+  with_margin = audited_run(Settings { ..settings, margin: ms, stretch: 10 }, costs)
+  expect with_margin.time_lost > 0 and with_margin.misses > 0
 }
 
 // Round rates, with leads and costs within a nanosecond of a period, make events happen together.
@@ -34,7 +37,9 @@ test "ties and near ties keep the rules" (may_blend: Bool) {
     near(sim.one_of([1, period, max(lead, 1), 2 * period, 7 * period]))
   })
 
-  _ = audited_run(Settings { ..usual, lead, max_catch_up: sim.one_of([0, 1, 4]) }, costs)
+  settings = Settings { ..usual, lead, max_catch_up: sim.one_of([0, 1, 4]) }
+  _ = audited_run(settings, costs)
+  _ = audited_run(Settings { ..settings, margin: near(1), stretch: 1 }, costs)
 }
 
 fn near(time: Int) -> Nanoseconds { time - 1 + Sim.below(3) }

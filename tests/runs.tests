@@ -1,6 +1,6 @@
 // Helpers for making a run and reading its report.
-import pacer { Nanoseconds, Pacer, Report, Settings, Start }
-import ./audit { audit }
+import pacer { Nanoseconds, Pacer, Picture, Report, Settings, Start }
+import ./audit { audit, tick_time }
 import ./plain { PlainPacer }
 
 pub const ms = 1_000_000
@@ -9,6 +9,7 @@ pub fn audited_run(settings: Settings, costs: [Nanoseconds]) -> Report {
   report = pacer.run(settings, costs)
   audit(settings, costs, report)
   compare_with_plain(settings, costs, report)
+  if settings.margin is not none { compare_with_no_margin(settings, costs, report) }
   report
 }
 
@@ -35,15 +36,33 @@ fn checked_cost(start: Start, costs: [Nanoseconds], report: Report) -> Nanosecon
   costs.get(start.frame)
 }
 
+// A margin costs nothing until there's a miss, if the machine keeps up.
+fn compare_with_no_margin(settings: Settings, costs: [Nanoseconds], report: Report) {
+  period = tick_time(report.plan.frames, 1)
+  if report.misses > 0 or costs.any(cost => cost > period) { return }
+
+  usual = pacer.run(Settings { ..settings, margin: none }, costs).refreshes
+  expect report.refreshes.size >= usual.size
+  for i, refresh in report.refreshes {
+    if usual.get(i) is some(expected) {
+      expect refresh.at == expected.at and describe(refresh.picture) == describe(expected.picture)
+    } else {
+      expect describe(refresh.picture) == "{costs.size - 1}"
+    }
+  }
+}
+
 pub fn steady(frames: Size, cost: Nanoseconds) -> List<Nanoseconds> { List.filled(frames, cost) }
 
 // The displayed sequence, such as "- 0 0+1@64 1", where - is blank and 64 is a mix's weight.
 pub fn sequence(report: Report) -> Text {
-  pictures = report.refreshes.map(refresh => match refresh.picture {
+  report.refreshes.map(refresh => describe(refresh.picture)).join(" ")
+}
+
+fn describe(picture: Picture) -> Text {
+  match picture {
     :blank => "-"
     :single(source) => "{source.frame}"
     :mix(mix) => "{mix.older.frame}+{mix.newer.frame}@{mix.weight}"
-  })
-
-  pictures.join(" ")
+  }
 }

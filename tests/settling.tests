@@ -94,6 +94,14 @@ test "no frame is dropped while late ones keep coming" {
   expect report.counts.dropped == 0 and report.figures.stutters == 1
 }
 
+test "with no lead no frame is dropped to get delay back, and a margin does better" {
+  late = audited_run(Settings { ..sixty, lead: 0 }, steady(900, 3 * ms))
+  expect late.counts.dropped == 0 and late.figures.mean_delay > 16 * ms
+
+  prompt = audited_run(Settings { ..sixty, lead: none, margin: ms }, steady(900, 3 * ms))
+  expect_shown_within(4 * ms, prompt, from: 300)
+}
+
 // Draws settings whose display waits for frames. It favors narrow ranges, and beats at their edges.
 // Periods are in thirds of a nanosecond, and the short ones make ties and rounding matter.
 fn waiting_settings(edit rng: Rng) -> Settings {
@@ -122,12 +130,20 @@ fn up_to(edit rng: Rng, longest: Int) -> Nanoseconds {
   Nanoseconds(if rng.below(5) == 0 { longest } else { rng.below(longest + 1) })
 }
 
+fn with_margin(edit rng: Rng, settings: Settings) -> Settings {
+  period = tick_time(settings.plan().frames, 1)
+  margin = up_to(edit rng, one_of(edit rng, [0, period / 10]))
+  Settings { ..settings, margin, stretch: one_of(edit rng, [1, 2, 20]) }
+}
+
 test "any frames of one cost settle into even motion" {
   var rng = random.new(each(0..500))
   settings = waiting_settings(edit rng)
   period = tick_time(settings.plan().frames, 1)
   lead = up_to(edit rng, one_of(edit rng, [0, period / 2, 2 * period]))
-  _ = audited_run(Settings { ..settings, lead }, steady(100, up_to(edit rng, period)))
+  costs = steady(100, up_to(edit rng, period))
+  _ = audited_run(Settings { ..settings, lead }, costs)
+  expect audited_run(with_margin(edit rng, Settings { ..settings, lead }), costs).misses == 0
 }
 
 test "no hitch costs delay for good" {
@@ -147,6 +163,20 @@ test "no hitch costs delay for good" {
   }
 
   _ = audited_run(Settings { ..settings, lead }, costs)
+  _ = audited_run(with_margin(edit rng, Settings { ..settings, lead }), costs)
+}
+
+test "no miss costs delay for good" {
+  var rng = random.new(each(0..300))
+  usual = waiting_settings(edit rng)
+  period = tick_time(usual.plan().frames, 1)
+  lead = Nanoseconds(period / 2 + up_to(edit rng, 3 * period))
+  settings = with_margin(edit rng, Settings { ..usual, lead })
+  light = up_to(edit rng, period / 4)
+  head_start = light + (settings.margin else panic("there's no margin"))
+  heavy = Nanoseconds(head_start + 1 + up_to(edit rng, one_of(edit rng, [period, 8 * period])))
+  report = audited_run(settings, steady(25, light) + [heavy] + steady(340, light))
+  expect report.misses == 1 and report.next_head_start == head_start
 }
 
 test "the display stays on its beat while every frame is on time" {
@@ -165,7 +195,8 @@ test "no refresh depends on how long an unfinished frame will take" {
   var rng = random.new(each(0..500))
   usual = waiting_settings(edit rng)
   period = tick_time(usual.plan().frames, 1)
-  settings = Settings { ..usual, lead: up_to(edit rng, 2 * period) }
+  var settings = Settings { ..usual, lead: up_to(edit rng, 2 * period) }
+  if each(false, true) { settings = with_margin(edit rng, settings) }
 
   // The last frame comes among late ones, or at about the time when the display would fall back.
   frames_on_time = one_of(edit rng, [0, 195 + rng.below(15)])

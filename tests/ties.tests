@@ -40,4 +40,5 @@ test "long runs of short frames keep the rules" (may_blend: Bool, is_variable: B
   })
 
   _ = audited_run(settings, costs)
+  _ = audited_run(Settings { ..settings, margin: Sim.below(100), stretch: 1 + Sim.below(5) }, costs)
 }
