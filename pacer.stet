@@ -63,6 +63,8 @@ pub fn run(settings: Settings, costs: [Nanoseconds]) -> Report {
   claim result.counts.made == costs.size and result.counts.waiting == 0
   claim result.figures.stutters >= rules.count_freezes(terms, result.refreshes)
   claim if terms.is_kept_up_with(costs) { result.time_lost == 0 }
+  claim result.misses == rules.count_misses(terms, costs)
+  claim result.next_head_start == rules.head_start_after(terms, costs) <= terms.lead()
   claim if costs.size > 0 {
     result.refreshes.last() is some(last)
       and last.picture is :single(source)

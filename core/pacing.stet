@@ -6,7 +6,7 @@ import ./history { History }
 import ./measuring { Figures }
 import ./planning { Plan, Settings }
 import ./rates { Nanoseconds }
-import ./rules { Terms, count_freezes, counts_each_frame }
+import ./rules { Terms, count_freezes, count_misses, counts_each_frame, head_start_after }
 import ./stepping { Refresh, Start, Stepper }
 
 // A forecast costs about as much as stepping through this many frames.
@@ -274,7 +274,16 @@ pub fn Pacer.time_lost(self) -> Int {
 }
 
 // How many frames have taken longer than a head start that was less than the lead.
-pub fn Pacer.misses(self) -> Int { @stepper.starter.misses }
+pub fn Pacer.misses(self) -> Int {
+  claim result == count_misses(@history().terms(), @history().costs)
+
+  @stepper.starter.misses
+}
 
 // How long before it's due the next frame would be started, if it didn't have to wait.
-pub fn Pacer.next_head_start(self) -> Nanoseconds { @stepper.starter.head_start }
+pub fn Pacer.next_head_start(self) -> Nanoseconds {
+  claim result == head_start_after(@history().terms(), @history().costs)
+  claim result <= @history().terms().lead()
+
+  @stepper.starter.head_start
+}

@@ -136,6 +136,56 @@ pub spec fn keeps_display_limits(terms: Terms, refreshes: [Refresh]) -> Bool {
     }
 }
 
+// The head start of the frame that follows those with these costs.
+pub spec fn head_start_after(terms: Terms, costs: [Nanoseconds]) -> Int {
+  stretch_after(terms, costs).head_start(terms, costs)
+}
+
+pub spec fn count_misses(terms: Terms, costs: [Nanoseconds]) -> Int {
+  claim if terms.settings.margin is none { result == 0 }
+
+  cost = costs.last() else return 0
+  earlier = costs[..costs.size - 1]
+  count_misses(terms, earlier) + Int(terms.is_miss(cost, head_start_after(terms, earlier)))
+}
+
+spec fn Terms.is_miss(self, cost: Int, head_start: Int) -> Bool {
+  head_start < @lead() and cost > head_start
+}
+
+// A stretch begins at frame `first`, and the one before it began at `previous`.
+internal spec data Stretch { previous: Int, first: Int, length: Int, has_miss: Bool = false }
+
+// The stretch of the frame that follows those with these costs.
+internal spec fn stretch_after(terms: Terms, costs: [Nanoseconds]) -> Stretch {
+  claim 0 <= result.previous <= result.first <= costs.size
+
+  set_length: Int = terms.settings.stretch
+  cost = costs.last() else return Stretch { previous: 0, first: 0, length: set_length }
+  earlier = costs[..costs.size - 1]
+  stretch = stretch_after(terms, earlier)
+  has_miss = stretch.has_miss or terms.is_miss(cost, stretch.head_start(terms, earlier))
+  if costs.size != stretch.first + stretch.length { return Stretch { ..stretch, has_miss } }
+
+  length = if has_miss { min(2 * stretch.length, 16 * set_length) } else { stretch.length }
+  Stretch { previous: stretch.first, first: costs.size, length }
+}
+
+spec fn Stretch.head_start(self, terms: Terms, costs: [Nanoseconds]) -> Int {
+  margin = terms.settings.margin else return terms.lead()
+  if @first == 0 {
+    terms.lead()
+  } else {
+    min(margin + longest_cost(costs, from: @previous), terms.lead())
+  }
+}
+
+// It's 0 if there are no frames from that one on.
+internal spec fn longest_cost(costs: [Nanoseconds], from: Int) -> Int {
+  last = costs.size - 1
+  if last < max(from, 0) { 0 } else { max(longest_cost(costs[..last], from), costs[last]) }
+}
+
 // Each frame that was started is in one count, and the refreshes say which.
 pub spec fn counts_each_frame(counts: Counts, starts: [Start], refreshes: [Refresh]) -> Bool {
   (alone, seen) = (count_alone(starts.size, refreshes), count_seen(starts.size, refreshes))

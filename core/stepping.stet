@@ -10,7 +10,7 @@ import ./progress { chain_is_restored, start_is_in_time }
 import ./rates { ExactClock, Nanoseconds, Ticker, ticks_are_in_order }
 import ./refreshing { Refresher }
 import ./rules { Terms }
-import ./starting { Starter }
+import ./starting { Starter, costs_dont_matter }
 
 // The console starts to make a frame, and may write to this buffer until the frame is finished.
 pub data Start { at: Int, frame: Int, buffer: BufferIndex }
@@ -55,6 +55,7 @@ internal spec fn Stepper.is_sound(self) -> Bool {
   }
 
   claim if result { @has_terms(@history.terms()) }
+  claim if result { @starter.matches(@history.terms(), @history.costs) }
 
   ledger = @history.ledger
   @history.is_lawful()
@@ -66,6 +67,7 @@ internal spec fn Stepper.is_sound(self) -> Bool {
     and @has_terms(ledger.terms)
     and @display.matches(ledger)
     and @meter.matches(ledger)
+    and @starter.matches(ledger.terms, @history.costs)
     and ledger.has_timely_picture()
     and (ledger.has_slow_frame or (@frames_lost() == 0 and not @was_slow))
     and ledger.is_in_time(@console_free)
@@ -164,6 +166,7 @@ internal fn Stepper.catch_up(edit self, forecast: Forecast) {
 
   proof unfold forecast.progress().explains(forecast.schedule, forecast.history.ledger)
   proof start_is_in_time(forecast.schedule, forecast.next)
+  proof costs_dont_matter(@starter, @history.terms(), @history.costs, forecast.history.costs)
   new_frames = forecast.next - @chain.size
   forecast.measure(@chain.showing - 1, edit @meter)
   @timetable.skip(new_frames)
