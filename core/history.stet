@@ -28,8 +28,14 @@ internal spec fn History.with_loan(self, buffer: BufferIndex) -> History {
   History { ..self, ledger: @ledger.with_loan(buffer) }
 }
 
+// A ledger doesn't keep the costs, so it can't check the head start.
+internal spec fn History.may_start(self, start: Start) -> Bool {
+  @ledger.may_start(start)
+    and @terms().due(start.frame) - rules.head_start_after(@terms(), @costs) <= start.at
+}
+
 internal spec fn History.with_frame(self, start: Start, cost: Nanoseconds) -> History {
-  claim if @is_lawful() and @ledger.may_start(start) { result.is_lawful() }
+  claim if @is_lawful() and @may_start(start) { result.is_lawful() }
 
   proof if @is_lawful() { frame_is_counted(@ledger, @refreshes) }
 

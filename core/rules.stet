@@ -36,7 +36,7 @@ pub spec fn Terms.is_kept_up_with(self, costs: [Nanoseconds]) -> Bool {
   every cost in costs { cost <= @period() }
 }
 
-// The rules about starts and refreshes. Those about counts and freezes are at the end of this file.
+// The rules about starts and refreshes. Those about misses, counts and freezes come further down.
 pub spec fn are_kept(
   terms: Terms,
   starts: [Start],
@@ -50,6 +50,7 @@ pub spec fn are_kept(
     and never_writes_to_screen(starts, refreshes)
     and shows_frames_in_order(refreshes)
     and never_gets_ahead(terms, starts, refreshes)
+    and keeps_head_starts(terms, starts, costs)
     and keeps_pace(terms, starts, costs)
     and keeps_display_limits(terms, refreshes)
 }
@@ -120,6 +121,13 @@ internal spec fn is_due(terms: Terms, picture: Picture, at: Int) -> Bool {
   if picture.newest() is some(source) { terms.due(source.frame) <= at }
 }
 
+// No frame is started sooner than its head start calls for, and only earlier costs decide that.
+pub spec fn keeps_head_starts(terms: Terms, starts: [Start], costs: [Nanoseconds]) -> Bool {
+  every n in 0..min(starts.size, costs.size) {
+    terms.due(n) - head_start_after(terms, costs[..n]) <= starts[n].at
+  }
+}
+
 // If the machine keeps up, then so does the game, however long it runs.
 pub spec fn keeps_pace(terms: Terms, starts: [Start], costs: [Nanoseconds]) -> Bool {
   if terms.is_kept_up_with(costs) {
@@ -138,6 +146,10 @@ pub spec fn keeps_display_limits(terms: Terms, refreshes: [Refresh]) -> Bool {
 
 // The head start of the frame that follows those with these costs.
 pub spec fn head_start_after(terms: Terms, costs: [Nanoseconds]) -> Int {
+  opaque
+
+  claim if terms.settings.margin is none { result == terms.lead() }
+
   stretch_after(terms, costs).head_start(terms, costs)
 }
 

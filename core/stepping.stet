@@ -90,7 +90,7 @@ internal spec fn Stepper.awaits(self, start: Start) -> Bool {
     and start.frame == @chain.made
     and start.buffer == @chain.slots[@chain.size].source.buffer
     and max(@console_free, @now) <= start.at <= @display.latest
-    and @timetable.at <= start.at
+    and @timetable.at + @lead - @starter.head_start <= start.at
     and @history.ledger.is_in_time(start.at)
 }
 
@@ -256,7 +256,7 @@ proof fn wait_is_short(stepper: Stepper) {
 
 proof fn awaited_start_is_allowed(stepper: Stepper, start: Start) {
   require stepper.is_sound() and stepper.awaits(start)
-  claim stepper.history.ledger.may_start(start)
+  claim stepper.history.may_start(start)
 
   ticks_are_in_order(stepper.plan.frames, start.frame, stepper.timetable.exact.ticks)
 }
