@@ -1,4 +1,5 @@
-// Compares the ways to pace a few consoles, and then draws a moving block under each.
+// Compares the ways to pace a few consoles, and the delay with and without a margin. It then draws
+// a moving block with and without blending.
 import pacer { Display, Nanoseconds, Player, Rate, Settings }
 import random
 import unicode
@@ -56,6 +57,32 @@ fn print_comparison() {
   Console.print(unicode.format_table(rows, [:left, :left] + List.filled(7, unicode.Align.right)))
 }
 
+// Ten minutes of frames that take 3 ms, apart from one in every thousand.
+fn print_delays() {
+  usual = Settings { console: nes, display: sixty, tolerance: 5000 }
+  cases = [
+    ("default lead", usual),
+    ("4 ms lead", Settings { ..usual, lead: 4_000_000 }),
+    ("1 ms margin", Settings { ..usual, margin: 1_000_000 }),
+  ]
+
+  costs =
+    List.filled_by(36_000, n => Nanoseconds(if n % 1000 == 500 { 9_000_000 } else { 3_000_000 }))
+  var rows: List<List<Text>> = [["", "delay", "misses", "stutters"]]
+  for (name, settings) in cases {
+    report = pacer.run(settings, costs)
+    rows.push([
+      name,
+      in_ms(report.figures.mean_delay),
+      "{report.misses}",
+      "{report.figures.stutters}",
+    ])
+  }
+
+  Console.print("An NES on a 60 Hz screen, whose frames take 3 ms, and now and then 9 ms:")
+  Console.print(unicode.format_table(rows, [:left, :right, :right, :right]))
+}
+
 const width = 34
 const shades = [" ", "░", "▒", "▓", "█"]
 
@@ -79,6 +106,7 @@ fn sliding_block(settings: Settings) -> List<Text> {
 
 fn main() {
   print_comparison()
+  print_delays()
 
   settings = Settings { console: pal_nes, display: sixty, tolerance: 0 }
   repeated = sliding_block(settings)
