@@ -47,6 +47,10 @@ fn unusual_settings() -> List<Settings> {
   ])
 }
 
+fn margin_settings() -> List<Settings> {
+  usual_settings().map(settings => Settings { ..settings, margin: ms })
+}
+
 type Checksum { value: Int = 0 }
 
 fn Checksum.add(edit self, number: Int) { @value = @value *% 31 +% number }
@@ -140,6 +144,8 @@ type Part =
   | unusual_reports
   | unusual_refreshes
   | polling
+  | margin_reports
+  | margin_refreshes
 
 fn Part.run(self) -> Checksum {
   var sum = Checksum {}
@@ -156,6 +162,8 @@ fn Part.run(self) -> Checksum {
     :unusual_reports => reports(unusual_settings(), 50_000, edit sum)
     :unusual_refreshes => refreshes(unusual_settings(), 50_000, edit sum)
     :polling => polling(usual_settings(), 50_000, edit sum)
+    :margin_reports => reports(margin_settings(), 430_000, edit sum)
+    :margin_refreshes => refreshes(margin_settings(), 430_000, edit sum)
   }
 
   sum

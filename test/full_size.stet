@@ -1,6 +1,6 @@
 // Runs the built package at full size: a day of frames, a second of 4K pictures, and every pair of
 // channel values at every weight through the vector code. It prints how long each took.
-import pacer { Display, Pacer, Player, Rate, Refresh, Settings }
+import pacer { Display, Nanoseconds, Pacer, Player, Rate, Refresh, Settings }
 import pacer/pixels { Weight, blend }
 
 const game_boy = Rate { count: 4_194_304, seconds: 70_224 }
@@ -56,6 +56,22 @@ fn run_late_for_a_day() {
   check(pacer.counts().dropped == 0 and pacer.figures().stutters <= 4, "it didn't settle")
 }
 
+// Stretches begin at 0, 1, 2, 4, 8, 16 and 32 million frames. Each but the first has a miss, since
+// its first frame is the heaviest yet. So the last of those counts until 64 million.
+fn grow_longest_stretch() {
+  var pacer = Pacer.new(Settings { ..blending, tolerance: 5000, margin: 0, stretch: 1_000_000 })
+  var made = 0
+  while made < 65_000_000 and (made < 2_000_000 or pacer.next_head_start() > 0) {
+    _ = pacer.next_refresh(start => {
+      made += 1
+      is_heavy = start.frame % 1_000_000 == 0 and start.frame / 1_000_000 is 1 | 2 | 4 | 8 | 16 | 32
+      if is_heavy { Nanoseconds(start.frame / 4) } else { 0 }
+    })
+  }
+
+  check(made == 64_000_000 and pacer.misses() == 6, "the stretches are wrong")
+}
+
 // A caller can rely on this claim, so a player can't use threads, which count as allocating.
 fn flash(edit player: Player, edit screen: [u32]) {
   claim never allocates
@@ -102,6 +118,7 @@ fn main() {
   timed("a day of frames", pace_a_day)
   timed("a day at full load", keep_up_for_a_day)
   timed("a day of late frames", run_late_for_a_day)
+  timed("the longest stretches", grow_longest_stretch)
   timed("60 refreshes of 4K", play_4k)
   timed("every blend", blend_every_value)
 }
