@@ -21,7 +21,7 @@ fn main() {
 }
 ```
 
-demo/main.stet compares several consoles and displays, and draws a moving block with and without blending. Build and run it with `stet run demo/main.stet`.
+demo/main.stet compares several consoles and displays, shows the delay with and without a margin, and draws a moving block with and without blending. Build and run it with `stet run demo/main.stet`.
 
 ## How it chooses
 It uses the first method that works.
@@ -35,12 +35,29 @@ It uses the first method that works.
 
 A variable display is `Display { slowest, fastest }`. With the first two methods, it also waits for a late frame, as far as its limits allow, unless the console is run faster than its top rate. Such a console has every second or third frame shown, or fewer, whichever fits the top rate best. If none fits, the display stays at its top rate, so a 120 Hz console on 48-100 Hz has five frames in six shown, and stutters. To have even motion with half the frames, give the display a lower top rate, such as 48-60 Hz.
 
-Two more settings matter when frames are slow. `lead` is how long before its turn a frame is started, which trades delay against stutter. `max_catch_up` is how many frames of lateness are made up. If a slow frame leaves the console further behind than that, the game resumes at its normal speed and the report has a `time_lost`.
+Two more settings matter when frames are slow. `lead` is how long before its turn a frame is started, which trades delay against stutter, unless you let a margin choose that. `max_catch_up` is how many frames of lateness are made up. If a slow frame leaves the console further behind than that, the game resumes at its normal speed and the report has a `time_lost`.
 
 **Keep `max_catch_up` at 1 or more.** Time is lost in whole frames, so with no lead and a limit of 0, a slightly slow machine can lose a lot. A 50 Hz console whose frames take 20.001 ms then loses 30 seconds in a minute of play. With a limit of 1, it loses none in that minute.
 
+## Less delay, with a margin
+A frame is *due* one `lead` after its place on the console's timetable, as moved by any time lost. Its *head start* is how long before then it's started, if it needn't wait for the frame before or for a buffer. By default that's the whole lead. Set a `margin`, and the pacer starts each frame as late as it safely can. **1 ms is a good margin.**
+
+```stet
+quick = pacer.run(Settings { ..settings, margin: 1_000_000 }, costs)
+
+// Prints "6000000 ns, 0 misses". From frame 300 on, the delay is 6 ms in place of 16.7 ms.
+Console.print("{quick.next_head_start} ns, {quick.misses} misses")
+```
+
+- Frames are counted off in *stretches*. `stretch` sets their length, from 1 to 1,000,000 frames, and is 300 by default. The first stretch gets the whole lead.
+- After that, a head start is the margin plus the longest cost so far in this stretch and the one before, but never more than the lead.
+- A *miss* is a frame that gets less than the lead, and takes longer than its head start. **A miss can cost a stutter.** A stretch with any is followed by one twice as long, up to 16 times the length that you set, so that a heavy frame that keeps coming back is remembered.
+- If there's no miss, and no frame takes longer than the planned frame period, you see the same frames and mixes at the same times as with no margin. The run may end with extra repeats of its last frame.
+
+**Use a margin in place of no lead,** and leave `lead` at its default, or at the most that you'll allow. With no lead, frames are always late, and none is dropped to get the delay back. An NES whose frames take 3 ms then has 16.7 ms of delay on 48-60 Hz, where a 1 ms margin gives 4 ms.
+
 ## After late frames
-A frame is *due* one `lead` after its place on the console's timetable, as moved by any time lost. It's *late* if it isn't finished by then. A display that waits for late frames settles afterward.
+A frame is *late* if it isn't finished by when it's due. A display that waits for late frames settles afterward.
 - If every frame takes the same time, no longer than the planned frame period, the motion becomes even. With a lead of up to two frames, the whole run has at most 4 stutters. Late frames whose costs vary can still stutter, so give them a lead that covers the slowest.
 - Once 300 frames in a row have been on time, and for as long as that goes on, every frame appears at most 30% of a frame after it's due. Getting back can cost a stutter and a dropped frame, but never to make up 30% or less.
 - That recovery needs a display whose top rate is at least 1% above its slowest. A narrower one may take longer, or keep the extra delay.
@@ -48,16 +65,17 @@ A frame is *due* one `lead` after its place on the console's timetable, as moved
 ## Calls
 | Call | What it does |
 |-|-|
-| `run(settings, costs)` | Returns every frame's start, every refresh's picture, the counts and the figures |
+| `run(settings, costs)` | Returns every frame's start, every refresh's picture, the counts, the figures, the misses and the next head start |
 | `settings.plan()` | Returns the method and the rates, without running anything |
 | `Pacer.next_refresh(draw)` | Runs one refresh at a time, in constant memory, for your own buffers |
 | `Player.next_refresh(edit screen, draw)` | The same, but it owns the buffers, and copies or blends them to your screen |
+| `Pacer.misses()` and `Pacer.next_head_start()` | Take in every frame whose cost has been given. For a Player, ask its `pacer` |
 | `blend` and `blend_pixel`, in `retro/pacer/pixels` | Mix pixels of four 8-bit channels, several channels to a multiplication |
 
 Times are in nanoseconds. *Delay* runs from a frame's start until it appears. *Judder* is how much the real time between two frames on screen differs from the game time between them, or how much longer it is than one turn, if that's more. A *turn* is the planned frame period or the planned refresh period, whichever is longer, rounded up. A *stutter* is judder of over 30% of a frame.
 
 ## Speed
-While frames are on time, their costs don't affect when they're started or shown. So the pacer works out a *forecast* of 128 frames in vector code, and only steps through each event when a frame is late or dropped. The answers are the same either way.
+With no margin, and while frames are on time, their costs don't affect when they're started or shown. So the pacer works out a *forecast* of 128 frames in vector code, and only steps through each event when a frame is late or dropped. The answers are the same either way. With a margin it always steps, so a Pacer takes about 4 times as long, and `run` about 3 times.
 
 These times are from one core of an EPYC server with AVX-512. To take your own, run `stet build bench/main.stet -o tmp/bench && tmp/bench`.
 
@@ -66,10 +84,12 @@ These times are from one core of an EPYC server with AVX-512. To take your own, 
 | `Pacer.next_refresh` | 5 ns, or 9 ns with only AVX2 |
 | The same, if you then ask for the counts, the figures and the time lost | 75 ns |
 | `run` | 8 ns and 56 bytes, and 24 bytes for each frame |
+| `Pacer.next_refresh` with a margin | 18 ns |
+| `run` with a margin | 23 ns |
 | A blending `Player` at 256×240, with the drawing | 8 µs |
 | The same at 1920×1080 | 0.7 ms, mostly waiting for memory |
 
-A Pacer takes 7 KB, and a Player adds its three pictures. The package starts no threads.
+A Pacer takes 7 KB, whatever the stretch, and a Player adds its three pictures. The package starts no threads.
 
 ## What's proved
 These hold for a report from `run`, for a `Pacer` and for a `Player`, with any settings and costs, whether or not a forecast is being followed. core/rules.stet states them in terms of the starts, the costs and the refreshes.
@@ -78,6 +98,7 @@ These hold for a report from `run`, for a `Pacer` and for a `Player`, with any s
 - The planned speed is within the tolerance, and is the true speed unless the method is `speed_change`. No frame is started or seen sooner than it would be at that speed, counting from time 0.
 - With `exact` and `speed_change`, one planned rate is a whole multiple of the other. The game is only sped up with the display at its slowest, and only slowed with it at its fastest. The method is only `blend` if you allow that.
 - If no frame takes longer than the planned frame period, no time is reported as lost, and each frame is started by the time that it's due on screen, or within a period of that when blending.
+- The misses and the next head start are what the rules for a margin give, from the costs so far alone. That head start is never more than the lead, and with no margin it's the lead and there are no misses. No frame is started more than its head start before it would be due with no time lost.
 - The first refresh is at the lead, and each gap after it is within the display's limits, rounded outward to whole nanoseconds.
 - `made` is the number of frames drawn. `shown` counts those that had the screen to themselves, `blended` those that were only in mixes, `waiting` the newer ones that are still in a buffer, and `dropped` the rest. A report has a frame for each cost and none waiting, and ends with the last frame alone on screen.
 - There are at least as many stutters as pictures that stayed up more than 30% of a frame beyond their turn, and were then replaced.
@@ -101,9 +122,11 @@ These are about pixels and memory.
 Tests audit whole runs of generated consoles, displays and costs, and compare them with a plain pacer in tests/plain.tests. They alone check:
 - that forecasts give the very same answers as stepping, and that a report matches what a Pacer gives
 - that each refresh shows the newest frame that it could, with the right weight, and that a variable display waits for a late one
+- that a frame is started no later than its head start, the frame before and the buffers call for, so that no start depends on its own frame's cost or a later one
+- that a margin changes no picture or its time, if there's no miss and the machine keeps up
 - all that "After late frames" says of whole runs, and that no refresh in a run depends on an unfinished frame's cost
 - that slow frames lose the right amount of time, and that the console then keeps to the timetable that was moved
 - that the plan has the first method that works, and the smallest speed change
 - the delay and judder figures, and the exact number of stutters
 
-Rates, the tolerance and the sizes of pictures are checked at run time, and a bad one panics.
+Rates, the other settings and the sizes of pictures are checked at run time, and a bad one panics.
