@@ -201,6 +201,9 @@ internal proof fn refresh_is_allowed(
   reads_row(schedule, progress.next)
   reads_row(schedule, progress.newest + 1)
   debuts_take_turns(schedule, progress.newest + 1)
+
+  // Importers prove this again without our saved proofs, so it goes in parts. First the counts.
+  prove after.has_counts(schedule, ledger.with_refresh(refresh))
   ticks_are_a_period_apart(schedule.beat.exact.pace, schedule.beat.exact.ticks + progress.refreshes)
   ticks_are_a_period_apart(
     schedule.beat.exact.pace,
@@ -208,6 +211,9 @@ internal proof fn refresh_is_allowed(
   )
   dues_keep_timetable(schedule, progress.newest + 1)
   unfold schedule.stepper.is_sound()
+
+  // Then the stutters, which leaves the times.
+  prove after.has_stutters(schedule, ledger.with_refresh(refresh))
   unfold after.explains(schedule, ledger.with_refresh(refresh))
 }
 
