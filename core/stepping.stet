@@ -269,8 +269,6 @@ inline fn Stepper.add_frame(edit self, start: Start, cost: Nanoseconds) {
   proof awaited_start_is_allowed(self, start)
   if @was_slow { @limit_lateness(start.at) }
 
-  proof unfold @is_sound()
-  proof ticks_are_in_order(@plan.frames, start.frame, start.frame + 1)
   @history = proof_only(@history.with_frame(start, cost))
   @now = start.at
   @console_free = start.at + cost
