@@ -1,7 +1,7 @@
 # Notes
 
 ## Open questions
-None.
+- Should a wipe also take the old game off the screen? For now it doesn't. Filling all three buffers at once would write to one that's being shown, against rule 1, and would spoil frames that are waiting. So each is filled just before it's next lent, and the old game's last frames still appear.
 
 ## Rules that must always hold
 They hold with or without a margin.
@@ -18,6 +18,8 @@ They hold with or without a margin.
 11. A frame may be dropped to get my delay back, but never to make up 30% of a frame or less.
 12. A margin costs me nothing until there's a miss. If there's none, and no frame takes longer than the planned frame period, I see the same frames and mixes at the same times as with no margin, apart from extra repeats at the end.
 13. A head start is never more than my lead, and never depends on the cost of its own frame or a later one.
+14. After a wipe, my drawing is never lent a pixel that was drawn before it.
+15. A wipe never changes the pacing. Frames are started and appear at the same times, with the same counts and figures, as if I hadn't wiped.
 
 ## Other rules
 - Rates are from 1 Hz to 1 MHz, and a cost, a lead or a margin is at most 36 years, since times are 64-bit counts of nanoseconds. A run that passes 292 years panics. A time is its exact value rounded down, so a gap between refreshes can miss the display's limit by less than a nanosecond.
@@ -42,4 +44,6 @@ They hold with or without a margin.
 - A console that's faster than the display can be fitted to the nearest multiple of the display's top rate, and then only every second or third frame may be shown, which isn't judder. Where that would speed the game up, a variable display slows down instead, as far as it can.
 - A variable display that can't be put in step with the console runs as a fixed one, at its top rate. Even motion isn't worth half the frames, so 120 Hz on 48-100 Hz isn't shown at 60 Hz.
 - If `draw` fails, the failure is passed on, and the same frame is asked for by the next call. The misses and the next head start don't change.
+- After a wipe, each buffer has its color in every pixel the first time that it's lent, or the latest color if I wiped more than once. From then on it keeps what I draw, even in a try that fails, until I wipe again.
+- A wipe doesn't reach the screen by itself. Frames that were made before it are shown and mixed as they were drawn, and the blank screen is still zeros.
 - Channels are blended as they're stored, with no gamma correction.
