@@ -13,6 +13,8 @@ import ./stepping { Refresh, Start }
 pub type Player {
   pub readonly pacer: Pacer,
   buffers: [List<u32>; buffer_count],
+  // The color that each buffer is to be filled with before it's next lent.
+  pending_wipes: [u32?; buffer_count] = [none; buffer_count],
   // The pixels that `draw` left in each frame's buffer.
   pub readonly frames: ProofOnly<List<List<u32>>> = proof_only([]),
 }
@@ -32,8 +34,14 @@ pub fn Player.new(settings: Settings, pixel_count: Size) -> Player {
 
 pub fn Player.pixel_count(self) -> Size { @buffers[0].size }
 
+// Fills each buffer with `color`, once, just before it's next lent to `draw`. Until then it may be
+// on screen or waiting for its turn, so frames that are already made still appear as they were
+// drawn.
+pub fn Player.wipe(edit self, color: u32) { @pending_wipes.fill(color) }
+
 // Like Pacer.next_refresh, and also writes the refresh's picture to `screen`, with zeros for a
-// blank one. `draw` is given a frame's number and a buffer, which still holds some earlier frame.
+// blank one. `draw` is given a frame's number and a buffer, which still holds some earlier frame,
+// unless there's been a wipe since it was last lent.
 pub fn Player.next_refresh<E>(
   edit self,
   edit screen: [u32],
@@ -89,6 +97,11 @@ inline fn Player.make_frame<E>(
     drawn_on(start.frame, (old @buffers)[start.buffer], draw) returns (pixels, drawn)
       and @pacer.history() == (old @pacer).history().with_drawing(start, drawn)
       and if drawn is not none { @frames == old @frames + [pixels] }
+  }
+
+  if @pending_wipes[start.buffer] is some(color) {
+    @buffers[start.buffer].fill(color)
+    @pending_wipes[start.buffer] = none
   }
 
   drawn = draw(start.frame, edit @buffers[start.buffer])
