@@ -1,5 +1,6 @@
 // Runs generated consoles, displays and costs.
 import pacer { Display, Nanoseconds, Pacer, PartsPerMillion, Picture, Player, Rate, Settings }
+import random
 import pacer/pixels { blend_pixel }
 import ./audit { tick_time }
 import ./runs { audited_run, steady }
@@ -131,5 +132,66 @@ test "what a failed drawing leaves in its buffer is never seen" (setup: Setup, l
     }
 
     expect refresh == expected and screen == [color_of(expected.picture)]
+  }
+}
+
+// What a drawing should be lent, if a wipe filled all three buffers at once. The screen gets a copy
+// of each frame, which no wipe reaches.
+type PlainPixels { buffers: [[u32; 3]; 3] = [[0; 3]; 3], frames: List<[u32; 3]> = [] }
+
+fn PlainPixels.screen(self, picture: Picture) -> List<u32> {
+  List.filled_by(3, i => match picture {
+    :blank => u32(0)
+    :single(source) => @frames[source.frame][i]
+    :mix(mix) => blend_pixel(@frames[mix.older.frame][i], @frames[mix.newer.frame][i], mix.weight)
+  })
+}
+
+test "wipes change what's lent, but not the pacing or a frame that's made" (
+  setup: Setup,
+  loads: [u8; 16],
+  seed: u32,
+) {
+  settings = each(setup, Setup { ..setup, tolerance: 0, may_blend: true }).settings()
+  period = tick_time(settings.plan().frames, 1)
+  costs = loads.repeat(5).map(load => Nanoseconds(period * load / 200))
+  var player = Player.new(settings, 3), screen = [u32(7); 3]
+  var unwiped = Pacer.new(settings), plain = PlainPixels {}, rng = random.new(seed)
+  loop {
+    var starts = List<pacer.Start>()
+    expected = unwiped.next_refresh(start => {
+      starts.push(start)
+      costs.get(start.frame)
+    })
+
+    // Each try writes one pixel, even if it then fails or has no frame.
+    loop {
+      while rng.below(5) == 0 {
+        wiped_to = if rng.below(4) == 0 { u32(0) } else { u32(rng.below(1 << 32)) }
+        player.wipe(wiped_to)
+        plain.buffers = [[wiped_to; 3]; 3]
+      }
+
+      refresh = player.next_refresh(edit screen, (frame, edit buffer) => {
+        expect frame == starts[0].frame and buffer == plain.buffers[starts[0].buffer]
+        buffer[rng.below(3)] = u32(rng.below(1 << 32))
+        plain.buffers[starts[0].buffer].copy_from(buffer)
+        if rng.below(4) == 0 { fail Jammed {} }
+        plain.frames.push(plain.buffers[starts.remove(0).buffer])
+        costs.get(frame)
+      }) catch _ {
+        continue
+      }
+
+      expect refresh == expected and starts.is_empty()
+      break
+    }
+
+    wiped = player.pacer
+    expect wiped.counts() == unwiped.counts() and wiped.figures() == unwiped.figures()
+    expect wiped.time_lost() == unwiped.time_lost() and wiped.misses() == unwiped.misses()
+    expect wiped.next_head_start() == unwiped.next_head_start()
+    expect screen == plain.screen(unwiped.picture())
+    if expected is none { break }
   }
 }
