@@ -1,6 +1,6 @@
 // A pacer that owns the three buffers' pixels.
 import ../pixels { blend, blend_pixel }
-import ./buffers { Picture, buffer_count }
+import ./buffers { BufferIndex, Picture, buffer_count }
 import ./history { History }
 import ./pacing { Pacer }
 import ./planning { Settings }
@@ -37,7 +37,27 @@ pub fn Player.pixel_count(self) -> Size { @buffers[0].size }
 // Fills each buffer with `color`, once, just before it's next lent to `draw`. Until then it may be
 // on screen or waiting for its turn, so frames that are already made still appear as they were
 // drawn.
-pub fn Player.wipe(edit self, color: u32) { @pending_wipes.fill(color) }
+pub fn Player.wipe(edit self, color: u32) {
+  // Nothing that was drawn is left to be lent.
+  claim every buffer in 0..buffer_count {
+    every pixel in @to_lend(buffer) { pixel == color }
+  }
+
+  // The pacing and the frames are left alone.
+  claim identical(self, Player { ..old self, pending_wipes: @pending_wipes })
+  claim never allocates
+
+  @pending_wipes.fill(color)
+}
+
+// The pixels that `draw` will find in a buffer, when it's next lent.
+spec fn Player.to_lend(self, buffer: BufferIndex) -> List<u32> {
+  if @pending_wipes[buffer] is some(color) {
+    List.filled(@buffers[buffer].size, color)
+  } else {
+    @buffers[buffer]
+  }
+}
 
 // Like Pacer.next_refresh, and also writes the refresh's picture to `screen`, with zeros for a
 // blank one. `draw` is given a frame's number and a buffer, which still holds some earlier frame,
@@ -54,6 +74,16 @@ pub fn Player.next_refresh<E>(
     if (old @pacer).picture().reads(buffer) { @buffers[buffer] == (old @buffers)[buffer] }
   }
 
+  // Whatever `draw` goes on to do, it finds any wipe in the buffer's first loan. Until then, the
+  // wipe waits.
+  claim before lend(_, buffer, pixels, _) {
+    pixels == (old self).to_lend(buffer) or lend(_, buffer, _, _) called
+  }
+
+  claim every buffer in 0..buffer_count {
+    @to_lend(buffer) == (old self).to_lend(buffer) or lend(_, buffer, _, _) called
+  }
+
   // The screen gets the frames that the refresh names, just as `draw` left them.
   claim if succeeds and result is some(refresh) { shows(screen, refresh.picture, @frames) }
   claim (old @frames).is_prefix_of(@frames)
@@ -62,6 +92,9 @@ pub fn Player.next_refresh<E>(
   while @pacer.next_start() is some(start) {
     invariant @pacer.history().extends((old @pacer).history(), none)
     invariant (old @frames).is_prefix_of(@frames)
+    invariant every buffer in 0..buffer_count {
+      @to_lend(buffer) == (old self).to_lend(buffer) or lend(_, buffer, _, _) called
+    }
 
     @make_frame(start, draw)
   }
@@ -89,12 +122,17 @@ inline fn Player.make_frame<E>(
     other == start.buffer or @buffers[other] == (old @buffers)[other]
   }
 
+  // That uses up its wipe, even if `draw` fails, and no other buffer's.
+  claim every buffer, wipe in @pending_wipes {
+    wipe == if buffer == start.buffer { none } else { (old @pending_wipes)[buffer] }
+  }
+
   claim @pacer.history().extends((old @pacer).history(), none)
     and (old @frames).is_prefix_of(@frames)
 
-  // The frame is what `draw` makes of that buffer and of the frame's number.
+  // The frame is what `draw` makes of that buffer, after any wipe, and of the frame's number.
   claim if succeeds {
-    drawn_on(start.frame, (old @buffers)[start.buffer], draw) returns (pixels, drawn)
+    drawn_on(start.frame, (old self).to_lend(start.buffer), draw) returns (pixels, drawn)
       and @pacer.history() == (old @pacer).history().with_drawing(start, drawn)
       and if drawn is not none { @frames == old @frames + [pixels] }
   }
@@ -104,9 +142,19 @@ inline fn Player.make_frame<E>(
     @pending_wipes[start.buffer] = none
   }
 
-  drawn = draw(start.frame, edit @buffers[start.buffer])
+  drawn = lend(start.frame, start.buffer, edit @buffers[start.buffer], draw)
   @pacer.record_drawing(start, drawn)
   if drawn is not none { @frames = proof_only(@frames + [@buffers[start.buffer]]) }
+}
+
+// A claim can't name a closure's calls, so they all go through here, with the buffer's number.
+inline fn lend<E>(
+  frame: Int,
+  _buffer: BufferIndex,
+  edit pixels: [u32],
+  draw: fn(Int, edit [u32]) -> Nanoseconds? fails E,
+) -> Nanoseconds? fails E {
+  draw(frame, edit pixels)
 }
 
 // A claim can't make a call that edits, so this makes it on a copy.
