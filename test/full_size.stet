@@ -91,6 +91,27 @@ fn play_4k() {
   check(screen.all(pixel => pixel == 0x4444_4444), "the last picture is wrong")
 }
 
+// Neither a wipe nor the filling that it leads to allocates.
+fn wipe_and_dot(edit player: Player, color: u32, edit screen: [u32]) {
+  claim never allocates
+
+  player.wipe(color)
+  _ = player.next_refresh(edit screen, (_, edit buffer) => {
+    buffer[0] = 0xffff_ffff
+    5_000_000
+  })
+}
+
+fn wipe_4k() {
+  size = 3840 * 2160
+  var player = Player.new(blending, size), screen = List.filled(size, u32(0))
+  for _ in 0..6 { flash(edit player, edit screen) }
+  for _ in 0..54 { wipe_and_dot(edit player, 0xff00_0000, edit screen) }
+
+  check(screen[0] == 0xffff_ffff, "the new game was wiped")
+  check(screen[1..].all(pixel => pixel == 0xff00_0000), "the old game is in the border")
+}
+
 // Each channel's neighbors hold the opposite value, so that a carry between them would show.
 fn striped(value: Int) -> u32 { u32(value * 0x0001_0001 + (255 - value) * 0x0100_0100) }
 
@@ -120,5 +141,6 @@ fn main() {
   timed("a day of late frames", run_late_for_a_day)
   timed("the longest stretches", grow_longest_stretch)
   timed("60 refreshes of 4K", play_4k)
+  timed("the same with wipes", wipe_4k)
   timed("every blend", blend_every_value)
 }
