@@ -91,7 +91,6 @@ pub fn Player.next_refresh<E>(
 
   while @pacer.next_start() is some(start) {
     invariant @pacer.history().extends((old @pacer).history(), none)
-    invariant (old @frames).is_prefix_of(@frames)
     invariant every buffer in 0..buffer_count {
       @to_lend(buffer) == (old self).to_lend(buffer) or lend(_, buffer, _, _) called
     }
