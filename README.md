@@ -62,6 +62,17 @@ A frame is *late* if it isn't finished by when it's due. A display that waits fo
 - Once 300 frames in a row have been on time, and for as long as that goes on, every frame appears at most 30% of a frame after it's due. Getting back can cost a stutter and a dropped frame, but never to make up 30% or less.
 - That recovery needs a display whose top rate is at least 1% above its slowest. A narrower one may take longer, or keep the extra delay.
 
+## Switching games
+A Player's buffers keep what you draw in them. So if a new game draws a smaller picture, bits of the old one flicker in the border. **Wipe the Player when you switch,** and you needn't clear every frame, or lose your counts, figures and head start to a new Player.
+
+```stet
+player.wipe(0xff00_0000)  // Any pixel value will do, such as your format's black.
+```
+
+- The first time that your drawing is lent each buffer afterward, every pixel has that color, or the later one if you've wiped again. From then on the buffer keeps what you draw, even in a try that fails.
+- You can wipe before the first refresh, between any two calls, or once the run is over. It never changes the pacing.
+- It doesn't clear the screen. Frames that are already made still appear as you drew them, and the blank screen before the first frame is still zeros.
+
 ## Calls
 | Call | What it does |
 |-|-|
@@ -69,6 +80,7 @@ A frame is *late* if it isn't finished by when it's due. A display that waits fo
 | `settings.plan()` | Returns the method and the rates, without running anything |
 | `Pacer.next_refresh(draw)` | Runs one refresh at a time, in constant memory, for your own buffers |
 | `Player.next_refresh(edit screen, draw)` | The same, but it owns the buffers, and copies or blends them to your screen |
+| `Player.wipe(color)` | Fills each of the three buffers with the color, once, just before it's next lent to `draw` |
 | `Pacer.misses()` and `Pacer.next_head_start()` | Take in every frame whose cost has been given. For a Player, ask its `pacer` |
 | `blend` and `blend_pixel`, in `retro/pacer/pixels` | Mix pixels of four 8-bit channels, several channels to a multiplication |
 
@@ -109,8 +121,9 @@ These are about a single decision of a display that waits.
 
 These are about pixels and memory.
 - A `Player` only lends the buffer that its pacer chose. Its screen gets the frames that the refresh names, just as `draw` left them, or their blend.
+- After a wipe, each buffer has the latest wipe's color in every pixel the first time that it's lent. The wipe leaves the Player's pacer exactly as it was, and the frames that are already made.
 - Each channel of a blended pixel is the rounded, weighted mean of that channel alone.
-- Starting a frame, refreshing and blending don't allocate, apart from what your `draw` does.
+- Starting a frame, refreshing, blending and wiping don't allocate, apart from what your `draw` does.
 
 ### Where the proofs stop
 - They're about calls that return. It isn't proved that a run ends, or that nothing overflows or indexes out of range, which would panic.
@@ -125,6 +138,8 @@ Tests audit whole runs of generated consoles, displays and costs, and compare th
 - that a frame is started no later than its head start, the frame before and the buffers call for, so that no start depends on its own frame's cost or a later one
 - that a margin changes no picture or its time, if there's no miss and the machine keeps up
 - all that "After late frames" says of whole runs, and that no refresh in a run depends on an unfinished frame's cost
+- that a Player's buffer keeps all that was drawn in it from one loan to the next, even by a try that failed, unless it's wiped
+- that a whole run with wipes is paced just like one without
 - that slow frames lose the right amount of time, and that the console then keeps to the timetable that was moved
 - that the plan has the first method that works, and the smallest speed change
 - the delay and judder figures, and the exact number of stutters
