@@ -104,23 +104,24 @@ These times are from one core of an EPYC server with AVX-512. To take your own, 
 A Pacer takes 7 KB, whatever the stretch, and a Player adds its three pictures. The package starts no threads.
 
 ## What's proved
-These hold for a report from `run`, for a `Pacer` and for a `Player`, with any settings and costs, whether or not a forecast is being followed. core/rules.stet states them in terms of the starts, the costs and the refreshes.
+These hold for a report from `run`, for a `Pacer` and for a `Player`, with any settings and costs, whether or not a forecast is being followed. *Planned* rates and periods are those that `settings.plan()` gives. core/rules.stet has the exact rules.
 - A frame is never started in a buffer that's on screen. Each frame on screen was made in the buffer that's read, and has had all the time that it cost.
 - A refresh never shows a frame that's older than one in the refresh before it.
-- The planned speed is within the tolerance, and is the true speed unless the method is `speed_change`. No frame is started or seen sooner than it would be at that speed, counting from time 0.
+- The planned speed is within the tolerance, and is the true speed unless the method is `speed_change`. Counting from the start of the run, the game never gets ahead of that speed.
 - With `exact` and `speed_change`, one planned rate is a whole multiple of the other. The game is only sped up with the display at its slowest, and only slowed with it at its fastest. The method is only `blend` if you allow that.
-- If no frame takes longer than the planned frame period, no time is reported as lost, and each frame is started by the time that it's due on screen, or within a period of that when blending.
-- The misses and the next head start are what the rules for a margin give, from the costs so far alone. That head start is never more than the lead, and with no margin it's the lead and there are no misses. No frame is started more than its head start before it would be due with no time lost.
+- If no frame takes longer than the planned frame period, no time is reported as lost, and each frame is started by the time that it's due. With blending, it may start up to one period later.
+- The misses and the next head start follow the rules in "Less delay, with a margin", and depend on no cost that's still to come. A head start is never more than the lead. With no margin it's the lead, and there are no misses.
+- Until time is lost, no frame is started more than its head start before it's due.
 - The first refresh is at the lead, and each gap after it is within the display's limits, rounded outward to whole nanoseconds.
 - `made` is the number of frames drawn. `shown` counts those that had the screen to themselves, `blended` those that were only in mixes, `waiting` the newer ones that are still in a buffer, and `dropped` the rest. A report has a frame for each cost and none waiting, and ends with the last frame alone on screen.
 - There are at least as many stutters as pictures that stayed up more than 30% of a frame beyond their turn, and were then replaced.
 
 These are about a single decision of a display that waits.
-- The time that it chooses for a refresh, if that's before the next frame is ready, is the same however much longer the frame takes.
+- It doesn't see the future. If it refreshes before a frame is ready, it would choose the same time however much longer that frame took.
 - It only slows down to get back to its planned refreshes when it's more than 30% of a frame behind them.
 
 These are about pixels and memory.
-- A `Player` only lends the buffer that its pacer chose. Its screen gets the frames that the refresh names, just as `draw` left them, or their blend.
+- A `Player` only lends the buffer that its pacer chose. Its screen gets the frame that the refresh names, or the blend of the two, unchanged since they were made.
 - After a wipe, each buffer has the latest wipe's color in every pixel the first time that it's lent. The wipe leaves the Player's pacer exactly as it was, and the frames that are already made.
 - Each channel of a blended pixel is the rounded, weighted mean of that channel alone.
 - Starting a frame, refreshing, blending and wiping don't allocate, apart from what your `draw` does.
@@ -129,7 +130,7 @@ These are about pixels and memory.
 - They're about calls that return. It isn't proved that a run ends, or that nothing overflows or indexes out of range, which would panic.
 - They don't say how soon a finished frame is shown, or that it isn't dropped for no reason. That's only tested.
 - It's only tested that a `Pacer` or a `Player` goes on asking for frames until `draw` returns none. A report is proved to have them all.
-- A claim can't list a closure's calls. What `draw` is given is proved through what it returns, and only for a `draw` with no effects of its own. So only tests would see an extra call whose answer is ignored.
+- They don't cover all of the hand-over to your `draw`. For a `Pacer`, it's proved that `draw` gets each start and that the cost it returns is the one used, but only if `draw` changes nothing outside itself. For a `Player`, it's only tested that nothing alters the pixels or the cost on their way to or from `draw`. For both, it's only tested that `draw` gets no extra calls.
 
 ### What's only tested
 Tests audit whole runs of generated consoles, displays and costs, and compare them with a plain pacer in tests/plain.tests. They alone check:
