@@ -22,6 +22,22 @@ test "a variable display follows the console where it can" {
   expect summary(hz(40), variable(48, 60), 5000) == "repeat 40.00 on 60.00"
 }
 
+test "a plan near the display's slowest rate gets one more refresh for each frame" {
+  expect summary(hz(50), variable(48, 144), 5000) == "exact 50.00 on 100.00, waiting"
+  expect summary(hz(50), variable(48, 100), 5000) == "exact 50.00 on 100.00, waiting"
+  expect summary(hz(24), variable(48, 75), 5000) == "exact 24.00 on 72.00, waiting"
+  expect summary(hz(60), variable(51, 144), 5000) == "exact 60.00 on 120.00, waiting"
+  expect summary(hz(1), variable(48, 144), 5000) == "exact 1.00 on 49.00, waiting"
+}
+
+test "it gets none at 1.2 times the slowest rate, or if that would pass the top rate" {
+  expect summary(hz(60), variable(50, 144), 5000) == "exact 60.00 on 60.00, waiting"
+  expect summary(hz(60), variable(48, 144), 5000) == "exact 60.00 on 60.00, waiting"
+  expect summary(hz(50), variable(40, 144), 5000) == "exact 50.00 on 50.00, waiting"
+  expect summary(hz(50), variable(48, 99), each(5000, million)) == "exact 50.00 on 50.00, waiting"
+  expect summary(nes, variable(60, 120), 5000) == "exact 60.10 on 60.10, waiting"
+}
+
 test "frames are blended or repeated when the speed can't change enough" {
   expect summary(game_boy, fixed(60), 4000) == "repeat 59.73 on 60.00"
   expect summary(game_boy, fixed(60), 4000, may_blend: true) == "blend 59.73 on 60.00"
