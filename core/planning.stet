@@ -106,6 +106,10 @@ pub fn Settings.plan(self) -> Plan {
 
   claim if result.method is :blend { @may_blend }
 
+  // An exact plan leaves room to wait for a late frame, if one more refresh for each frame can
+  // help.
+  claim if result.method is :exact and result.waits_for_frames { @leaves_room(result.refreshes) }
+
   // The display can refresh at the planned pace.
   claim @display.allows(result.refreshes)
   claim if result.method is :blend { result.suits_blending() }
@@ -164,6 +168,25 @@ spec fn is_faster(a: Pace, b: Pace) -> Bool { a.count * b.seconds > b.count * a.
 
 spec fn is_multiple(pace: Pace, of: Pace) -> Bool {
   (pace.count * of.seconds) % (of.count * pace.seconds) == 0
+}
+
+// Whether this has the fewest refreshes for each frame that fit the display, or one more just if
+// the fewest are at less than 1.2 times its slowest rate, and one more fits too.
+spec fn Settings.leaves_room(self, refreshes: Pace) -> Bool {
+  step = @console.count
+  fewest = if @fits(refreshes.count - step) { refreshes.count - step } else { refreshes.count }
+  is_cramped =
+    10 * fewest * @display.slowest.seconds < 12 * @display.slowest.count * @console.seconds
+  refreshes.seconds == @console.seconds
+    and not @fits(fewest - step)
+    and refreshes.count == if is_cramped and @fits(fewest + step) { fewest + step } else { fewest }
+}
+
+// Whether the display can refresh this many times in the console's `seconds`.
+spec fn Settings.fits(self, count: Int) -> Bool {
+  Display { slowest, fastest } = @display
+  slowest.count * @console.seconds <= count * slowest.seconds
+    and count * fastest.seconds <= fastest.count * @console.seconds
 }
 
 // A pace for the console and one for the display, of which one is a multiple of the other.
