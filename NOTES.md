@@ -36,7 +36,6 @@ They hold with or without a margin.
 - Time is lost when a frame takes longer than the planned frame period, and ends more than the catch-up limit after the next one was due on screen, even if a mix delayed its start. The timetable then moves by whole frames, even on a variable display, and the next frame starts without waiting for it, so that one frame can have more than its head start. The loss is reported once that frame is made, so a run's last frame never loses any.
 - A waiting frame is only overwritten if the next refresh is sure to pass it over. Otherwise the console waits.
 - Of two equal speed changes, the slower speed is chosen.
-- A console that's slower than a variable display's range gets the fewest refreshes per frame that fit.
 - While a late frame is on screen, such a display expects the next to be just as late, and times its repeats so as to be free then. It may use a refresh more or fewer than planned, and a frame that comes sooner may wait until the expected time.
 - A display waits for a late frame even at its top rate, so that a slightly late frame doesn't become a stutter.
 - A display that's behind first tries to catch up at its top rate. If after 200 frames on time it can't expect to get within 30% of a frame, it slows down until it meets its next planned refresh. The delay grows meanwhile, and getting back costs one stutter. A late frame starts the count again.

@@ -35,6 +35,8 @@ It uses the first method that works.
 
 A variable display is `Display { slowest, fastest }`. With the first two methods, it also waits for a late frame, as far as its limits allow, unless the console is run faster than its top rate. Such a console has every second or third frame shown, or fewer, whichever fits the top rate best. If none fits, the display stays at its top rate, so a 120 Hz console on 48-100 Hz has five frames in six shown, and stutters. To have even motion with half the frames, give the display a lower top rate, such as 48-60 Hz.
 
+A display that waits gets the fewest refreshes for each frame that fit its range. If an `exact` plan would then refresh at less than 1.2 times the slowest rate, it gets one more for each frame, provided that the top rate allows that at the console's true speed. That leaves room to wait, so a 50 Hz console on 48-144 Hz is refreshed at 100 Hz. **A display with no such choice can hardly wait,** like 48-75 Hz for a 50 Hz console. Give it a lead that covers your slowest frame.
+
 Two more settings matter when frames are slow. `lead` is how long before its turn a frame is started, which trades delay against stutter, unless you let a margin choose that. `max_catch_up` is how many frames of lateness are made up. If a slow frame leaves the console further behind than that, the game resumes at its normal speed and the report has a `time_lost`.
 
 **Keep `max_catch_up` at 1 or more.** Time is lost in whole frames, so with no lead and a limit of 0, a slightly slow machine can lose a lot. A 50 Hz console whose frames take 20.001 ms then loses 30 seconds in a minute of play. With a limit of 1, it loses none in that minute.
@@ -109,6 +111,7 @@ These hold for a report from `run`, for a `Pacer` and for a `Player`, with any s
 - A refresh never shows a frame that's older than one in the refresh before it.
 - The planned speed is within the tolerance, and is the true speed unless the method is `speed_change`. Counting from the start of the run, the game never gets ahead of that speed.
 - With `exact` and `speed_change`, one planned rate is a whole multiple of the other. The game is only sped up with the display at its slowest, and only slowed with it at its fastest. The method is only `blend` if you allow that.
+- An `exact` plan that waits has the number of refreshes for each frame that "How it chooses" gives.
 - If no frame takes longer than the planned frame period, no time is reported as lost, and each frame is started by the time that it's due. With blending, it may start up to one period later.
 - The misses and the next head start follow the rules in "Less delay, with a margin", and depend on no cost that's still to come. A head start is never more than the lead. With no margin it's the lead, and there are no misses.
 - Until time is lost, no frame is started more than its head start before it's due.

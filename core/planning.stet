@@ -205,6 +205,12 @@ fn nearest_fit(console: Rate, display: Display) -> Fit {
   }
 
   if console.pace(times: refreshes).is_at_most(fastest.pace()) {
+    // Near its slowest rate, the display could hardly wait for a late frame.
+    is_cramped = not slowest.pace(times: 6, over: 5).is_at_most(console.pace(times: refreshes))
+    if is_cramped and console.pace(times: refreshes + 1).is_at_most(fastest.pace()) {
+      refreshes += 1
+    }
+
     return Fit { frames: console.pace(), refreshes: console.pace(times: refreshes) }
   }
 

@@ -11,18 +11,19 @@ const fifty = Settings { console: hz(50), display: variable(40, 100), tolerance:
 
 test "the display follows the console's exact rate, even at the edge of its range" {
   console = each(nes, game_boy)
-  display = each(
-    variable(48, 144),
-    Display { slowest: console, fastest: hz(144) },
-    Display { slowest: hz(48), fastest: console },
+  (display, refreshes_per_frame) = each(
+    (variable(48, 144), 1),
+    (Display { slowest: console, fastest: hz(100) }, 1),
+    (Display { slowest: console, fastest: hz(144) }, 2),
+    (Display { slowest: hz(48), fastest: console }, 1),
   )
 
   report =
     audited_run(Settings { console, display, tolerance: 0, lead: 9 * ms }, steady(900, 8 * ms))
-  expect report.refreshes.size == 900
+  expect report.refreshes.size == 899 * refreshes_per_frame + 1
   for n, refresh in report.refreshes {
-    expect refresh.at == 9 * ms + tick_time(report.plan.frames, n)
-    expect refresh.picture.newest()?.frame == n
+    expect refresh.at == 9 * ms + tick_time(report.plan.refreshes, n)
+    expect refresh.picture.newest()?.frame == n / refreshes_per_frame
   }
 }
 
