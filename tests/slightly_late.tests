@@ -1,6 +1,6 @@
 // Frames that are barely late mustn't spoil a display that waits for them.
-import pacer { Nanoseconds, Settings }
-import /core/fixtures { hz, variable }
+import pacer { Nanoseconds, Rate, Settings }
+import /core/fixtures { hz, nes, variable }
 import ./runs { audited_run, ms, steady }
 
 fn in_turn(frames: Size, even: Nanoseconds, odd: Nanoseconds) -> List<Nanoseconds> {
@@ -28,4 +28,31 @@ test "a film's frame that's a microsecond late doesn't stutter" {
   costs = List.filled_by(3000, n => Nanoseconds(if n % 100 == 50 { 6_001_000 } else { 3 * ms }))
   report = audited_run(settings, costs)
   expect report.figures.stutters == 0 and report.counts.dropped == 0
+}
+
+test "slightly late frames don't stutter on a display that repeats them" {
+  (count, display, heavy) = each(
+    (30_000, variable(60, 90), 9_000_000),
+    (24_000, variable(48, 75), 10_000_000),
+    (60_000, variable(60, 120), 10_500_000),
+  )
+
+  console = Rate { count: u32(count), seconds: 1001 }
+  settings = Settings { console, display, tolerance: 5000, lead: 6 * ms }
+  report = audited_run(settings, steady(1, 3 * ms) + in_turn(3000, heavy, 6_100_000))
+  expect report.figures.stutters == 0 and report.counts.dropped == 0
+}
+
+const sixty = Settings { console: nes, display: variable(48, 60), tolerance: 5000, lead: 6 * ms }
+
+test "frames that are all slightly late don't stutter, and aren't dropped" {
+  report = audited_run(Settings { ..sixty, lead: 0 }, steady(3600, 3 * ms))
+  expect report.figures.stutters == 0 and report.counts.dropped == 0
+}
+
+test "a frame that's late by exactly 30% isn't a stutter, though its period has to be rounded" {
+  // 5 ms is 30% of a sixtieth of a second.
+  settings = Settings { ..sixty, console: hz(60), display: variable(40, 144) }
+  expect audited_run(settings, [3 * ms, 11 * ms, 3 * ms]).figures.stutters == 0
+  expect audited_run(settings, [3 * ms, 11 * ms + 1, 3 * ms]).figures.stutters == 2
 }
