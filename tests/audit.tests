@@ -14,6 +14,7 @@ pub fn audit(settings: Settings, costs: [Nanoseconds], report: Report) {
   audit_figures(report)
   if report.plan.waits_for_frames {
     audit_even_motion(settings, costs, report)
+    audit_slightly_late(settings, costs, report)
     audit_recovery(settings, costs, report)
   }
 }
@@ -201,6 +202,64 @@ fn audit_even_motion(settings: Settings, costs: [Nanoseconds], report: Report) {
   if is_steady and (settings.lead else period) <= tick_time(report.plan.frames, 2) {
     expect report.figures.stutters <= 4
   }
+}
+
+// Works out when each frame is due, as moved by the time that was lost before it.
+pub type Timetable { settings: Settings, frames: Pace, ticks: Int = 0, has_moved: Bool = false }
+
+pub fn Timetable.new(settings: Settings, plan: Plan) -> Timetable {
+  Timetable { settings, frames: plan.frames }
+}
+
+pub fn Timetable.next_due(self, started: Int) -> Int { @due_at(@next_tick(started)) }
+
+pub fn Timetable.record_frame(edit self, started: Int, cost: Nanoseconds) {
+  period = tick_time(@frames, 1)
+  @ticks = @next_tick(started) + 1
+  @has_moved = cost > period and started + cost - @due_at(@ticks) > @settings.max_catch_up * period
+}
+
+fn Timetable.next_tick(self, started: Int) -> Int {
+  if not @has_moved { return @ticks }
+  nanoseconds = i128(@frames.seconds) * 1_000_000_000
+  Int((i128(started - @due_at(0)) * @frames.count + nanoseconds - 1) / nanoseconds)
+}
+
+fn Timetable.due_at(self, tick: Int) -> Int {
+  (@settings.lead else tick_time(@frames, 1)) + tick_time(@frames, tick)
+}
+
+// `lateness` is negative for a frame that was early.
+type Timing { due: Int, lateness: Int }
+
+fn timings(settings: Settings, costs: [Nanoseconds], report: Report) -> List<Timing> {
+  var timetable = Timetable.new(settings, report.plan), all = List<Timing>()
+  for n, start in report.starts {
+    due = timetable.next_due(start.at)
+    all.push(Timing { due, lateness: start.at + costs[n] - due })
+    timetable.record_frame(start.at, costs[n])
+  }
+
+  all
+}
+
+// The most that a slightly late frame is late by: the display's room, or 30% of a frame if that's
+// less. Both are exact, and then rounded down.
+pub fn slight_lateness(settings: Settings, plan: Plan) -> Int {
+  (slowest, planned) = (settings.display.slowest, plan.refreshes)
+  difference = i128(slowest.seconds) * planned.count - i128(planned.seconds) * slowest.count
+  room = Int(difference * 1_000_000_000 / (i128(slowest.count) * planned.count))
+  min(room, tick_time(plan.frames, 3) / 10)
+}
+
+// If the first frame is on time and none is more than slightly late, none stutters or is dropped.
+fn audit_slightly_late(settings: Settings, costs: [Nanoseconds], report: Report) {
+  slight = slight_lateness(settings, report.plan)
+  for n, timing in timings(settings, costs, report) {
+    if timing.lateness > (if n == 0 { 0 } else { slight }) { return }
+  }
+
+  expect report.figures.stutters == 0 and report.counts.dropped == 0
 }
 
 // Of the frames after the last late one, all but the first 300 appear within 30% of a frame of when

@@ -1,9 +1,10 @@
 // A display that waits for late frames has to settle afterward.
-import pacer { Display, Nanoseconds, Rate, Report, Settings }
-import random { Rng }
+import pacer { Nanoseconds, Rate, Report, Settings }
+import random
 import /core/fixtures { hz, nes, variable }
 import ./audit { appearances, tick_time }
 import ./runs { audited_run, ms, steady }
+import ./waiting { one_of, up_to, waiting_settings, with_margin }
 
 const thirty = Settings { console: hz(30), display: variable(40, 60), tolerance: 5000, lead: 0 }
 const sixty = Settings { console: nes, display: variable(48, 60), tolerance: 5000, lead: 6 * ms }
@@ -100,40 +101,6 @@ test "with no lead no frame is dropped to get delay back, and a margin does bett
 
   prompt = audited_run(Settings { ..sixty, lead: none, margin: ms }, steady(900, 3 * ms))
   expect_shown_within(4 * ms, prompt, from: 300)
-}
-
-// Draws settings whose display waits for frames. It favors narrow ranges, and beats at their edges.
-// Periods are in thirds of a nanosecond, and the short ones make ties and rounding matter.
-fn waiting_settings(edit rng: Rng) -> Settings {
-  shortest = one_of(edit rng, [3000, 20_000_000, 50_000_000]) + rng.below(30)
-  per_mille = one_of(edit rng, [1, 10, 11, 250, 500, 1 + rng.below(3000)])
-  range = (shortest * per_mille).ceil_div(1000)
-  slack = one_of(edit rng, [0, rng.below(shortest / 200), rng.below(range), range])
-  refreshes_per_frame = one_of(edit rng, [1, 1, 2, 2, 3, 1 + rng.below(6)])
-  settings = Settings {
-    console: with_period((shortest + min(slack, range)) * refreshes_per_frame),
-    display: Display { slowest: with_period(shortest + range), fastest: with_period(shortest) },
-    tolerance: 0,
-    max_catch_up: one_of(edit rng, [0, 1, 4]),
-  }
-
-  expect settings.plan().waits_for_frames
-  settings
-}
-
-fn with_period(thirds: Int) -> Rate { Rate { count: 3_000_000_000, seconds: u32(thirds) } }
-
-fn one_of(edit rng: Rng, choices: [Int]) -> Int { choices[rng.below(choices.size)] }
-
-// Draws a time, and favors the longest.
-fn up_to(edit rng: Rng, longest: Int) -> Nanoseconds {
-  Nanoseconds(if rng.below(5) == 0 { longest } else { rng.below(longest + 1) })
-}
-
-fn with_margin(edit rng: Rng, settings: Settings) -> Settings {
-  period = tick_time(settings.plan().frames, 1)
-  margin = up_to(edit rng, one_of(edit rng, [0, period / 10]))
-  Settings { ..settings, margin, stretch: one_of(edit rng, [1, 2, 20]) }
 }
 
 test "any frames of one cost settle into even motion" {

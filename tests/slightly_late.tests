@@ -1,7 +1,10 @@
 // Frames that are barely late mustn't spoil a display that waits for them.
 import pacer { Nanoseconds, Rate, Settings }
+import random
 import /core/fixtures { hz, nes, variable }
+import ./audit { slight_lateness, tick_time }
 import ./runs { audited_run, ms, steady }
+import ./waiting { costs_for, one_of, up_to, waiting_settings, with_margin }
 
 fn in_turn(frames: Size, even: Nanoseconds, odd: Nanoseconds) -> List<Nanoseconds> {
   List.filled_by(frames, n => if n % 2 == 0 { even } else { odd })
@@ -55,4 +58,21 @@ test "a frame that's late by exactly 30% isn't a stutter, though its period has 
   settings = Settings { ..sixty, console: hz(60), display: variable(40, 144) }
   expect audited_run(settings, [3 * ms, 11 * ms, 3 * ms]).figures.stutters == 0
   expect audited_run(settings, [3 * ms, 11 * ms + 1, 3 * ms]).figures.stutters == 2
+}
+
+test "no mix of slightly late frames stutters" {
+  var rng = random.new(each(0..500))
+  usual = waiting_settings(edit rng)
+  (period, slight) = (tick_time(usual.plan().frames, 1), slight_lateness(usual, usual.plan()))
+  lead = up_to(edit rng, one_of(edit rng, [0, period / 2, period, 4 * period]))
+  var settings = Settings { ..usual, lead }
+  if each(false, true) { settings = with_margin(edit rng, settings) }
+
+  var latenesses: List<Int> = [-rng.below(period)]
+  for _ in 0..60 {
+    latenesses.push(one_of(edit rng, [-rng.below(period), 0, 1, rng.below(slight + 1), slight]))
+  }
+
+  report = audited_run(settings, costs_for(settings, latenesses.map(late => min(late, slight))))
+  expect report.figures.stutters == 0 and report.counts.dropped == 0
 }

@@ -1,0 +1,55 @@
+// Draws settings and costs for a display that waits for frames.
+import pacer { Display, Nanoseconds, Pacer, Rate, Settings }
+import random { Rng }
+import ./audit { Timetable, tick_time }
+
+// Draws settings whose display waits for frames. It favors narrow ranges, and beats at their edges.
+// Periods are in thirds of a nanosecond, and the short ones make ties and rounding matter.
+pub fn waiting_settings(edit rng: Rng) -> Settings {
+  shortest = one_of(edit rng, [3000, 20_000_000, 50_000_000]) + rng.below(30)
+  per_mille = one_of(edit rng, [1, 10, 11, 250, 500, 1 + rng.below(3000)])
+  range = (shortest * per_mille).ceil_div(1000)
+  slack = one_of(edit rng, [0, rng.below(shortest / 200), rng.below(range), range])
+  refreshes_per_frame = one_of(edit rng, [1, 1, 2, 2, 3, 1 + rng.below(6)])
+  settings = Settings {
+    console: with_period((shortest + min(slack, range)) * refreshes_per_frame),
+    display: Display { slowest: with_period(shortest + range), fastest: with_period(shortest) },
+    tolerance: 0,
+    max_catch_up: one_of(edit rng, [0, 1, 4]),
+  }
+
+  expect settings.plan().waits_for_frames
+  settings
+}
+
+fn with_period(thirds: Int) -> Rate { Rate { count: 3_000_000_000, seconds: u32(thirds) } }
+
+pub fn one_of(edit rng: Rng, choices: [Int]) -> Int { choices[rng.below(choices.size)] }
+
+// Draws a time, and favors the longest.
+pub fn up_to(edit rng: Rng, longest: Int) -> Nanoseconds {
+  Nanoseconds(if rng.below(5) == 0 { longest } else { rng.below(longest + 1) })
+}
+
+pub fn with_margin(edit rng: Rng, settings: Settings) -> Settings {
+  period = tick_time(settings.plan().frames, 1)
+  margin = up_to(edit rng, one_of(edit rng, [0, period / 10]))
+  Settings { ..settings, margin, stretch: one_of(edit rng, [1, 2, 20]) }
+}
+
+// The costs that make each frame this late, or early if it's negative, as near as its start allows.
+pub fn costs_for(settings: Settings, latenesses: [Int]) -> List<Nanoseconds> {
+  var pacer = Pacer.new(settings), timetable = Timetable.new(settings, pacer.plan)
+  var costs = List<Nanoseconds>()
+  while costs.size < latenesses.size {
+    _ = pacer.next_refresh(start => {
+      lateness = try latenesses.get(start.frame)
+      cost = Nanoseconds(max(timetable.next_due(start.at) + lateness - start.at, 0))
+      timetable.record_frame(start.at, cost)
+      costs.push(cost)
+      cost
+    })
+  }
+
+  costs
+}
