@@ -38,6 +38,11 @@ internal fn Pace.period_rounded_up(self) -> Int {
   Int((i128(@seconds) * nanoseconds_per_second + @count - 1) / @count)
 }
 
+// A share of the exact period, rounded down.
+internal fn Pace.percent_of_period(self, percent: Int) -> Int {
+  Int(i128(@seconds) * (nanoseconds_per_second / 100) * percent / @count)
+}
+
 internal fn Pace.is_at_most(self, other: Pace) -> Bool {
   i128(@count) * other.seconds <= i128(other.count) * @seconds
 }

@@ -24,6 +24,8 @@ internal type Refresher {
   // The beat's period, rounded up.
   planned_gap: Nanoseconds,
   longest_gap: Nanoseconds,
+  // A frame that's no later than this is slightly late, and can be waited for without a stutter.
+  slight_lateness: Int,
   // The next refresh has to be between these times.
   pub readonly earliest: Int,
   pub readonly latest: Int,
@@ -34,6 +36,7 @@ internal type Refresher {
 }
   claim 0 < @shortest_gap <= @beat.period
   claim @beat.exact.pace.longest_period() == @planned_gap <= @longest_gap
+  claim 0 <= @slight_lateness <= @longest_gap - @planned_gap
   claim if @waits_for_frames { @earliest <= @latest } else { @earliest == @beat.at == @latest }
   claim @expected_lateness == 0 or (@waits_for_frames and @repeats_frames)
 
@@ -65,6 +68,8 @@ internal fn Refresher.new(
 ) -> Refresher {
   proved require display.allows(plan.refreshes)
 
+  planned_gap = plan.refreshes.period_rounded_up()
+  longest_gap = display.slowest.pace().period_rounded_up()
   Refresher {
     beat: Ticker.new(plan.refreshes, first_refresh),
     waits_for_frames: plan.waits_for_frames,
@@ -72,8 +77,9 @@ internal fn Refresher.new(
     frame_period,
     // Rounding outward lets a beat at the very edge of the range be followed exactly.
     shortest_gap: display.fastest.period_rounded_down(),
-    planned_gap: plan.refreshes.period_rounded_up(),
-    longest_gap: display.slowest.pace().period_rounded_up(),
+    planned_gap,
+    longest_gap,
+    slight_lateness: min(longest_gap - planned_gap, plan.frames.percent_of_period(lag_percent)),
     earliest: first_refresh,
     latest: first_refresh,
   }
@@ -116,10 +122,16 @@ fn Refresher.repeat_time(self, expected: Int) -> Int {
 }
 
 // How many gaps to divide the time until the next frame into. They should leave half of the
-// display's range to spare, in case the frame is later than expected.
+// display's range to spare, in case the frame is later than expected, and more if it could be that
+// much later and still be only slightly late.
 fn Refresher.gaps_to_span(self, time: Int) -> Int {
   // They can always be stretched that far, so the display doesn't have to give up on the frame.
   claim result >= 1 and time <= result * @longest_gap
+
+  // Nor does it have to give up on any frame that's only slightly late.
+  claim if @expected_lateness > 0 {
+    time - @expected_lateness + @slight_lateness <= result * @longest_gap
+  }
 
   // Repeats only hold the frame up if the plan itself has that many in the time.
   claim if result > 1 {
@@ -127,7 +139,7 @@ fn Refresher.gaps_to_span(self, time: Int) -> Int {
   }
 
   if time <= @shortest_gap { return 1 }
-  spare = (@longest_gap - @shortest_gap) / 2
+  spare = max((@longest_gap - @shortest_gap) / 2, @slight_lateness - @expected_lateness)
   gaps = (time + spare).ceil_div(@longest_gap)
   if gaps * @shortest_gap <= time { gaps } else { min(gaps, time.ceil_div(@planned_gap)) }
 }

@@ -146,7 +146,7 @@ fn PlainPacer.refresh_time(self) -> Int {
   (due, ready) = (next?.due else @next_due(), next?.ready else @latest)
   var wanted = if due <= @next_beat() { max(due, ready) } else { @next_beat() }
   if @plan.waits_for_frames and @refreshes_per_frame() > 1 and @lateness() > 0 {
-    wanted = min(max(due, ready), @repeat_time(due + @lateness()))
+    wanted = min(max(due, ready), @repeat_time(due))
   }
 
   max(wanted, @now).clamp(@earliest, @latest)
@@ -162,11 +162,19 @@ fn PlainPacer.lateness(self) -> Int {
   if @showing > 0 { @frames[0].ready - @frames[0].due } else { 0 }
 }
 
-// Adds repeats until the display could wait half its range beyond the expected time. One that the
-// plan has no time for is only added if it wouldn't hold the frame up.
-fn PlainPacer.repeat_time(self, expected: Int) -> Int {
+// The display's room, between its rounded gaps, or 30% of a frame if that's less.
+fn PlainPacer.slight_lateness(self) -> Int {
+  min(@longest_gap - period_rounded_up(@plan.refreshes), tick_time(@plan.frames, 3) / 10)
+}
+
+// Adds repeats until the display could wait half its range beyond the expected time, and for any
+// slightly late frame. One that the plan has no time for is only added if it wouldn't hold the
+// frame up.
+fn PlainPacer.repeat_time(self, due: Int) -> Int {
+  expected = due + @lateness()
+  waits_until = max(expected + (@longest_gap - @shortest_gap) / 2, due + @slight_lateness())
   var repeats = 0
-  while @latest + repeats * @longest_gap < expected + (@longest_gap - @shortest_gap) / 2 {
+  while @latest + repeats * @longest_gap < waits_until {
     is_planned = @refreshed_at + (repeats + 1) * period_rounded_up(@plan.refreshes) < expected
     if not is_planned and @earliest + (repeats + 1) * @shortest_gap > expected { break }
     repeats += 1
