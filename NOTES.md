@@ -20,6 +20,7 @@ They hold with or without a margin.
 13. A head start is never more than my lead, and never depends on the cost of its own frame or a later one.
 14. After a wipe, my drawing is never lent a pixel that was drawn before it.
 15. A wipe never changes the pacing. Frames are started and appear at the same times, with the same counts and figures, as if I hadn't wiped.
+16. On a display that waits, if my first frame is on time and none is more than slightly late, I see no stutter and lose no frame. A late frame is slightly late if it's late by no more than 30% of a frame, and no more than the display's room, which is the period of its slowest rate less the planned refresh period.
 
 ## Other rules
 - Rates are from 1 Hz to 1 MHz, and a cost, a lead or a margin is at most 36 years, since times are 64-bit counts of nanoseconds. A run that passes 292 years panics. A time is its exact value rounded down, so a gap between refreshes can miss the display's limit by less than a nanosecond.
@@ -31,7 +32,8 @@ They hold with or without a margin.
 - A miss is a frame whose head start is less than the lead, and whose cost is more than its head start. Whether it was really late doesn't matter.
 - A frame counts as shown if it ever has the screen to itself, as blended if it only appears in mixes, and otherwise as dropped.
 - Two frames that appear one after the other give one judder and at most one stutter, however long the screen froze between them. A frame that fades in appears when a clean cut would have given it the same light.
-- A mix is made as the display reads its two buffers, so both count as being shown. The console may then have to wait for a refresh to get a buffer, and a frame that needs most of its period can be too late to fade in. It then appears with a clean cut.
+- On a display that waits, a stutter is judder of over 30% of the exact frame period. On any other, the period is first rounded down to a nanosecond, so at 60 Hz, judder of exactly 5 ms counts.
+ the display reads its two buffers, so both count as being shown. The console may then have to wait for a refresh to get a buffer, and a frame that needs most of its period can be too late to fade in. It then appears with a clean cut.
 - Waiting for a mix's buffers loses no time, and is made up even with a catch-up limit of 0. It leaves the console less than a frame late.
 - Time is lost when a frame takes longer than the planned frame period, and ends more than the catch-up limit after the next one was due on screen, even if a mix delayed its start. The timetable then moves by whole frames, even on a variable display, and the next frame starts without waiting for it, so that one frame can have more than its head start. The loss is reported once that frame is made, so a run's last frame never loses any.
 - A waiting frame is only overwritten if the next refresh is sure to pass it over. Otherwise the console waits.

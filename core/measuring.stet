@@ -1,6 +1,7 @@
 // Works out a run's delay and stutter, from when each frame appears.
 import ./buffers { Times }
 import ./ledgers { Ledger }
+import ./planning { Plan }
 import ./rulers { Offset }
 import ./rules { Terms }
 
@@ -45,7 +46,7 @@ internal spec fn Meter.matches(self, ledger: Ledger) -> Bool {
 }
 
 spec fn Meter.has_terms(self, terms: Terms) -> Bool {
-  @turn == terms.turn() and 0 <= 10 * @stutter_threshold <= 3 * terms.period()
+  @turn == terms.turn() and 0 <= @stutter_threshold <= terms.longest_overstay()
 }
 
 // Two frames that appear further apart than this make a stutter.
@@ -57,8 +58,14 @@ internal spec fn count_gaps(times: [Offset], longer_than: Int) -> Int {
   count_gaps(times[..last], longer_than) + Int(times[last] - times[last - 1] > longer_than)
 }
 
-internal fn Meter.new(frame_period: Int, turn: Int) -> Meter {
-  stutter_threshold = frame_period * stutter_percent / 100
+internal fn Meter.new(plan: Plan, frame_period: Int, turn: Int) -> Meter {
+  // Rounding the period first can take a nanosecond off, and make a slightly late frame a stutter.
+  stutter_threshold = if plan.waits_for_frames {
+    plan.frames.percent_of_period(stutter_percent)
+  } else {
+    frame_period * stutter_percent / 100
+  }
+
   Meter { stutter_threshold, turn, delay: Series {}, judder: Series {}, stutters: 0, latest: none }
 }
 

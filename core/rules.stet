@@ -27,8 +27,13 @@ pub spec fn Terms.turn(self) -> Int {
   max(@plan.frames.longest_period(), @plan.refreshes.longest_period())
 }
 
+// 30% of a frame, rounded down. It's of the exact period if the display waits for frames.
+pub spec fn Terms.longest_overstay(self) -> Int {
+  (if @plan.waits_for_frames { @plan.frames.tick_time(3) } else { 3 * @period() }) / 10
+}
+
 pub spec fn Terms.is_freeze(self, time_on_screen: Int) -> Bool {
-  10 * (time_on_screen - @turn()) > 3 * @period()
+  time_on_screen - @turn() > @longest_overstay()
 }
 
 // Whether no frame takes longer than the planned frame period.

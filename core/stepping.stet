@@ -123,7 +123,7 @@ internal fn Stepper.new(settings: Settings) -> Stepper {
     timetable,
     game: timetable,
     display,
-    meter: Meter.new(timetable.period, turn),
+    meter: Meter.new(plan, timetable.period, turn),
     starter: Starter.new(settings, lead),
     history: proof_only(History.new(Terms { settings, plan })),
   }

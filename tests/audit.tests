@@ -170,12 +170,14 @@ fn audit_figures(report: Report) {
     judders.push(max((real_time - game_time).abs(), real_time - turn(report.plan)))
   }
 
+  Plan { frames, waits_for_frames, .. } = report.plan
+  three_frames = if waits_for_frames { tick_time(frames, 3) } else { 3 * tick_time(frames, 1) }
   expect report.figures == Figures {
     mean_delay: delays.sum() / max(delays.size, 1),
     worst_delay: delays.max() else 0,
     mean_judder: judders.sum() / max(judders.size, 1),
     worst_judder: judders.max() else 0,
-    stutters: judders.count(judder => judder * 10 > tick_time(report.plan.frames, 1) * 3),
+    stutters: judders.count(judder => judder * 10 > three_frames),
   }
 }
 
