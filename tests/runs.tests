@@ -1,6 +1,6 @@
 // Helpers for making a run and reading its report.
 import pacer { Nanoseconds, Pacer, Picture, Report, Settings, Start }
-import ./audit { audit, tick_time }
+import ./audit { appearances, audit, tick_time }
 import ./plain { PlainPacer }
 
 pub const ms = 1_000_000
@@ -53,6 +53,13 @@ fn compare_with_no_margin(settings: Settings, costs: [Nanoseconds], report: Repo
 }
 
 pub fn steady(frames: Size, cost: Nanoseconds) -> List<Nanoseconds> { List.filled(frames, cost) }
+
+pub fn expect_shown_within(delay: Int, report: Report, from: Int) {
+  appeared = appearances(report)
+  for start in report.starts[from..] {
+    expect appeared.get(start.frame) is some(at) and at - start.at <= delay
+  }
+}
 
 // The displayed sequence, such as "- 0 0+1@64 1", where - is blank and 64 is a mix's weight.
 pub fn sequence(report: Report) -> Text {

@@ -1,9 +1,9 @@
 // A display that waits for late frames has to settle afterward.
-import pacer { Nanoseconds, Rate, Report, Settings }
+import pacer { Nanoseconds, Rate, Settings }
 import random
 import /core/fixtures { hz, nes, variable }
-import ./audit { appearances, tick_time }
-import ./runs { audited_run, ms, steady }
+import ./audit { tick_time }
+import ./runs { audited_run, expect_shown_within, ms, steady }
 import ./waiting { one_of, up_to, waiting_settings, with_margin }
 
 const thirty = Settings { console: hz(30), display: variable(40, 60), tolerance: 5000, lead: 0 }
@@ -38,13 +38,6 @@ test "late frames move evenly below the display's top rate too" {
 
 fn with_hitch(cost: Nanoseconds) -> List<Nanoseconds> {
   steady(100, 3 * ms) + [cost] + steady(1699, 3 * ms)
-}
-
-fn expect_shown_within(delay: Int, report: Report, from: Int) {
-  appeared = appearances(report)
-  for start in report.starts[from..] {
-    expect appeared.get(start.frame) is some(at) and at - start.at <= delay
-  }
 }
 
 test "a display at or near its top rate gets its delay back after a hitch" {

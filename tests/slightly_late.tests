@@ -3,7 +3,7 @@ import pacer { Nanoseconds, Rate, Settings }
 import random
 import /core/fixtures { hz, nes, variable }
 import ./audit { slight_lateness, tick_time }
-import ./runs { audited_run, ms, steady }
+import ./runs { audited_run, expect_shown_within, ms, steady }
 import ./waiting { costs_for, one_of, up_to, waiting_settings, with_margin }
 
 fn in_turn(frames: Size, even: Nanoseconds, odd: Nanoseconds) -> List<Nanoseconds> {
@@ -75,4 +75,26 @@ test "no mix of slightly late frames stutters" {
 
   report = audited_run(settings, costs_for(settings, latenesses.map(late => min(late, slight))))
   expect report.figures.stutters == 0 and report.counts.dropped == 0
+}
+
+test "slightly late frames don't keep a hitch's delay" {
+  (interval, from) = each((190, 410), (10, 450))
+  costs = List.filled_by(
+    3600,
+    n => Nanoseconds(
+      if n == 100 { 52 * ms } else if n > 100 and n % interval == 0 { 6_100_000 } else { 3 * ms }
+    ),
+  )
+
+  report = audited_run(sixty, costs)
+  expect_shown_within(11 * ms, report, from)
+  expect report.figures.stutters <= 2 and report.time_lost == 0
+}
+
+test "slightly late frames don't count as being on time" {
+  // The hitch is 42% of a frame late, and the display can wait for it but can't catch up.
+  settings = Settings { ..sixty, display: variable(40, 60) }
+  costs = steady(100, 3 * ms) + [13 * ms] + steady(150, 3 * ms) + steady(600, 7 * ms)
+  expect audited_run(settings, costs).counts.dropped == 0
+  expect audited_run(settings, costs + steady(150, 3 * ms)).counts.dropped == 1
 }
