@@ -264,27 +264,26 @@ fn audit_slightly_late(settings: Settings, costs: [Nanoseconds], report: Report)
   expect report.figures.stutters == 0 and report.counts.dropped == 0
 }
 
-// Of the frames after the last late one, all but the first 300 appear within 30% of a frame of when
-// they're due. Once one has, so do the rest, and so none is dropped to make up that little.
+// Once 300 frames have been on time since the last that was more than slightly late, the rest
+// appear within 30% of a frame of when they're due. So do all those after any one that has, and so
+// none is dropped to make up that little.
 fn audit_recovery(settings: Settings, costs: [Nanoseconds], report: Report) {
-  frames = report.plan.frames
-  nanoseconds = i128(frames.seconds) * 1_000_000_000
-  frames_lost = Int((i128(report.time_lost) * frames.count + nanoseconds - 1) / nanoseconds)
-  lead = settings.lead else tick_time(frames, 1)
-  dues = List.filled_by(costs.size, n => lead + tick_time(frames, n + frames_lost))
-  last_late =
-    report.starts.find_last_where(start => start.at + costs[start.frame] > dues[start.frame])
-  first_on_time = (last_late else -1) + 1
-
   (slowest, fastest) = (settings.display.slowest, settings.display.fastest)
   is_excused =
     i128(fastest.count) * slowest.seconds * 100 < i128(slowest.count) * fastest.seconds * 101
 
-  appeared = appearances(report)
-  var has_recovered = false
-  for n in first_on_time..costs.size {
-    is_prompt = appeared.get(n) is some(at) and at - dues[n] <= tick_time(frames, 3) / 10
-    if has_recovered or (n >= first_on_time + 300 and not is_excused) { expect is_prompt }
+  (appeared, slight) = (appearances(report), slight_lateness(settings, report.plan))
+  longest_lag = tick_time(report.plan.frames, 3) / 10
+  var on_time = 0, has_recovered = false
+  for n, timing in timings(settings, costs, report) {
+    if timing.lateness > slight {
+      (on_time, has_recovered) = (0, false)
+      continue
+    }
+
+    is_prompt = appeared.get(n) is some(at) and at - timing.due <= longest_lag
+    if has_recovered or (on_time >= 300 and not is_excused) { expect is_prompt }
     has_recovered = is_prompt
+    if timing.lateness <= 0 { on_time += 1 }
   }
 }

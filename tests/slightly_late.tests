@@ -1,6 +1,6 @@
 // Frames that are barely late mustn't spoil a display that waits for them.
 import pacer { Nanoseconds, Rate, Settings }
-import random
+import random { Rng }
 import /core/fixtures { hz, nes, variable }
 import ./audit { slight_lateness, tick_time }
 import ./runs { audited_run, expect_shown_within, ms, steady }
@@ -60,20 +60,33 @@ test "a frame that's late by exactly 30% isn't a stutter, though its period has 
   expect audited_run(settings, [3 * ms, 11 * ms + 1, 3 * ms]).figures.stutters == 2
 }
 
+fn any_waiting_settings(edit rng: Rng) -> Settings {
+  usual = waiting_settings(edit rng)
+  period = tick_time(usual.plan().frames, 1)
+  lead = up_to(edit rng, one_of(edit rng, [0, period / 2, period, 4 * period]))
+  settings = Settings { ..usual, lead }
+  if each(false, true) { with_margin(edit rng, settings) } else { settings }
+}
+
+// Draws how late a slightly late frame is, and favors the least and the most.
+fn slightly_late(edit rng: Rng, most: Int) -> Int {
+  one_of(edit rng, [min(1, most), rng.below(most + 1), most])
+}
+
 test "no mix of slightly late frames stutters" {
   var rng = random.new(each(0..500))
-  usual = waiting_settings(edit rng)
-  (period, slight) = (tick_time(usual.plan().frames, 1), slight_lateness(usual, usual.plan()))
-  lead = up_to(edit rng, one_of(edit rng, [0, period / 2, period, 4 * period]))
-  var settings = Settings { ..usual, lead }
-  if each(false, true) { settings = with_margin(edit rng, settings) }
+  settings = any_waiting_settings(edit rng)
+  (period, slight) =
+    (tick_time(settings.plan().frames, 1), slight_lateness(settings, settings.plan()))
+  latenesses = List.filled_by(60, n => {
+    if n == 0 or rng.below(3) == 0 {
+      -up_to(edit rng, one_of(edit rng, [0, period]))
+    } else {
+      slightly_late(edit rng, slight)
+    }
+  })
 
-  var latenesses: List<Int> = [-rng.below(period)]
-  for _ in 0..60 {
-    latenesses.push(one_of(edit rng, [-rng.below(period), 0, 1, rng.below(slight + 1), slight]))
-  }
-
-  report = audited_run(settings, costs_for(settings, latenesses.map(late => min(late, slight))))
+  report = audited_run(settings, costs_for(settings, latenesses))
   expect report.figures.stutters == 0 and report.counts.dropped == 0
 }
 
@@ -97,4 +110,25 @@ test "slightly late frames don't count as being on time" {
   costs = steady(100, 3 * ms) + [13 * ms] + steady(150, 3 * ms) + steady(600, 7 * ms)
   expect audited_run(settings, costs).counts.dropped == 0
   expect audited_run(settings, costs + steady(150, 3 * ms)).counts.dropped == 1
+}
+
+test "no mix of slightly late frames keeps a hitch's delay" {
+  var rng = random.new(each(0..300))
+  settings = any_waiting_settings(edit rng)
+  (period, slight) =
+    (tick_time(settings.plan().frames, 1), slight_lateness(settings, settings.plan()))
+
+  // The hitch may be the first frame, which sets the display back even if it's only slightly late.
+  var latenesses = List.filled(one_of(edit rng, [0, 3, 220]), 0)
+  latenesses.push(1 + up_to(edit rng, one_of(edit rng, [0, period, 8 * period])))
+
+  // Slightly late frames come singly and in bursts, at any stage of getting over it.
+  percent = one_of(edit rng, [1, 10, 50, 100])
+  for _ in 0..320 {
+    burst = if rng.below(160) == 0 { 80 } else { Int(rng.below(100) < percent) }
+    for _ in 0..burst { latenesses.push(slightly_late(edit rng, slight)) }
+    latenesses.push(-rng.below(period))
+  }
+
+  _ = audited_run(settings, costs_for(settings, latenesses))
 }
