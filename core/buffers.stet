@@ -61,6 +61,9 @@ pub data Counts { made: Int, shown: Int, blended: Int, dropped: Int, waiting: In
 // `game_time` is how much time has passed in the game.
 internal data Times { started: Int, ready: Int, due: Int, game_time: Int }
 
+// How long after it was due a frame is finished, or 0 if it isn't late.
+internal fn Times.lateness(self) -> Int { max(@ready - @due, 0) }
+
 // When a frame is both finished and faded in.
 internal spec fn Times.arrival(self, fade: Int) -> Int { max(@ready, @due + fade) }
 
@@ -115,12 +118,6 @@ internal fn Chain.times(self, position: Int) -> Times {
   require 0 <= position < @size
 
   @slots[position].times
-}
-
-// How long after it was due the oldest frame on screen was finished, or 0 if it wasn't late.
-internal fn Chain.lateness(self) -> Int {
-  times = @slots[0].times
-  if @showing == 0 { 0 } else { max(times.ready - times.due, 0) }
 }
 
 // The buffers of the frames that it holds, and then the free ones, in the order that they'll be

@@ -1,4 +1,5 @@
 // Decides when the display refreshes.
+import ./buffers { Times }
 import ./ledgers { Ledger }
 import ./planning { Display, Plan }
 import ./rates { Nanoseconds, Ticker }
@@ -24,6 +25,7 @@ internal type Refresher {
   // The beat's period, rounded up.
   planned_gap: Nanoseconds,
   longest_gap: Nanoseconds,
+  longest_lag: Int,
   // A frame that's no later than this is slightly late, and can be waited for without a stutter.
   slight_lateness: Int,
   // The next refresh has to be between these times.
@@ -31,11 +33,14 @@ internal type Refresher {
   pub readonly latest: Int,
   // How late it expects the next frame to be. Its repeats are timed by that, unless it's 0.
   expected_lateness: Int = 0,
-  // When it last waited for a late frame, or showed one.
-  held_up_at: Int = 0,
+  // The count since the last frame that was more than slightly late. It leaves out a forecast's
+  // frames, since it takes another such frame to put a display that's on its beat too far behind.
+  frames_on_time: Int = 0,
+  is_falling_back: Bool = false,
 }
   claim 0 < @shortest_gap <= @beat.period
   claim @beat.exact.pace.longest_period() == @planned_gap <= @longest_gap
+  claim @longest_lag >= 3 * @frame_period / 10 >= 0
   claim 0 <= @slight_lateness <= @longest_gap - @planned_gap
   claim if @waits_for_frames { @earliest <= @latest } else { @earliest == @beat.at == @latest }
   claim @expected_lateness == 0 or (@waits_for_frames and @repeats_frames)
@@ -66,10 +71,11 @@ internal fn Refresher.new(
   frame_period: Int,
   first_refresh: Int,
 ) -> Refresher {
-  proved require display.allows(plan.refreshes)
+  proved require display.allows(plan.refreshes) and frame_period == plan.frames.shortest_period()
 
   planned_gap = plan.refreshes.period_rounded_up()
   longest_gap = display.slowest.pace().period_rounded_up()
+  longest_lag = plan.frames.percent_of_period(lag_percent)
   Refresher {
     beat: Ticker.new(plan.refreshes, first_refresh),
     waits_for_frames: plan.waits_for_frames,
@@ -79,7 +85,8 @@ internal fn Refresher.new(
     shortest_gap: display.fastest.period_rounded_down(),
     planned_gap,
     longest_gap,
-    slight_lateness: min(longest_gap - planned_gap, plan.frames.percent_of_period(lag_percent)),
+    longest_lag,
+    slight_lateness: min(longest_gap - planned_gap, longest_lag),
     earliest: first_refresh,
     latest: first_refresh,
   }
@@ -151,6 +158,7 @@ internal fn Refresher.can_keep_beat(self) -> Bool {
 // Records a number of refreshes that were all on the beat, and returns the time of the last.
 internal fn Refresher.record_beats(edit self, count: Int) -> Int {
   require count >= 1
+  proved require @can_keep_beat()
   claim result == (old @beat).exact.time(count - 1)
     and @beat.exact == (old @beat).exact.after(count)
   claim @can_keep_beat() and @keeps_gap_after(result)
@@ -158,54 +166,74 @@ internal fn Refresher.record_beats(edit self, count: Int) -> Int {
   @beat.skip(count - 1)
   at = @beat.at
   (@earliest, @latest) = (at, at)
-  @record_refresh(at, lateness: 0)
+  @record_refresh(at, debut: none)
   at
 }
 
-// `lateness` is how long after it was due the frame that's now on screen was finished, or else 0.
-internal inline fn Refresher.record_refresh(edit self, at: Int, lateness: Int) {
+// Takes each finished frame in turn, as it's shown or dropped.
+internal inline fn Refresher.count_frame(edit self, frame: Times) {
+  if frame.lateness() == 0 { @frames_on_time += 1 }
+  if frame.lateness() > @slight_lateness { @frames_on_time = 0 }
+}
+
+// `debut` is the frame that has just arrived on screen, or none if this refresh was a repeat.
+internal inline fn Refresher.record_refresh(edit self, at: Int, debut: Times?) {
   claim if old @earliest <= at <= old @latest { @keeps_gap_after(at) }
   claim at < @beat.at and @beat.exact.pace == (old @beat).exact.pace
   claim if at == old @beat.at {
-    @beat.exact == (old @beat).exact.after(1) and if lateness == 0 { @can_keep_beat() }
+    is_on_time = if debut is some(frame) {
+      frame.ready <= frame.due and at == frame.due
+    } else {
+      old @expected_lateness == 0
+    }
+
+    @beat.exact == (old @beat).exact.after(1) and if is_on_time { @can_keep_beat() }
   }
 
   // It only holds a refresh back of its own accord if it's more than 30% of a frame behind.
   claim if @waits_for_frames and @earliest > at + @shortest_gap {
-    10 * (at + @shortest_gap - @beat.at) > 3 * @frame_period
+    behind = if debut is some(frame) { at - frame.due } else { at + @shortest_gap - @beat.at }
+    10 * behind > 3 * @frame_period
   }
 
-  has_waited = at > max(@earliest, @beat.at)
+  has_waited = at > @earliest
 
   // One tick is enough, unless the display has waited past a whole beat.
   if @beat.at <= at { @beat.tick() }
   if @beat.at <= at { @beat.skip_to(at + 1) }
 
-  if @waits_for_frames {
-    if @repeats_frames { @expected_lateness = lateness }
-    if has_waited or lateness > 0 { @held_up_at = at }
-    @earliest = at + @shortest_gap
-    @latest = at + @longest_gap
-    if @should_fall_back(at) { @earliest = @time_to_fall_back_to(at) }
-  } else {
-    @earliest = @beat.at
-    @latest = @beat.at
+  if not @waits_for_frames {
+    (@earliest, @latest) = (@beat.at, @beat.at)
+    return
   }
+
+  (@earliest, @latest) = (at + @shortest_gap, at + @longest_gap)
+
+  // Only a new frame can start it falling back. A repeat may be off the beat just to suit a late
+  // one.
+  if debut is some(frame) {
+    @is_falling_back = @should_fall_back(lag: at - frame.due)
+    @expected_lateness = if @repeats_frames and not @is_falling_back { frame.lateness() } else { 0 }
+  } else if @is_falling_back {
+    @is_falling_back = not has_waited and @should_fall_back(lag: @earliest - @beat.at)
+  }
+
+  if @is_falling_back { @earliest = @time_to_fall_back_to(at) }
 }
 
-// Whether frames have long been on time, and catching up would still leave it too far behind.
-fn Refresher.should_fall_back(self, now: Int) -> Bool {
-  lag = @earliest - @beat.at
-  if lag <= 0 or now - @held_up_at < frames_to_catch_up * @frame_period { return false }
+// Whether many frames have been on time, and catching up would still leave it too far behind.
+fn Refresher.should_fall_back(self, lag: Int) -> Bool {
+  if lag <= @longest_lag or @frames_on_time < frames_to_catch_up { return false }
 
   // The most that one refresh can gain on the beat, or lose.
   (gain, loss) = (@beat.period - @shortest_gap, @longest_gap - @beat.period)
   refreshes_left = frames_to_fall_back * @frame_period / @beat.period
-  loss > gain and 100 * (lag - refreshes_left * gain) > lag_percent * @frame_period
+  loss > gain and lag - refreshes_left * gain > @longest_lag
 }
 
-// Each gap is stretched by a quarter at most, which isn't enough to be a stutter.
+// Each gap is stretched by a quarter at most, which isn't enough to be a stutter. If it meets a
+// beat whose frame is slightly late, it stays on the beat, a frame behind, until one is on time.
 fn Refresher.time_to_fall_back_to(self, now: Int) -> Int {
   stretched = now + min(@beat.period + @beat.period / 4, @longest_gap)
-  min(stretched, @beat.skipped(1).at)
+  min(stretched, if @earliest <= @beat.at { @beat.at } else { @beat.skipped(1).at })
 }

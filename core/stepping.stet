@@ -227,6 +227,7 @@ internal fn Stepper.next_start(edit self) -> Start? {
       return none
     }
 
+    @display.count_frame(@chain.times(@chain.showing))
     @chain.drop_oldest_waiting()
   }
 
@@ -311,13 +312,15 @@ internal fn Stepper.refresh(edit self) -> Refresh {
   @now = @refresh_time()
 
   position = @newest_arrival()
+  debut = if position >= @chain.showing { @chain.times(position) } else { none }
+  for arrived in @chain.showing..position + 1 { @display.count_frame(@chain.times(arrived)) }
   if position >= 0 {
     weight = @weight(position + 1)
     @measure_new_frames(position, weight)
     @chain.show(position, weight)
   }
 
-  @display.record_refresh(@now, @chain.lateness())
+  @display.record_refresh(@now, debut)
 
   refresh = Refresh { at: @now, picture: @chain.picture() }
   prove @history.ledger.may_refresh(refresh)

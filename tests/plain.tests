@@ -4,7 +4,8 @@ import pacer { BufferIndex, Counts, Mix, Nanoseconds, Pace, Picture, Plan, Refre
 import pacer { Source, Start }
 import ./audit { period_rounded_up, tick_time }
 
-type Frame { source: Source, ready: Int, due: Int, was_alone: Bool = false }
+// `on_time` is the count of frames on time, up to and including this one.
+type Frame { source: Source, ready: Int, due: Int, on_time: Int, was_alone: Bool = false }
 
 pub type PlainPacer {
   settings: Settings,
@@ -29,8 +30,9 @@ pub type PlainPacer {
   earliest: Int,
   latest: Int,
   refreshed_at: Int = 0,
-  // The last refresh that waited for a late frame, or showed one.
-  held_up_at: Int = 0,
+  // The count since the last frame that was more than slightly late.
+  on_time: Int = 0,
+  is_falling_back: Bool = false,
   console_free: Int = 0,
   was_slow: Bool = false,
   now: Int = 0,
@@ -131,7 +133,9 @@ fn PlainPacer.add_frame(edit self, started: Int, cost: Nanoseconds) {
 
   (@now, @console_free, @was_slow) = (started, started + cost, cost > @period)
   source = Source { frame: @made, buffer: @free.remove(0) }
-  @frames.push(Frame { source, ready: @console_free, due: @next_due() })
+  if @console_free <= @next_due() { @on_time += 1 }
+  if @console_free > @next_due() + @slight_lateness() { @on_time = 0 }
+  @frames.push(Frame { source, ready: @console_free, due: @next_due(), on_time: @on_time })
   if is_miss(cost, @next_head_start(), @lead) { @misses += 1 }
   @made += 1
 }
@@ -145,7 +149,10 @@ fn PlainPacer.refresh_time(self) -> Int {
   next = @frames.get(@showing)
   (due, ready) = (next?.due else @next_due(), next?.ready else @latest)
   var wanted = if due <= @next_beat() { max(due, ready) } else { @next_beat() }
-  if @plan.waits_for_frames and @refreshes_per_frame() > 1 and @lateness() > 0 {
+  if @plan.waits_for_frames
+      and @refreshes_per_frame() > 1
+      and @lateness() > 0
+      and not @is_falling_back {
     wanted = min(max(due, ready), @repeat_time(due))
   }
 
@@ -186,7 +193,7 @@ fn PlainPacer.repeat_time(self, due: Int) -> Int {
 fn PlainPacer.refresh(edit self) -> Refresh {
   @now = @refresh_time()
   @refreshed_at = @now
-  has_waited = @now > @earliest and @now > @next_beat()
+  has_waited = @now > @earliest
   while @next_beat() <= @now { @beat += 1 }
   if @plan.waits_for_frames {
     (@earliest, @latest) = (@now + @shortest_gap, @now + @longest_gap)
@@ -194,26 +201,29 @@ fn PlainPacer.refresh(edit self) -> Refresh {
     (@earliest, @latest) = (@next_beat(), @next_beat())
   }
 
+  is_new = @has_arrived(@showing, @now)
   picture = @show_newest()
-  if has_waited or @lateness() > 0 { @held_up_at = @now }
-  if @plan.waits_for_frames and @has_to_fall_back() {
-    following_beat = @lead + tick_time(@plan.refreshes, @beat + 1)
-    @earliest = min(min(@now + tick_time(@plan.refreshes, 1) * 5 / 4, @latest), following_beat)
+  lag = if is_new { @now - @frames[0].due } else { @earliest - @next_beat() }
+  may_fall_back = is_new or (@is_falling_back and not has_waited)
+  @is_falling_back = @plan.waits_for_frames and may_fall_back and @has_to_fall_back(lag)
+  if @is_falling_back {
+    reachable_beat = @lead + tick_time(@plan.refreshes, @beat + Int(@next_beat() < @earliest))
+    @earliest = min(min(@now + tick_time(@plan.refreshes, 1) * 5 / 4, @latest), reachable_beat)
   }
 
   Refresh { at: @now, picture }
 }
 
 // After 200 frames on time, the display falls back if 90 more wouldn't bring it within 30%.
-fn PlainPacer.has_to_fall_back(self) -> Bool {
+fn PlainPacer.has_to_fall_back(self, lag: Int) -> Bool {
   gap = tick_time(@plan.refreshes, 1)
 
   // With one refresh for each frame, at least 0.4% below the top rate, it never has to.
   if @refreshes_per_frame() == 1 and @shortest_gap * 1000 <= gap * 996 { return false }
 
-  lag_left = @earliest - @next_beat() - 90 * @period / gap * (gap - @shortest_gap)
-  @now >= @held_up_at + 200 * @period
-    and lag_left > @period * 3 / 10
+  lag_left = lag - 90 * @period / gap * (gap - @shortest_gap)
+  @frames[0].on_time >= 200
+    and lag_left > tick_time(@plan.frames, 3) / 10
     and 2 * gap < @shortest_gap + @longest_gap
 }
 
