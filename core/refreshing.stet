@@ -36,6 +36,8 @@ internal type Refresher {
   // The count since the last frame that was more than slightly late. It leaves out a forecast's
   // frames, since it takes another such frame to put a display that's on its beat too far behind.
   frames_on_time: Int = 0,
+  // Whether the latest frame that it was told of appeared more than `longest_lag` after it was due.
+  is_too_far_behind: Bool = false,
   is_falling_back: Bool = false,
 }
   claim 0 < @shortest_gap <= @beat.period
@@ -129,14 +131,14 @@ fn Refresher.repeat_time(self, expected: Int) -> Int {
 }
 
 // How many gaps to divide the time until the next frame into. They should leave half of the
-// display's range to spare, in case the frame is later than expected, and more if it could be that
-// much later and still be only slightly late.
+// display's range to spare, in case the frame is later than expected. They also allow for any
+// slightly late frame, unless the display is too far behind, and leaving a repeat out gets it back.
 fn Refresher.gaps_to_span(self, time: Int) -> Int {
   // They can always be stretched that far, so the display doesn't have to give up on the frame.
   claim result >= 1 and time <= result * @longest_gap
 
-  // Nor does it have to give up on any frame that's only slightly late.
-  claim if @expected_lateness > 0 {
+  // Nor does it have to give up on a slightly late frame, while it's within 30% of a frame.
+  claim if @expected_lateness > 0 and not @is_too_far_behind {
     time - @expected_lateness + @slight_lateness <= result * @longest_gap
   }
 
@@ -146,7 +148,8 @@ fn Refresher.gaps_to_span(self, time: Int) -> Int {
   }
 
   if time <= @shortest_gap { return 1 }
-  spare = max((@longest_gap - @shortest_gap) / 2, @slight_lateness - @expected_lateness)
+  var spare = (@longest_gap - @shortest_gap) / 2
+  if not @is_too_far_behind { spare = max(spare, @slight_lateness - @expected_lateness) }
   gaps = (time + spare).ceil_div(@longest_gap)
   if gaps * @shortest_gap <= time { gaps } else { min(gaps, time.ceil_div(@planned_gap)) }
 }
@@ -212,7 +215,9 @@ internal inline fn Refresher.record_refresh(edit self, at: Int, debut: Times?) {
   // Only a new frame can start it falling back. A repeat may be off the beat just to suit a late
   // one.
   if debut is some(frame) {
-    @is_falling_back = @should_fall_back(lag: at - frame.due)
+    lag = at - frame.due
+    @is_too_far_behind = lag > @longest_lag
+    @is_falling_back = @is_too_far_behind and @should_fall_back(lag)
     @expected_lateness = if @repeats_frames and not @is_falling_back { frame.lateness() } else { 0 }
   } else if @is_falling_back {
     @is_falling_back = not has_waited and @should_fall_back(lag: @earliest - @beat.at)
@@ -223,7 +228,7 @@ internal inline fn Refresher.record_refresh(edit self, at: Int, debut: Times?) {
 
 // Whether many frames have been on time, and catching up would still leave it too far behind.
 fn Refresher.should_fall_back(self, lag: Int) -> Bool {
-  if lag <= @longest_lag or @frames_on_time < frames_to_catch_up { return false }
+  if @frames_on_time < frames_to_catch_up { return false }
 
   // The most that one refresh can gain on the beat, or lose.
   (gain, loss) = (@beat.period - @shortest_gap, @longest_gap - @beat.period)

@@ -32,6 +32,8 @@ pub type PlainPacer {
   refreshed_at: Int = 0,
   // The count since the last frame that was more than slightly late.
   on_time: Int = 0,
+  // When the frame on screen appeared.
+  appeared_at: Int = 0,
   is_falling_back: Bool = false,
   console_free: Int = 0,
   was_slow: Bool = false,
@@ -175,11 +177,15 @@ fn PlainPacer.slight_lateness(self) -> Int {
 }
 
 // Adds repeats until the display could wait half its range beyond the expected time, and for any
-// slightly late frame. One that the plan has no time for is only added if it wouldn't hold the
-// frame up.
+// slightly late frame if it's within 30%. One that the plan has no time for is only added if it
+// wouldn't hold the frame up.
 fn PlainPacer.repeat_time(self, due: Int) -> Int {
   expected = due + @lateness()
-  waits_until = max(expected + (@longest_gap - @shortest_gap) / 2, due + @slight_lateness())
+  var waits_until = expected + (@longest_gap - @shortest_gap) / 2
+  if @appeared_at - @frames[0].due <= tick_time(@plan.frames, 3) / 10 {
+    waits_until = max(waits_until, due + @slight_lateness())
+  }
+
   var repeats = 0
   while @latest + repeats * @longest_gap < waits_until {
     is_planned = @refreshed_at + (repeats + 1) * period_rounded_up(@plan.refreshes) < expected
@@ -202,6 +208,7 @@ fn PlainPacer.refresh(edit self) -> Refresh {
   }
 
   is_new = @has_arrived(@showing, @now)
+  if is_new { @appeared_at = @now }
   picture = @show_newest()
   lag = if is_new { @now - @frames[0].due } else { @earliest - @next_beat() }
   may_fall_back = is_new or (@is_falling_back and not has_waited)

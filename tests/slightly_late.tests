@@ -60,6 +60,13 @@ test "a frame that's late by exactly 30% isn't a stutter, though its period has 
   expect audited_run(settings, [3 * ms, 11 * ms + 1, 3 * ms]).figures.stutters == 2
 }
 
+test "a display that's almost a refresh behind gets back, though all frames are slightly late" {
+  settings = Settings { ..sixty, console: hz(30), lead: 3 * ms }
+  report = audited_run(settings, steady(5, 6 * ms) + steady(100, 4 * ms))
+  expect_shown_within(4 * ms, report, from: 6)
+  expect report.figures.stutters == 1 and report.counts.dropped == 0
+}
+
 fn any_waiting_settings(edit rng: Rng) -> Settings {
   usual = waiting_settings(edit rng)
   period = tick_time(usual.plan().frames, 1)
