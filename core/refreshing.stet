@@ -1,5 +1,5 @@
 // Decides when the display refreshes.
-import ./buffers { Times }
+import ./buffers { Slot, Times }
 import ./ledgers { Ledger }
 import ./planning { Display, Plan }
 import ./rates { Nanoseconds, Ticker }
@@ -169,7 +169,7 @@ internal fn Refresher.record_beats(edit self, count: Int) -> Int {
   @beat.skip(count - 1)
   at = @beat.at
   (@earliest, @latest) = (at, at)
-  @record_refresh(at, debut: none)
+  @record_refresh(at, arrivals: [])
   at
 }
 
@@ -179,8 +179,10 @@ internal inline fn Refresher.count_frame(edit self, frame: Times) {
   if frame.lateness() > @slight_lateness { @frames_on_time = 0 }
 }
 
-// `debut` is the frame that has just arrived on screen, or none if this refresh was a repeat.
-internal inline fn Refresher.record_refresh(edit self, at: Int, debut: Times?) {
+// `arrivals` are the frames that have come since the last refresh. The newest is now on screen.
+internal inline fn Refresher.record_refresh(edit self, at: Int, arrivals: [Slot]) {
+  spec debut = arrivals.last()?.times
+
   claim if old @earliest <= at <= old @latest { @keeps_gap_after(at) }
   claim at < @beat.at and @beat.exact.pace == (old @beat).exact.pace
   claim if at == old @beat.at {
@@ -211,10 +213,10 @@ internal inline fn Refresher.record_refresh(edit self, at: Int, debut: Times?) {
   }
 
   (@earliest, @latest) = (at + @shortest_gap, at + @longest_gap)
+  for arrival in arrivals { @count_frame(arrival.times) }
 
-  // Only a new frame can start it falling back. A repeat may be off the beat just to suit a late
-  // one.
-  if debut is some(frame) {
+  // Only a new frame starts it falling back, since a repeat may leave the beat to suit a late one.
+  if arrivals.last()?.times is some(frame) {
     lag = at - frame.due
     @is_too_far_behind = lag > @longest_lag
     @is_falling_back = @is_too_far_behind and @should_fall_back(lag)

@@ -312,15 +312,12 @@ internal fn Stepper.refresh(edit self) -> Refresh {
   @now = @refresh_time()
 
   position = @newest_arrival()
-  debut = if position >= @chain.showing { @chain.times(position) } else { none }
-  for arrived in @chain.showing..position + 1 { @display.count_frame(@chain.times(arrived)) }
+  @display.record_refresh(@now, @chain.slots[@chain.showing..position + 1])
   if position >= 0 {
     weight = @weight(position + 1)
     @measure_new_frames(position, weight)
     @chain.show(position, weight)
   }
-
-  @display.record_refresh(@now, debut)
 
   refresh = Refresh { at: @now, picture: @chain.picture() }
   prove @history.ledger.may_refresh(refresh)
