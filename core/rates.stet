@@ -39,8 +39,10 @@ internal fn Pace.period_rounded_up(self) -> Int {
 }
 
 // A share of the exact period, rounded down.
-internal fn Pace.percent_of_period(self, percent: Int) -> Int {
-  Int(i128(@seconds) * (nanoseconds_per_second / 100) * percent / @count)
+internal fn Pace.percent_of_period(self, percent: u8) -> Int {
+  claim result == @tick_time(percent) / 100
+
+  Int(i128(percent) * @seconds * nanoseconds_per_second / @count / 100)
 }
 
 internal fn Pace.is_at_most(self, other: Pace) -> Bool {

@@ -25,6 +25,7 @@ internal type Refresher {
   // The beat's period, rounded up.
   planned_gap: Nanoseconds,
   longest_gap: Nanoseconds,
+  // `lag_percent` of a frame.
   longest_lag: Int,
   // A frame that's no later than this is slightly late, and can be waited for without a stutter.
   slight_lateness: Int,
@@ -42,7 +43,7 @@ internal type Refresher {
 }
   claim 0 < @shortest_gap <= @beat.period
   claim @beat.exact.pace.longest_period() == @planned_gap <= @longest_gap
-  claim @longest_lag >= 3 * @frame_period / 10 >= 0
+  claim @frame_period >= 0 and @longest_lag >= 3 * @frame_period / 10
   claim 0 <= @slight_lateness <= @longest_gap - @planned_gap
   claim if @waits_for_frames { @earliest <= @latest } else { @earliest == @beat.at == @latest }
   claim @expected_lateness == 0 or (@waits_for_frames and @repeats_frames)

@@ -29,7 +29,7 @@ pub spec fn Terms.turn(self) -> Int {
 
 // 30% of a frame, rounded down. It's of the exact period if the display waits for frames.
 pub spec fn Terms.longest_overstay(self) -> Int {
-  (if @plan.waits_for_frames { @plan.frames.tick_time(3) } else { 3 * @period() }) / 10
+  (if @plan.waits_for_frames { @plan.frames.tick_time(30) } else { 30 * @period() }) / 100
 }
 
 pub spec fn Terms.is_freeze(self, time_on_screen: Int) -> Bool {
