@@ -56,6 +56,18 @@ fn run_late_for_a_day() {
   check(pacer.counts().dropped == 0 and pacer.figures().stutters <= 4, "it didn't settle")
 }
 
+// Frames are up to 5 ms late, which is the display's whole room, and it's at its top rate.
+fn run_slightly_late_for_a_day() {
+  display = Display { slowest: Rate { count: 40 }, fastest: Rate { count: 50 } }
+  settings = Settings { console: Rate { count: 25 }, display, tolerance: 0, lead: 6_000_000 }
+  var pacer = Pacer.new(settings)
+  for _ in 0..=24 * 3600 * 50 {
+    _ = pacer.next_refresh(start => Nanoseconds(start.frame * 7919 % 11_001 * 1000))
+  }
+
+  check(pacer.counts().dropped == 0 and pacer.figures().stutters == 0, "it stuttered")
+}
+
 // Stretches begin at 0, 1, 2, 4, 8, 16 and 32 million frames. Each but the first has a miss, since
 // its first frame is the heaviest yet. So the last of those counts until 64 million.
 fn grow_longest_stretch() {
@@ -139,6 +151,7 @@ fn main() {
   timed("a day of frames", pace_a_day)
   timed("a day at full load", keep_up_for_a_day)
   timed("a day of late frames", run_late_for_a_day)
+  timed("a day of slightly late ones", run_slightly_late_for_a_day)
   timed("the longest stretches", grow_longest_stretch)
   timed("60 refreshes of 4K", play_4k)
   timed("the same with wipes", wipe_4k)
