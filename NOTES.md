@@ -1,7 +1,7 @@
 # Notes
 
 ## Open questions
-- Should a wipe also take the old game off the screen? For now it doesn't. Filling all three buffers at once would write to one that's being shown, against rule 1, and would spoil frames that are waiting. So each is filled just before it's next lent, and the old game's last frames still appear.
+- Should a display that doesn't wait also take its stutter limit from the exact frame period? For now it rounds the period down first, so that its answers stay, and at 60 Hz judder of exactly 5 ms is a stutter there. On a display that waits it isn't, as rule 16 needs. The two limits differ by a nanosecond at most.
 
 ## Rules that must always hold
 They hold with or without a margin.
@@ -14,7 +14,7 @@ They hold with or without a margin.
 7. A picture that stays up more than 30% of a frame beyond its turn, before the next frame appears, is always counted as a stutter.
 8. If my machine keeps up, so that no frame takes longer than the planned frame period, the game keeps to my tolerance and loses no time, whatever my other settings are.
 9. If my frames all take the same time and my machine keeps up, a display that waits for them settles into even motion. With any lead of up to two frames, the run has at most 4 stutters, however long it is.
-10. A hitch doesn't cost me delay for good. On a display that waits for frames, once 300 in a row have been finished by when they were due, and while that goes on, every frame appears within 30% of a frame of when it's due. A frame is due one lead after its place on the timetable, as moved by any time lost. A display whose top rate is less than 1% above its slowest is excused.
+10. A hitch doesn't cost me delay for good, whatever slightly late frames follow it. On a display that waits for frames, count those that were finished by when they were due, since the last that was more than slightly late or since the run began. While that count is 300 or more, every further frame that's on time or slightly late appears within 30% of a frame of when it's due. A frame is due one lead after its place on the timetable, as moved by any time lost. A display whose top rate is less than 1% above its slowest is excused.
 11. A frame may be dropped to get my delay back, but never to make up 30% of a frame or less.
 12. A margin costs me nothing until there's a miss. If there's none, and no frame takes longer than the planned frame period, I see the same frames and mixes at the same times as with no margin, apart from extra repeats at the end.
 13. A head start is never more than my lead, and never depends on the cost of its own frame or a later one.
@@ -32,15 +32,14 @@ They hold with or without a margin.
 - A miss is a frame whose head start is less than the lead, and whose cost is more than its head start. Whether it was really late doesn't matter.
 - A frame counts as shown if it ever has the screen to itself, as blended if it only appears in mixes, and otherwise as dropped.
 - Two frames that appear one after the other give one judder and at most one stutter, however long the screen froze between them. A frame that fades in appears when a clean cut would have given it the same light.
-- On a display that waits, a stutter is judder of over 30% of the exact frame period. On any other, the period is first rounded down to a nanosecond, so at 60 Hz, judder of exactly 5 ms counts.
- the display reads its two buffers, so both count as being shown. The console may then have to wait for a refresh to get a buffer, and a frame that needs most of its period can be too late to fade in. It then appears with a clean cut.
+- A mix is made as the display reads its two buffers, so both count as being shown. The console may then have to wait for a refresh to get a buffer, and a frame that needs most of its period can be too late to fade in. It then appears with a clean cut.
 - Waiting for a mix's buffers loses no time, and is made up even with a catch-up limit of 0. It leaves the console less than a frame late.
 - Time is lost when a frame takes longer than the planned frame period, and ends more than the catch-up limit after the next one was due on screen, even if a mix delayed its start. The timetable then moves by whole frames, even on a variable display, and the next frame starts without waiting for it, so that one frame can have more than its head start. The loss is reported once that frame is made, so a run's last frame never loses any.
 - A waiting frame is only overwritten if the next refresh is sure to pass it over. Otherwise the console waits.
 - Of two equal speed changes, the slower speed is chosen.
-- While a late frame is on screen, such a display expects the next to be just as late, and times its repeats so as to be free then. It may use a refresh more or fewer than planned, and a frame that comes sooner may wait until the expected time.
+- While a late frame is on screen, a waiting display with several refreshes for each frame expects the next to be just as late, and times its repeats so as to be free then. It may use a refresh more or fewer than planned, and a frame that comes sooner may wait until the expected time. If the frame on screen appeared within 30% of a frame of when it was due, the display keeps enough repeats to wait for any slightly late one.
 - A display waits for a late frame even at its top rate, so that a slightly late frame doesn't become a stutter.
-- A display that's behind first tries to catch up at its top rate. If after 200 frames on time it can't expect to get within 30% of a frame, it slows down until it meets its next planned refresh. The delay grows meanwhile, and getting back costs one stutter. A late frame starts the count again.
+- A display that's behind first tries to catch up at its top rate. If after 200 frames on time it can't expect to get within 30% of a frame, it slows down until it meets its next planned refresh. The delay grows meanwhile, and getting back costs one stutter. A frame that's more than slightly late starts the count again, even if it's dropped. The room is worked out from rounded periods, so a frame that's a nanosecond past it may pass as slightly late.
 - No frame is dropped to get delay back when frames are always late, as they are with no lead.
 - A console that's faster than the display can be fitted to the nearest multiple of the display's top rate, and then only every second or third frame may be shown, which isn't judder. Where that would speed the game up, a variable display slows down instead, as far as it can.
 - A variable display that can't be put in step with the console runs as a fixed one, at its top rate. Even motion isn't worth half the frames, so 120 Hz on 48-100 Hz isn't shown at 60 Hz.

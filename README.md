@@ -59,9 +59,10 @@ Console.print("{quick.next_head_start} ns, {quick.misses} misses")
 **Use a margin in place of no lead,** and leave `lead` at its default, or at the most that you'll allow. With no lead, frames are always late, and none is dropped to get the delay back. An NES whose frames take 3 ms then has 16.7 ms of delay on 48-60 Hz, where a 1 ms margin gives 4 ms.
 
 ## After late frames
-A frame is *late* if it isn't finished by when it's due. A display that waits for late frames settles afterward.
-- If every frame takes the same time, no longer than the planned frame period, the motion becomes even. With a lead of up to two frames, the whole run has at most 4 stutters. Late frames whose costs vary can still stutter, so give them a lead that covers the slowest.
-- Once 300 frames in a row have been on time, and for as long as that goes on, every frame appears at most 30% of a frame after it's due. Getting back can cost a stutter and a dropped frame, but never to make up 30% or less.
+A frame is *late* if it isn't finished by when it's due. A display's *room* is the period of its slowest rate, less the planned refresh period. A late frame is *slightly late* if it's late by no more than the room, and by no more than 30% of a frame. These hold for a display that waits.
+- If the first frame is on time, and none is more than slightly late, there's no stutter and no dropped frame, however the costs vary.
+- If every frame takes the same time, no longer than the planned frame period, the motion becomes even. With a lead of up to two frames, the whole run has at most 4 stutters. Frames whose costs vary can still stutter if some are more than slightly late, so give them a lead that covers the slowest.
+- Count the frames on time since the last that was more than slightly late, or since the run began. While that count is 300 or more, every frame that's on time or slightly late appears at most 30% of a frame after it's due. Getting back can cost a stutter and a dropped frame, but never to make up 30% or less.
 - That recovery needs a display whose top rate is at least 1% above its slowest. A narrower one may take longer, or keep the extra delay.
 
 ## Switching games
@@ -121,7 +122,7 @@ These hold for a report from `run`, for a `Pacer` and for a `Player`, with any s
 
 These are about a single decision of a display that waits.
 - It doesn't see the future. If it refreshes before a frame is ready, it would choose the same time however much longer that frame took.
-- It only slows down to get back to its planned refreshes when it's more than 30% of a frame behind them.
+- It only slows down to get back to its planned refreshes when it's more than 30% of a frame behind them, or has just shown a frame that long after it was due.
 
 These are about pixels and memory.
 - A `Player` only lends the buffer that its pacer chose. Its screen gets the frame that the refresh names, or the blend of the two, unchanged since they were made.
