@@ -164,7 +164,6 @@ internal fn Stepper.catch_up(edit self, forecast: Forecast) {
     if forecast.awaits(start) { @awaits(start) }
   }
 
-  proof unfold forecast.progress().explains(forecast.schedule, forecast.history.ledger)
   proof start_is_in_time(forecast.schedule, forecast.next)
   proof costs_dont_matter(@starter, @history.terms(), @history.costs, forecast.history.costs)
   new_frames = forecast.next - @chain.size
