@@ -1,8 +1,5 @@
 # Notes
 
-## Open questions
-- Should a display that doesn't wait also take its stutter limit from the exact frame period? For now it rounds the period down first, so that its answers stay, and at 60 Hz judder of exactly 5 ms is a stutter there. On a display that waits it isn't, as rule 16 needs. The two limits differ by a nanosecond at most.
-
 ## Rules that must always hold
 They hold with or without a margin.
 1. A buffer is never written while it's being shown, and a half-made frame is never shown.
@@ -31,6 +28,7 @@ They hold with or without a margin.
 - A frame is started one head start before it's due, unless it has to wait for the frame before or for a buffer.
 - A miss is a frame whose head start is less than the lead, and whose cost is more than its head start. Whether it was really late doesn't matter.
 - A frame counts as shown if it ever has the screen to itself, as blended if it only appears in mixes, and otherwise as dropped.
+- A display that doesn't wait takes its stutter limit from the frame period rounded down, and one that waits takes it from the exact period, as rule 16 needs. So at 60 Hz, judder of exactly 5 ms is a stutter only on the first. The two limits differ by a nanosecond at most.
 - Two frames that appear one after the other give one judder and at most one stutter, however long the screen froze between them. A frame that fades in appears when a clean cut would have given it the same light.
 - A mix is made as the display reads its two buffers, so both count as being shown. The console may then have to wait for a refresh to get a buffer, and a frame that needs most of its period can be too late to fade in. It then appears with a clean cut.
 - Waiting for a mix's buffers loses no time, and is made up even with a catch-up limit of 0. It leaves the console less than a frame late.
