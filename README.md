@@ -137,7 +137,7 @@ These are about pixels and memory.
 - They don't cover all of the hand-over to your `draw`. For a `Pacer`, it's proved that `draw` gets each start and that the cost it returns is the one used, but only if `draw` changes nothing outside itself. For a `Player`, it's only tested that nothing alters the pixels or the cost on their way to or from `draw`. For both, it's only tested that `draw` gets no extra calls.
 
 ### What's only tested
-Tests audit whole runs of generated consoles, displays and costs, and compare them with a plain pacer in tests/plain.tests. They alone check:
+Tests audit whole runs of generated consoles, displays and costs, and compare them with a plain pacer in tests/helpers/plain.tests. They alone check:
 - that forecasts give the very same answers as stepping, and that a report matches what a Pacer gives
 - that each refresh shows the newest frame that it could, with the right weight, and that a variable display waits for a late one
 - that a frame is started no later than its head start, the frame before and the buffers call for, so that no start depends on its own frame's cost or a later one

@@ -1,6 +1,6 @@
 import pacer { Rate, Settings }
 import /core/fixtures { fixed, game_boy, hz, nes }
-import ./runs { audited_run, ms, sequence, steady }
+import ./helpers/runs { audited_run, ms, sequence, steady }
 
 fn blending(console: Rate, display: u32) -> Settings {
   Settings { console, display: fixed(display), tolerance: 0, may_blend: true }

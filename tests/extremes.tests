@@ -1,6 +1,6 @@
 import pacer { Display, Nanoseconds, Pacer, Settings }
 import /core/fixtures { extreme_rates, fixed, hz, variable }
-import ./audit { audit }
+import ./helpers/audit { audit }
 
 const longest: Nanoseconds = 1 << 60
 const margins: List<Nanoseconds?> = [none, 0, longest]

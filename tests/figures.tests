@@ -1,6 +1,6 @@
 import pacer { Figures, Nanoseconds, Settings }
 import /core/fixtures { fixed, game_boy, hz, nes, variable }
-import ./runs { audited_run, ms, sequence, steady }
+import ./helpers/runs { audited_run, ms, sequence, steady }
 
 const fifty_on_fifty = Settings { console: hz(50), display: fixed(50), tolerance: 0 }
 

@@ -1,6 +1,6 @@
 import pacer { Pacer, Settings, Source }
 import /core/fixtures { fixed, game_boy, hz, nes }
-import ./runs { audited_run, ms, sequence, steady }
+import ./helpers/runs { audited_run, ms, sequence, steady }
 
 const sixty_on_sixty = Settings { console: hz(60), display: fixed(60), tolerance: 0 }
 

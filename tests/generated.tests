@@ -2,8 +2,8 @@
 import pacer { Display, Nanoseconds, Pacer, PartsPerMillion, Picture, Player, Rate, Settings }
 import random
 import pacer/pixels { blend_pixel }
-import ./audit { tick_time }
-import ./runs { audited_run, steady }
+import ./helpers/audit { tick_time }
+import ./helpers/runs { audited_run, steady }
 
 type Hertz = u32 where 10 <= it <= 250
 type Micros = Int where 0 <= it <= 60_000

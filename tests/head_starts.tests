@@ -2,8 +2,8 @@
 import pacer { Nanoseconds, Pacer, Player, Report, Settings, StretchLength }
 import random { Rng }
 import /core/fixtures { fixed, hz, nes, variable }
-import ./audit { appearances, tick_time }
-import ./runs { audited_run, ms, sequence, steady }
+import ./helpers/audit { appearances, tick_time }
+import ./helpers/runs { audited_run, ms, sequence, steady }
 
 const sixty = Settings { console: nes, display: fixed(60), tolerance: 5000, margin: ms }
 const fifty = Settings { ..sixty, console: hz(50), display: fixed(50), stretch: 2 }

@@ -3,8 +3,8 @@ import pacer { Nanoseconds, Settings }
 import random
 import sim
 import /core/fixtures { fixed, game_boy, hz, nes, pal_nes, variable }
-import ./audit { tick_time }
-import ./runs { audited_run, ms }
+import ./helpers/audit { tick_time }
+import ./helpers/runs { audited_run, ms }
 
 test "real consoles and displays keep the rules through hitches and a stall" {
   (tolerance, may_blend) = each((5000, false), (0, false), (0, true))

@@ -2,9 +2,9 @@
 import pacer { Nanoseconds, Rate, Settings }
 import random
 import /core/fixtures { hz, nes, variable }
-import ./audit { tick_time }
-import ./runs { audited_run, expect_shown_within, ms, steady }
-import ./waiting { one_of, up_to, waiting_settings, with_margin }
+import ./helpers/audit { tick_time }
+import ./helpers/runs { audited_run, expect_shown_within, ms, steady }
+import ./helpers/drawn { one_of, up_to, waiting_settings, with_margin }
 
 const thirty = Settings { console: hz(30), display: variable(40, 60), tolerance: 5000, lead: 0 }
 const sixty = Settings { console: nes, display: variable(48, 60), tolerance: 5000, lead: 6 * ms }

@@ -2,9 +2,9 @@
 import pacer { Nanoseconds, Rate, Settings }
 import random { Rng }
 import /core/fixtures { hz, nes, variable }
-import ./audit { slight_lateness, tick_time }
-import ./runs { audited_run, expect_shown_within, ms, steady }
-import ./waiting { costs_for, one_of, up_to, waiting_settings, with_margin }
+import ./helpers/audit { slight_lateness, tick_time }
+import ./helpers/runs { audited_run, expect_shown_within, ms, steady }
+import ./helpers/drawn { costs_for, one_of, up_to, waiting_settings, with_margin }
 
 fn in_turn(frames: Size, even: Nanoseconds, odd: Nanoseconds) -> List<Nanoseconds> {
   List.filled_by(frames, n => if n % 2 == 0 { even } else { odd })

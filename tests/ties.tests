@@ -2,7 +2,7 @@
 // a mistake of a nanosecond could go unseen for hours.
 import pacer { Display, Nanoseconds, Rate, Settings }
 import sim
-import ./runs { audited_run, steady }
+import ./helpers/runs { audited_run, steady }
 
 fn with_period(nanoseconds: Int) -> Rate {
   Rate { count: 1_000_000_000, seconds: u32(nanoseconds) }

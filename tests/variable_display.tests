@@ -1,7 +1,7 @@
 import pacer { Display, Rate, Report, Settings }
 import /core/fixtures { fixed, game_boy, hz, nes, variable }
-import ./audit { tick_time }
-import ./runs { audited_run, ms, sequence, steady }
+import ./helpers/audit { tick_time }
+import ./helpers/runs { audited_run, ms, sequence, steady }
 
 fn times_in_ms(report: Report) -> List<F64> {
   report.refreshes.map(refresh => F64(refresh.at) / F64(ms))

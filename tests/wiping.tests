@@ -1,7 +1,7 @@
 // A Player is wiped as one game gives way to another, which draws a smaller picture.
 import pacer { Nanoseconds, Player, Refresh, Settings }
 import /core/fixtures { fixed, hz }
-import ./runs { audited_run, ms, steady }
+import ./helpers/runs { audited_run, ms, steady }
 
 const fifty = Settings { console: hz(50), display: fixed(50), tolerance: 0, lead: 4 * ms }
 const costs = steady(8, 3 * ms)
