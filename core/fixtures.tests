@@ -1,4 +1,4 @@
-// Consoles and displays that several modules' tests use.
+// Consoles, displays and a failure that several modules' tests use.
 import ./planning { Display }
 import ./rates { Rate }
 
@@ -16,8 +16,16 @@ pub const extreme_rates = [
 
 pub fn hz(count: u32) -> Rate { Rate { count } }
 
+// The rate whose period is `nanoseconds / over`.
+pub fn with_period(nanoseconds: Int, over: u32 = 1) -> Rate {
+  Rate { count: 1_000_000_000 * over, seconds: u32(nanoseconds) }
+}
+
 pub fn fixed(count: u32) -> Display { Display.fixed(hz(count)) }
 
 pub fn variable(slowest: u32, fastest: u32) -> Display {
   Display { slowest: hz(slowest), fastest: hz(fastest) }
 }
+
+// What a test's drawing fails with.
+pub data Jammed {}

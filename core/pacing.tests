@@ -1,6 +1,4 @@
-import ./fixtures { fixed, game_boy, hz, nes, pal_nes, variable }
-
-data Jammed {}
+import ./fixtures { Jammed, fixed, game_boy, hz, nes, pal_nes, variable }
 
 fn cost_of(frame: Int) -> Nanoseconds {
   if frame % 300 == 150 { 25_000_000 } else { 2_000_000 + frame * 7_654_321 % 10_000_000 }

@@ -1,5 +1,5 @@
 import pacer { Pacer, Settings, Source }
-import /core/fixtures { fixed, game_boy, hz, nes }
+import /core/fixtures { Jammed, fixed, game_boy, hz, nes }
 import ./helpers/runs { audited_run, ms, sequence, steady }
 
 const sixty_on_sixty = Settings { console: hz(60), display: fixed(60), tolerance: 0 }
@@ -52,8 +52,6 @@ test "the screen is blank until the first frame is finished" {
   expect sequence(audited_run(settings, [20 * ms])) == "- - 0"
   expect sequence(audited_run(settings, [0, 0])) == "0 1"
 }
-
-data Jammed {}
 
 test "a frame whose drawing fails is asked for again" {
   var pacer = Pacer.new(sixty_on_sixty)

@@ -2,6 +2,7 @@
 import pacer { Display, Nanoseconds, Pacer, PartsPerMillion, Picture, Player, Rate, Settings }
 import random
 import pacer/pixels { blend_pixel }
+import /core/fixtures { Jammed }
 import ./helpers/audit { tick_time }
 import ./helpers/runs { audited_run, steady }
 
@@ -112,8 +113,6 @@ test "a player's screen holds the pixels of the frames that the report names" (
 
   expect player.next_refresh(edit screen, (_, edit _buffer) => none) is none
 }
-
-data Jammed {}
 
 test "what a failed drawing leaves in its buffer is never seen" (setup: Setup, loads: [u8; 16]) {
   settings = setup.settings()

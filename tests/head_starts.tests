@@ -1,9 +1,9 @@
 // With a margin, each frame is started as late as it safely can be.
 import pacer { Nanoseconds, Pacer, Player, Report, Settings, StretchLength }
 import random { Rng }
-import /core/fixtures { fixed, hz, nes, variable }
+import /core/fixtures { Jammed, fixed, hz, nes, variable }
 import ./helpers/audit { appearances, tick_time }
-import ./helpers/runs { audited_run, ms, sequence, steady }
+import ./helpers/runs { audited_run, ms, sequence, steady, with_hitch }
 
 const sixty = Settings { console: nes, display: fixed(60), tolerance: 5000, margin: ms }
 const fifty = Settings { ..sixty, console: hz(50), display: fixed(50), stretch: 2 }
@@ -29,27 +29,23 @@ test "the head start follows the longest recent cost" {
   expect report.misses == 0 and report.next_head_start == 2 * ms
 }
 
-fn with_third_frame(cost: Nanoseconds) -> List<Nanoseconds> {
-  steady(2, 3 * ms) + [cost] + steady(7, 3 * ms)
-}
-
+const ten_frames = steady(10, 3 * ms)
 const starts_around_miss = from_ms([0, 20, 56, 70, 90, 110, 130, 150, 176, 196])
 
 test "a miss costs a fixed display a stutter" {
-  report = audited_run(fifty, with_third_frame(9 * ms))
+  report = audited_run(fifty, with_hitch(ten_frames, 2, 9 * ms))
   expect start_times(report) == starts_around_miss
   expect sequence(report) == "0 1 1 3 4 5 6 7 8 9"
   expect report.misses == 1 and report.figures.stutters == 1
 }
 
 test "a variable display waits for a frame that misses" {
-  report = audited_run(Settings { ..fifty, display: variable(40, 144) }, with_third_frame(9 * ms))
+  report =
+    audited_run(Settings { ..fifty, display: variable(40, 144) }, with_hitch(ten_frames, 2, 9 * ms))
   expect start_times(report) == starts_around_miss
   expect appearances(report).get(2) == 65 * ms
   expect report.misses == 1 and report.figures.stutters == 0
 }
-
-data Jammed {}
 
 // A console whose first try at each frame fails.
 type Jamming { costs: List<Nanoseconds>, frames_tried: Int = 0 }
@@ -68,7 +64,7 @@ fn Jamming.expect_no_trace(self, jammed: Pacer, settings: Settings) {
 
 test "a Pacer gives the same answers if the first try at each frame fails" {
   settings = Settings { ..fifty, display: each(fixed(50), variable(40, 144)) }
-  var console = Jamming { costs: with_third_frame(9 * ms) }, stepped = Pacer.new(settings)
+  var console = Jamming { costs: with_hitch(ten_frames, 2, 9 * ms) }, stepped = Pacer.new(settings)
   report = pacer.run(settings, console.costs)
   var refreshes = List<pacer.Refresh>()
   loop {
@@ -89,7 +85,8 @@ test "a Pacer gives the same answers if the first try at each frame fails" {
 
 test "a Player gives the same answers if the first try at each frame fails" {
   settings = Settings { ..fifty, display: each(fixed(50), variable(40, 144)) }
-  var console = Jamming { costs: with_third_frame(9 * ms) }, player = Player.new(settings, 1)
+  var console = Jamming { costs: with_hitch(ten_frames, 2, 9 * ms) }
+  var player = Player.new(settings, 1)
   var refreshes = List<pacer.Refresh>(), screen = [u32(0)]
   loop {
     refresh = player.next_refresh(
@@ -154,7 +151,7 @@ test "a stretch grows to 16 times its length, and no further" {
 }
 
 test "the frame after a stall doesn't wait for the timetable that has moved" {
-  report = audited_run(fifty, with_third_frame(200 * ms))
+  report = audited_run(fifty, with_hitch(ten_frames, 2, 200 * ms))
   expect start_times(report) == from_ms([0, 20, 56, 256, 260, 280, 300, 320, 356, 376])
   appeared = appearances(report)
   expect not appeared.has(2) and appeared.get(3) == 260 * ms

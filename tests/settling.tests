@@ -3,7 +3,7 @@ import pacer { Nanoseconds, Rate, Settings }
 import random
 import /core/fixtures { hz, nes, variable }
 import ./helpers/audit { tick_time }
-import ./helpers/runs { audited_run, expect_shown_within, ms, steady }
+import ./helpers/runs { audited_run, expect_shown_within, ms, steady, with_hitch }
 import ./helpers/drawn { one_of, up_to, waiting_settings, with_margin }
 
 const thirty = Settings { console: hz(30), display: variable(40, 60), tolerance: 5000, lead: 0 }
@@ -36,19 +36,17 @@ test "late frames move evenly below the display's top rate too" {
   expect report.counts.dropped == 0 and report.figures.worst_delay <= 20 * ms
 }
 
-fn with_hitch(cost: Nanoseconds) -> List<Nanoseconds> {
-  steady(100, 3 * ms) + [cost] + steady(1699, 3 * ms)
-}
+const quick_frames = steady(1800, 3 * ms)
 
 test "a display at or near its top rate gets its delay back after a hitch" {
   (console, delay) = each((nes, 11 * ms), (Rate { count: 60_000, seconds: 1001 }, 11_005_000))
-  report = audited_run(Settings { ..sixty, console }, with_hitch(52 * ms))
+  report = audited_run(Settings { ..sixty, console }, with_hitch(quick_frames, 100, 52 * ms))
   expect_shown_within(delay, report, from: 410)
   expect report.figures.stutters <= 2 and report.time_lost == 0
 }
 
 test "a display that repeats frames gets its delay back after a hitch" {
-  report = audited_run(Settings { ..thirty, lead: 6 * ms }, with_hitch(52 * ms))
+  report = audited_run(Settings { ..thirty, lead: 6 * ms }, with_hitch(quick_frames, 100, 52 * ms))
   expect_shown_within(16 * ms, report, from: 410)
   expect report.figures.stutters <= 3 and report.time_lost == 0
 }
@@ -65,9 +63,9 @@ const wide_sixty = Settings { ..sixty, display: variable(40, 60) }
 test "a frame is only dropped to make up more than 30% of a frame" {
   // Frames last exactly 20 ms, so the display doesn't gain even a nanosecond.
   fifty = Settings { ..sixty, console: hz(50), display: variable(30, 50) }
-  expect audited_run(fifty, with_hitch(12 * ms)).counts.dropped == 0
-  expect audited_run(fifty, with_hitch(12 * ms + 1)).counts.dropped == 1
-  expect audited_run(wide_sixty, with_hitch(11 * ms)).counts.dropped == 0
+  expect audited_run(fifty, with_hitch(quick_frames, 100, 12 * ms)).counts.dropped == 0
+  expect audited_run(fifty, with_hitch(quick_frames, 100, 12 * ms + 1)).counts.dropped == 1
+  expect audited_run(wide_sixty, with_hitch(quick_frames, 100, 11 * ms)).counts.dropped == 0
 }
 
 test "no frame is dropped if the display can catch up in time" {
@@ -78,7 +76,7 @@ test "no frame is dropped if the display can catch up in time" {
     display: variable(30, 60),
   }
 
-  expect audited_run(settings, with_hitch(15_200_000)).counts.dropped == 0
+  expect audited_run(settings, with_hitch(quick_frames, 100, 15_200_000)).counts.dropped == 0
 }
 
 test "no frame is dropped while late ones keep coming" {

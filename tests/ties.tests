@@ -1,12 +1,9 @@
 // With periods of about a thousand nanoseconds, a run soon meets each limit exactly. At real rates,
 // a mistake of a nanosecond could go unseen for hours.
-import pacer { Display, Nanoseconds, Rate, Settings }
+import pacer { Display, Nanoseconds, Settings }
 import sim
+import /core/fixtures { with_period }
 import ./helpers/runs { audited_run, steady }
-
-fn with_period(nanoseconds: Int) -> Rate {
-  Rate { count: 1_000_000_000, seconds: u32(nanoseconds) }
-}
 
 test "a console that drifts through every phase of the display keeps the rules" {
   (frame, refresh) = each((1001, 1000), (1000, 1001), (1300, 1001), (1001, 1300), (2501, 1000))

@@ -1,12 +1,10 @@
 // A Player is wiped as one game gives way to another, which draws a smaller picture.
 import pacer { Nanoseconds, Player, Refresh, Settings }
-import /core/fixtures { fixed, hz }
+import /core/fixtures { Jammed, fixed, hz }
 import ./helpers/runs { audited_run, ms, steady }
 
 const fifty = Settings { console: hz(50), display: fixed(50), tolerance: 0, lead: 4 * ms }
 const costs = steady(8, 3 * ms)
-
-data Jammed {}
 
 // A Player, with all that it has lent and shown.
 type Session {

@@ -1,6 +1,7 @@
 // Draws settings and costs for a display that waits for frames.
-import pacer { Display, Nanoseconds, Pacer, Rate, Settings }
+import pacer { Display, Nanoseconds, Pacer, Settings }
 import random { Rng }
+import /core/fixtures { with_period }
 import ./audit { Timetable, tick_time }
 
 // Draws settings whose display waits for frames. It favors narrow ranges, and beats at their edges.
@@ -12,8 +13,11 @@ pub fn waiting_settings(edit rng: Rng) -> Settings {
   slack = one_of(edit rng, [0, rng.below(shortest / 200), rng.below(range), range])
   refreshes_per_frame = one_of(edit rng, [1, 1, 2, 2, 3, 1 + rng.below(6)])
   settings = Settings {
-    console: with_period((shortest + min(slack, range)) * refreshes_per_frame),
-    display: Display { slowest: with_period(shortest + range), fastest: with_period(shortest) },
+    console: with_period((shortest + min(slack, range)) * refreshes_per_frame, over: 3),
+    display: Display {
+      slowest: with_period(shortest + range, over: 3),
+      fastest: with_period(shortest, over: 3),
+    },
     tolerance: 0,
     max_catch_up: one_of(edit rng, [0, 1, 4]),
   }
@@ -21,8 +25,6 @@ pub fn waiting_settings(edit rng: Rng) -> Settings {
   expect settings.plan().waits_for_frames
   settings
 }
-
-fn with_period(thirds: Int) -> Rate { Rate { count: 3_000_000_000, seconds: u32(thirds) } }
 
 pub fn one_of(edit rng: Rng, choices: [Int]) -> Int { choices[rng.below(choices.size)] }
 

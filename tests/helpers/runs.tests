@@ -54,6 +54,16 @@ fn compare_with_no_margin(settings: Settings, costs: [Nanoseconds], report: Repo
 
 pub fn steady(frames: Size, cost: Nanoseconds) -> List<Nanoseconds> { List.filled(frames, cost) }
 
+// The same costs, except that one frame has this one.
+pub fn with_hitch(
+  take costs: List<Nanoseconds>,
+  frame: Size,
+  cost: Nanoseconds,
+) -> List<Nanoseconds> {
+  costs[frame] = cost
+  costs
+}
+
 pub fn expect_shown_within(delay: Int, report: Report, from: Int) {
   appeared = appearances(report)
   for start in report.starts[from..] {
