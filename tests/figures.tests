@@ -1,8 +1,7 @@
 import pacer { Figures, Nanoseconds, Settings }
-import /core/fixtures { fixed, game_boy, hz, nes, variable }
+import /core/fixtures { fixed, game_boy, hz, nes }
 import ./helpers/runs { audited_run, ms, sequence, steady }
-
-const fifty_on_fifty = Settings { console: hz(50), display: fixed(50), tolerance: 0 }
+import ./helpers/setups { fifty_on_40_to_100, fifty_on_fifty }
 
 test "a perfect run has no judder, and its delay is the lead" {
   report = audited_run(Settings { ..fifty_on_fifty, lead: 6 * ms }, steady(100, 5 * ms))
@@ -36,8 +35,7 @@ test "a frame that's 3 ms late is a stutter on a fixed display, but not on a var
   on_fixed = audited_run(fifty_on_fifty, costs).figures
   expect on_fixed.worst_judder == 20 * ms and on_fixed.stutters == 2
 
-  on_variable =
-    audited_run(Settings { ..fifty_on_fifty, display: variable(40, 100) }, costs).figures
+  on_variable = audited_run(fifty_on_40_to_100, costs).figures
   expect on_variable.worst_judder == 3 * ms and on_variable.stutters == 0
 }
 

@@ -5,15 +5,21 @@ import /core/fixtures { Jammed, fixed, hz, nes, variable }
 import ./helpers/audit { appearances, tick_time }
 import ./helpers/runs { audited_run, ms, sequence, steady, with_hitch }
 
-const sixty = Settings { console: nes, display: fixed(60), tolerance: 5000, margin: ms }
-const fifty = Settings { ..sixty, console: hz(50), display: fixed(50), stretch: 2 }
+const nes_with_margin = Settings { console: nes, display: fixed(60), tolerance: 5000, margin: ms }
+
+const stretches_of_two = Settings {
+  ..nes_with_margin,
+  console: hz(50),
+  display: fixed(50),
+  stretch: 2,
+}
 
 fn from_ms(times: [Int]) -> List<Int> { times.map(time => time * ms) }
 
 fn start_times(report: Report) -> List<Int> { report.starts.map(start => start.at) }
 
 test "after the first stretch, the delay is the cost plus the margin" {
-  settings = Settings { ..sixty, display: each(fixed(60), variable(48, 60)) }
+  settings = Settings { ..nes_with_margin, display: each(fixed(60), variable(48, 60)) }
   report = audited_run(settings, steady(1800, 3 * ms))
   delays = appearances(report).map((frame, at) => at - report.starts[frame].at)
   expect delays == List.filled(300, 16_666_666) + List.filled(1500, 4 * ms)
@@ -23,7 +29,7 @@ test "after the first stretch, the delay is the cost plus the margin" {
 
 test "the head start follows the longest recent cost" {
   costs = from_ms([5, 3, 2, 2, 3, 1, 1, 1, 1]).map(cost => Nanoseconds(cost))
-  report = audited_run(fifty, costs)
+  report = audited_run(stretches_of_two, costs)
   expect start_times(report) == from_ms([0, 20, 54, 74, 97, 116, 136, 156, 178])
   expect appearances(report).values() == from_ms([20, 40, 60, 80, 100, 120, 140, 160, 180])
   expect report.misses == 0 and report.next_head_start == 2 * ms
@@ -33,15 +39,17 @@ const ten_frames = steady(10, 3 * ms)
 const starts_around_miss = from_ms([0, 20, 56, 70, 90, 110, 130, 150, 176, 196])
 
 test "a miss costs a fixed display a stutter" {
-  report = audited_run(fifty, with_hitch(ten_frames, 2, 9 * ms))
+  report = audited_run(stretches_of_two, with_hitch(ten_frames, 2, 9 * ms))
   expect start_times(report) == starts_around_miss
   expect sequence(report) == "0 1 1 3 4 5 6 7 8 9"
   expect report.misses == 1 and report.figures.stutters == 1
 }
 
 test "a variable display waits for a frame that misses" {
-  report =
-    audited_run(Settings { ..fifty, display: variable(40, 144) }, with_hitch(ten_frames, 2, 9 * ms))
+  report = audited_run(
+    Settings { ..stretches_of_two, display: variable(40, 144) },
+    with_hitch(ten_frames, 2, 9 * ms),
+  )
   expect start_times(report) == starts_around_miss
   expect appearances(report).get(2) == 65 * ms
   expect report.misses == 1 and report.figures.stutters == 0
@@ -63,7 +71,7 @@ fn Jamming.expect_no_trace(self, jammed: Pacer, settings: Settings) {
 }
 
 test "a Pacer gives the same answers if the first try at each frame fails" {
-  settings = Settings { ..fifty, display: each(fixed(50), variable(40, 144)) }
+  settings = Settings { ..stretches_of_two, display: each(fixed(50), variable(40, 144)) }
   var console = Jamming { costs: with_hitch(ten_frames, 2, 9 * ms) }, stepped = Pacer.new(settings)
   report = pacer.run(settings, console.costs)
   var refreshes = List<pacer.Refresh>()
@@ -84,7 +92,7 @@ test "a Pacer gives the same answers if the first try at each frame fails" {
 }
 
 test "a Player gives the same answers if the first try at each frame fails" {
-  settings = Settings { ..fifty, display: each(fixed(50), variable(40, 144)) }
+  settings = Settings { ..stretches_of_two, display: each(fixed(50), variable(40, 144)) }
   var console = Jamming { costs: with_hitch(ten_frames, 2, 9 * ms) }
   var player = Player.new(settings, 1)
   var refreshes = List<pacer.Refresh>(), screen = [u32(0)]
@@ -124,7 +132,8 @@ fn ten_minutes_with(heavy: Nanoseconds) -> List<Nanoseconds> {
 }
 
 test "a heavy frame that keeps coming back stops missing" {
-  (settings, heavy) = each((sixty, 9 * ms), (Settings { ..sixty, lead: 30 * ms }, 25 * ms))
+  (settings, heavy) =
+    each((nes_with_margin, 9 * ms), (Settings { ..nes_with_margin, lead: 30 * ms }, 25 * ms))
   costs = ten_minutes_with(heavy)
   report = audited_run(settings, costs)
   expect head_start_changes(settings, costs)[1..]
@@ -133,14 +142,17 @@ test "a heavy frame that keeps coming back stops missing" {
 }
 
 test "a short lead with no margin stutters at every heavy frame" {
-  report = audited_run(Settings { ..sixty, margin: none, lead: 4 * ms }, ten_minutes_with(9 * ms))
+  report = audited_run(
+    Settings { ..nes_with_margin, margin: none, lead: 4 * ms },
+    ten_minutes_with(9 * ms),
+  )
   expect report.misses == 0 and report.figures.stutters == 36
 }
 
 test "a stretch grows to 16 times its length, and no further" {
   costs =
     List.filled_by(700, n => Nanoseconds(if n > 0 and n % 100 == 0 { 9 * ms } else { 3 * ms }))
-  settings = Settings { ..fifty, margin: 0, stretch: 1 }
+  settings = Settings { ..stretches_of_two, margin: 0, stretch: 1 }
   var expected: List<(Int, Int)> = [(0, 20 * ms), (1, 3 * ms)]
   for (first, last) in [(101, 102), (201, 204), (301, 308), (401, 420), (501, 516), (601, 628)] {
     expected.extend([(first, 9 * ms), (last + 1, 3 * ms)])
@@ -151,7 +163,7 @@ test "a stretch grows to 16 times its length, and no further" {
 }
 
 test "the frame after a stall doesn't wait for the timetable that has moved" {
-  report = audited_run(fifty, with_hitch(ten_frames, 2, 200 * ms))
+  report = audited_run(stretches_of_two, with_hitch(ten_frames, 2, 200 * ms))
   expect start_times(report) == from_ms([0, 20, 56, 256, 260, 280, 300, 320, 356, 376])
   appeared = appearances(report)
   expect not appeared.has(2) and appeared.get(3) == 260 * ms
@@ -161,7 +173,7 @@ test "the frame after a stall doesn't wait for the timetable that has moved" {
 test "blended, fast and slow consoles look the same with a margin" {
   (console, may_blend, extra) =
     each((hz(50), true, ""), (hz(120), false, ""), (hz(30), false, " 600"))
-  settings = Settings { ..sixty, console, may_blend }
+  settings = Settings { ..nes_with_margin, console, may_blend }
   report = audited_run(settings, steady(601, 3 * ms))
   usual = audited_run(Settings { ..settings, margin: none }, steady(601, 3 * ms))
   for start in report.starts[300..] {
@@ -173,9 +185,12 @@ test "blended, fast and slow consoles look the same with a margin" {
 }
 
 test "a wide margin or a long stretch leaves every frame the whole lead" {
-  settings = each(Settings { ..sixty, margin: 20 * ms }, Settings { ..sixty, stretch: 1_000_000 })
+  settings = each(
+    Settings { ..nes_with_margin, margin: 20 * ms },
+    Settings { ..nes_with_margin, stretch: 1_000_000 },
+  )
   report = audited_run(settings, steady(1800, 3 * ms))
-  expect report == pacer.run(Settings { ..sixty, margin: none }, steady(1800, 3 * ms))
+  expect report == pacer.run(Settings { ..nes_with_margin, margin: none }, steady(1800, 3 * ms))
   expect report.misses == 0 and report.next_head_start == 16_666_666
 }
 

@@ -4,17 +4,15 @@ import random
 import /core/fixtures { hz, nes, variable }
 import ./helpers/audit { tick_time }
 import ./helpers/runs { audited_run, expect_shown_within, ms, steady, with_hitch }
+import ./helpers/setups { nes_on_40_to_60, nes_on_48_to_60, thirty_with_no_lead }
 import ./helpers/drawn { one_of, up_to, waiting_settings, with_margin }
-
-const thirty = Settings { console: hz(30), display: variable(40, 60), tolerance: 5000, lead: 0 }
-const sixty = Settings { console: nes, display: variable(48, 60), tolerance: 5000, lead: 6 * ms }
 
 test "frames that are all equally late move evenly" {
   settings = each(
-    thirty,
-    Settings { ..thirty, lead: 4 * ms },
-    Settings { ..thirty, console: Rate { count: 30_000, seconds: 1001 } },
-    Settings { ..thirty, display: variable(48, 75) },
+    thirty_with_no_lead,
+    Settings { ..thirty_with_no_lead, lead: 4 * ms },
+    Settings { ..thirty_with_no_lead, console: Rate { count: 30_000, seconds: 1001 } },
+    Settings { ..thirty_with_no_lead, display: variable(48, 75) },
   )
 
   report = audited_run(settings, steady(1800, 23 * ms))
@@ -24,13 +22,13 @@ test "frames that are all equally late move evenly" {
 
 test "frames that are about equally late move evenly" {
   costs = List.filled_by(1800, n => Nanoseconds((22 + n % 3) * ms))
-  report = audited_run(thirty, costs)
+  report = audited_run(thirty_with_no_lead, costs)
   expect report.figures.stutters <= 4
   expect report.counts.dropped == 0
 }
 
 test "late frames move evenly below the display's top rate too" {
-  settings = Settings { ..thirty, console: hz(25), display: variable(48, 75) }
+  settings = Settings { ..thirty_with_no_lead, console: hz(25), display: variable(48, 75) }
   report = audited_run(settings, steady(600, ms))
   expect report.figures.stutters <= 4
   expect report.counts.dropped == 0 and report.figures.worst_delay <= 20 * ms
@@ -40,38 +38,40 @@ const quick_frames = steady(1800, 3 * ms)
 
 test "a display at or near its top rate gets its delay back after a hitch" {
   (console, delay) = each((nes, 11 * ms), (Rate { count: 60_000, seconds: 1001 }, 11_005_000))
-  report = audited_run(Settings { ..sixty, console }, with_hitch(quick_frames, 100, 52 * ms))
+  report =
+    audited_run(Settings { ..nes_on_48_to_60, console }, with_hitch(quick_frames, 100, 52 * ms))
   expect_shown_within(delay, report, from: 410)
   expect report.figures.stutters <= 2 and report.time_lost == 0
 }
 
 test "a display that repeats frames gets its delay back after a hitch" {
-  report = audited_run(Settings { ..thirty, lead: 6 * ms }, with_hitch(quick_frames, 100, 52 * ms))
+  report = audited_run(
+    Settings { ..thirty_with_no_lead, lead: 6 * ms },
+    with_hitch(quick_frames, 100, 52 * ms),
+  )
   expect_shown_within(16 * ms, report, from: 410)
   expect report.figures.stutters <= 3 and report.time_lost == 0
 }
 
 test "a slightly late frame doesn't become a stutter, even at the display's top rate" {
   costs = List.filled_by(3600, n => Nanoseconds(if n % 300 == 150 { 7 * ms } else { 3 * ms }))
-  report = audited_run(sixty, costs)
+  report = audited_run(nes_on_48_to_60, costs)
   expect report.figures.stutters == 0 and report.counts.dropped == 0
   expect report.figures.worst_delay == 7 * ms
 }
 
-const wide_sixty = Settings { ..sixty, display: variable(40, 60) }
-
 test "a frame is only dropped to make up more than 30% of a frame" {
   // Frames last exactly 20 ms, so the display doesn't gain even a nanosecond.
-  fifty = Settings { ..sixty, console: hz(50), display: variable(30, 50) }
-  expect audited_run(fifty, with_hitch(quick_frames, 100, 12 * ms)).counts.dropped == 0
-  expect audited_run(fifty, with_hitch(quick_frames, 100, 12 * ms + 1)).counts.dropped == 1
-  expect audited_run(wide_sixty, with_hitch(quick_frames, 100, 11 * ms)).counts.dropped == 0
+  settings = Settings { ..nes_on_48_to_60, console: hz(50), display: variable(30, 50) }
+  expect audited_run(settings, with_hitch(quick_frames, 100, 12 * ms)).counts.dropped == 0
+  expect audited_run(settings, with_hitch(quick_frames, 100, 12 * ms + 1)).counts.dropped == 1
+  expect audited_run(nes_on_40_to_60, with_hitch(quick_frames, 100, 11 * ms)).counts.dropped == 0
 }
 
 test "no frame is dropped if the display can catch up in time" {
   // The hitch is 55% of a frame late, and the display gains 0.1% at each refresh.
   settings = Settings {
-    ..sixty,
+    ..nes_on_48_to_60,
     console: Rate { count: 60_000, seconds: 1001 },
     display: variable(30, 60),
   }
@@ -82,15 +82,15 @@ test "no frame is dropped if the display can catch up in time" {
 test "no frame is dropped while late ones keep coming" {
   interval = each(1, 2, 150)
   costs = List.filled_by(900, n => Nanoseconds(if n % interval == 0 { 13 * ms } else { 3 * ms }))
-  report = audited_run(wide_sixty, steady(1, 0) + costs)
+  report = audited_run(nes_on_40_to_60, steady(1, 0) + costs)
   expect report.counts.dropped == 0 and report.figures.stutters == 1
 }
 
 test "with no lead no frame is dropped to get delay back, and a margin does better" {
-  late = audited_run(Settings { ..sixty, lead: 0 }, steady(900, 3 * ms))
+  late = audited_run(Settings { ..nes_on_48_to_60, lead: 0 }, steady(900, 3 * ms))
   expect late.counts.dropped == 0 and late.figures.mean_delay > 16 * ms
 
-  prompt = audited_run(Settings { ..sixty, lead: none, margin: ms }, steady(900, 3 * ms))
+  prompt = audited_run(Settings { ..nes_on_48_to_60, lead: none, margin: ms }, steady(900, 3 * ms))
   expect_shown_within(4 * ms, prompt, from: 300)
 }
 

@@ -1,9 +1,10 @@
 // Frames that are barely late mustn't spoil a display that waits for them.
 import pacer { Nanoseconds, Rate, Settings }
 import random { Rng }
-import /core/fixtures { hz, nes, variable }
+import /core/fixtures { hz, variable }
 import ./helpers/audit { slight_lateness, tick_time }
 import ./helpers/runs { audited_run, expect_shown_within, ms, steady }
+import ./helpers/setups { nes_on_40_to_60, nes_on_48_to_60 }
 import ./helpers/drawn { costs_for, one_of, up_to, waiting_settings, with_margin }
 
 fn in_turn(frames: Size, even: Nanoseconds, odd: Nanoseconds) -> List<Nanoseconds> {
@@ -46,22 +47,20 @@ test "slightly late frames don't stutter on a display that repeats them" {
   expect report.figures.stutters == 0 and report.counts.dropped == 0
 }
 
-const sixty = Settings { console: nes, display: variable(48, 60), tolerance: 5000, lead: 6 * ms }
-
 test "frames that are all slightly late don't stutter, and aren't dropped" {
-  report = audited_run(Settings { ..sixty, lead: 0 }, steady(3600, 3 * ms))
+  report = audited_run(Settings { ..nes_on_48_to_60, lead: 0 }, steady(3600, 3 * ms))
   expect report.figures.stutters == 0 and report.counts.dropped == 0
 }
 
 test "a frame that's late by exactly 30% isn't a stutter, though its period has to be rounded" {
   // 5 ms is 30% of a sixtieth of a second.
-  settings = Settings { ..sixty, console: hz(60), display: variable(40, 144) }
+  settings = Settings { console: hz(60), display: variable(40, 144), tolerance: 5000, lead: 6 * ms }
   expect audited_run(settings, [3 * ms, 11 * ms, 3 * ms]).figures.stutters == 0
   expect audited_run(settings, [3 * ms, 11 * ms + 1, 3 * ms]).figures.stutters == 2
 }
 
 test "a display that's almost a refresh behind gets back, though all frames are slightly late" {
-  settings = Settings { ..sixty, console: hz(30), lead: 3 * ms }
+  settings = Settings { ..nes_on_48_to_60, console: hz(30), lead: 3 * ms }
   report = audited_run(settings, steady(5, 6 * ms) + steady(100, 4 * ms))
   expect_shown_within(4 * ms, report, from: 6)
   expect report.figures.stutters == 1 and report.counts.dropped == 0
@@ -106,17 +105,16 @@ test "slightly late frames don't keep a hitch's delay" {
     ),
   )
 
-  report = audited_run(sixty, costs)
+  report = audited_run(nes_on_48_to_60, costs)
   expect_shown_within(11 * ms, report, from)
   expect report.figures.stutters <= 2 and report.time_lost == 0
 }
 
 test "slightly late frames don't count as being on time" {
   // The hitch is 42% of a frame late, and the display can wait for it but can't catch up.
-  settings = Settings { ..sixty, display: variable(40, 60) }
   costs = steady(100, 3 * ms) + [13 * ms] + steady(150, 3 * ms) + steady(600, 7 * ms)
-  expect audited_run(settings, costs).counts.dropped == 0
-  expect audited_run(settings, costs + steady(150, 3 * ms)).counts.dropped == 1
+  expect audited_run(nes_on_40_to_60, costs).counts.dropped == 0
+  expect audited_run(nes_on_40_to_60, costs + steady(150, 3 * ms)).counts.dropped == 1
 }
 
 test "no mix of slightly late frames keeps a hitch's delay" {

@@ -1,8 +1,7 @@
 import pacer { Pacer, Settings }
 import /core/fixtures { fixed, game_boy, hz, nes }
 import ./helpers/runs { audited_run, ms, sequence, steady, with_hitch }
-
-const fifty_on_fifty = Settings { console: hz(50), display: fixed(50), tolerance: 0 }
+import ./helpers/setups { fifty_on_fifty }
 
 const quick_frames = steady(102, ms)
 

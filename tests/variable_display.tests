@@ -2,12 +2,11 @@ import pacer { Display, Rate, Report, Settings }
 import /core/fixtures { fixed, game_boy, hz, nes, variable }
 import ./helpers/audit { tick_time }
 import ./helpers/runs { audited_run, ms, sequence, steady }
+import ./helpers/setups { fifty_on_40_to_100 }
 
 fn times_in_ms(report: Report) -> List<F64> {
   report.refreshes.map(refresh => F64(refresh.at) / F64(ms))
 }
-
-const fifty = Settings { console: hz(50), display: variable(40, 100), tolerance: 0 }
 
 test "the display follows the console's exact rate, even at the edge of its range" {
   console = each(nes, game_boy)
@@ -28,7 +27,7 @@ test "the display follows the console's exact rate, even at the edge of its rang
 }
 
 test "a console below the display's range has its frames repeated evenly" {
-  report = audited_run(Settings { ..fifty, console: hz(25) }, steady(3, 5 * ms))
+  report = audited_run(Settings { ..fifty_on_40_to_100, console: hz(25) }, steady(3, 5 * ms))
   expect sequence(report) == "0 0 1 1 2"
   expect times_in_ms(report) == [40.0, 60.0, 80.0, 100.0, 120.0]
 }
@@ -47,19 +46,19 @@ test "the display slows down to show every second frame of a fast console, at it
 }
 
 test "the display waits for a late frame, and then returns to its beat" {
-  report = audited_run(fifty, [5 * ms, 23 * ms, 5 * ms, 5 * ms])
+  report = audited_run(fifty_on_40_to_100, [5 * ms, 23 * ms, 5 * ms, 5 * ms])
   expect sequence(report) == "0 1 2 3"
   expect times_in_ms(report) == [20.0, 43.0, 60.0, 80.0]
 }
 
 test "a display that can't wait any longer repeats its frame, and then has to rest" {
-  report = audited_run(fifty, [5 * ms, 27 * ms, 5 * ms, 5 * ms])
+  report = audited_run(fifty_on_40_to_100, [5 * ms, 27 * ms, 5 * ms, 5 * ms])
   expect sequence(report) == "0 0 1 2 3"
   expect times_in_ms(report) == [20.0, 45.0, 55.0, 65.0, 80.0]
 }
 
 test "with no lead, each frame is shown as soon as it's finished" {
-  report = audited_run(Settings { ..fifty, lead: 0 }, [0, 4 * ms, 2 * ms, 6 * ms])
+  report = audited_run(Settings { ..fifty_on_40_to_100, lead: 0 }, [0, 4 * ms, 2 * ms, 6 * ms])
   expect sequence(report) == "0 1 2 3"
   expect times_in_ms(report) == [0.0, 24.0, 42.0, 66.0]
 }

@@ -1,9 +1,10 @@
 // A Player is wiped as one game gives way to another, which draws a smaller picture.
 import pacer { Nanoseconds, Player, Refresh, Settings }
-import /core/fixtures { Jammed, fixed, hz }
+import /core/fixtures { Jammed, fixed }
 import ./helpers/runs { audited_run, ms, steady }
+import ./helpers/setups { fifty_on_fifty }
 
-const fifty = Settings { console: hz(50), display: fixed(50), tolerance: 0, lead: 4 * ms }
+const short_lead = Settings { ..fifty_on_fifty, lead: 4 * ms }
 const costs = steady(8, 3 * ms)
 
 // A Player, with all that it has lent and shown.
@@ -15,7 +16,7 @@ type Session {
   refreshes: List<Refresh> = [],
 }
 
-fn Session.new(settings: Settings = fifty, pixel_count: Size = 2) -> Session {
+fn Session.new(settings: Settings = short_lead, pixel_count: Size = 2) -> Session {
   Session { settings, player: Player.new(settings, pixel_count) }
 }
 
@@ -106,7 +107,7 @@ test "a wipe between two tries clears what the first left" {
 
 test "a wipe before the first refresh leaves the blank screen as zeros" {
   black: u32 = 0xff00_0000
-  var session = Session.new(Settings { ..fifty, display: fixed(60), may_blend: true })
+  var session = Session.new(Settings { ..short_lead, display: fixed(60), may_blend: true })
   session.player.wipe(black)
   session.finish()
   expect session.lent[..3] == [[black, black], [black, black], [black, black]]
