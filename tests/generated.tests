@@ -4,7 +4,7 @@ import random
 import pacer/pixels { blend_pixel }
 import /core/fixtures { Jammed }
 import ./helpers/audit { tick_time }
-import ./helpers/runs { audited_run, steady }
+import ./helpers/runs { audited_run, frame_period, steady }
 
 type Hertz = u32 where 10 <= it <= 250
 type Micros = Int where 0 <= it <= 60_000
@@ -53,7 +53,7 @@ test "a host that keeps up loses no time" (setup: Setup, loads: [u8; 16]) {
   // Few setups both blend and forbid catching up, so each is tried that way too.
   strict = Setup { ..setup, tolerance: 0, may_blend: true, max_catch_up: 0 }
   settings = each(setup, strict).settings()
-  period = tick_time(settings.plan().frames, 1)
+  period = frame_period(settings)
   costs = loads.repeat(20).map(load => Nanoseconds(period - period * load / 255))
   report = audited_run(settings, costs)
   expect report.time_lost == 0
@@ -116,7 +116,7 @@ test "a player's screen holds the pixels of the frames that the report names" (
 
 test "what a failed drawing leaves in its buffer is never seen" (setup: Setup, loads: [u8; 16]) {
   settings = setup.settings()
-  period = tick_time(settings.plan().frames, 1)
+  period = frame_period(settings)
   costs = loads.repeat(5).map(load => Nanoseconds(period * load / 240))
   var player = Player.new(settings, 1), screen = [u32(7)]
   for expected in pacer.run(settings, costs).refreshes {
@@ -152,7 +152,7 @@ test "wipes change what's lent, but not the pacing or a frame that's made" (
   seed: u32,
 ) {
   settings = each(setup, Setup { ..setup, tolerance: 0, may_blend: true }).settings()
-  period = tick_time(settings.plan().frames, 1)
+  period = frame_period(settings)
   costs = loads.repeat(5).map(load => Nanoseconds(period * load / 200))
   var player = Player.new(settings, 3), screen = [u32(7); 3]
   var unwiped = Pacer.new(settings), plain = PlainPixels {}, rng = random.new(seed)

@@ -3,7 +3,7 @@ import pacer { Nanoseconds, Pacer, Player, Report, Settings, StretchLength }
 import random { Rng }
 import /core/fixtures { Jammed, fixed, hz, nes, variable }
 import ./helpers/audit { appearances, tick_time }
-import ./helpers/runs { audited_run, ms, sequence, steady, with_hitch }
+import ./helpers/runs { audited_run, frame_period, ms, sequence, steady, with_hitch }
 
 const nes_with_margin = Settings { console: nes, display: fixed(60), tolerance: 5000, margin: ms }
 
@@ -219,7 +219,7 @@ test "a margin changes no picture while every frame keeps to its head start" {
   var rng = random.new(each(0..1000))
   settings = settings_with_margin(edit rng)
   var costs = List<Nanoseconds>()
-  period = tick_time(settings.plan().frames, 1)
+  period = frame_period(settings)
 
   // Half of the frames take the most that they can, without being slow or a miss.
   for _ in 0..60 {
@@ -235,7 +235,7 @@ test "a margin changes no picture while every frame keeps to its head start" {
 test "no start depends on the cost of its own frame or a later one" {
   var rng = random.new(each(0..500))
   settings = settings_with_margin(edit rng)
-  period = tick_time(settings.plan().frames, 1)
+  period = frame_period(settings)
   costs = List.filled_by(40, _ => Nanoseconds(rng.below(3 * period) >> rng.below(8)))
   frame = rng.below(costs.size)
   changed = costs[..frame] + steady(5, Nanoseconds(rng.below(3 * period)))

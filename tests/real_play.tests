@@ -3,8 +3,7 @@ import pacer { Nanoseconds, Settings }
 import random
 import sim
 import /core/fixtures { fixed, game_boy, hz, nes, pal_nes, variable }
-import ./helpers/audit { tick_time }
-import ./helpers/runs { audited_run, ms }
+import ./helpers/runs { audited_run, frame_period, ms }
 
 test "real consoles and displays keep the rules through hitches and a stall" {
   (tolerance, may_blend) = each((5000, false), (0, false), (0, true))
@@ -30,7 +29,7 @@ test "ties and near ties keep the rules" (may_blend: Bool) {
   console = sim.one_of([hz(24), hz(25), hz(50), hz(60), hz(75), hz(120), nes, pal_nes])
   display = sim.one_of([fixed(50), fixed(60), fixed(144), variable(48, 144), variable(50, 60)])
   usual = Settings { console, display, tolerance: sim.one_of([0, 5000]), may_blend }
-  period = tick_time(usual.plan().frames, 1)
+  period = frame_period(usual)
   lead = near(sim.one_of([1, period / 2, period, period, period + period / 2, 2 * period]))
   costs = List.filled_by(60, _ => {
     if Sim.below(6) > 0 { return Nanoseconds(Sim.below(min(lead, period) + 1)) }

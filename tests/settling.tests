@@ -3,9 +3,13 @@ import pacer { Nanoseconds, Rate, Settings }
 import random
 import /core/fixtures { hz, nes, variable }
 import ./helpers/audit { tick_time }
-import ./helpers/runs { audited_run, expect_shown_within, ms, steady, with_hitch }
+import ./helpers/runs {
+  audited_run, expect_shown_within, frame_period, lead_of, ms, steady, with_hitch,
+}
 import ./helpers/setups { nes_on_40_to_60, nes_on_48_to_60, thirty_with_no_lead }
-import ./helpers/drawn { one_of, up_to, waiting_settings, with_margin }
+import ./helpers/drawn {
+  any_waiting_settings, one_of, up_to, waiting_settings, with_lead, with_margin,
+}
 
 test "frames that are all equally late move evenly" {
   settings = each(
@@ -96,19 +100,15 @@ test "with no lead no frame is dropped to get delay back, and a margin does bett
 
 test "any frames of one cost settle into even motion" {
   var rng = random.new(each(0..500))
-  settings = waiting_settings(edit rng)
-  period = tick_time(settings.plan().frames, 1)
-  lead = up_to(edit rng, one_of(edit rng, [0, period / 2, 2 * period]))
-  costs = steady(100, up_to(edit rng, period))
-  _ = audited_run(Settings { ..settings, lead }, costs)
-  expect audited_run(with_margin(edit rng, Settings { ..settings, lead }), costs).misses == 0
+  settings = any_waiting_settings(edit rng, leads: [0, 50, 200])
+  costs = steady(100, up_to(edit rng, frame_period(settings)))
+  expect audited_run(settings, costs).misses == 0
 }
 
 test "no hitch costs delay for good" {
   var rng = random.new(each(0..500))
-  settings = waiting_settings(edit rng)
-  period = tick_time(settings.plan().frames, 1)
-  lead = up_to(edit rng, one_of(edit rng, [0, period / 2, period, 4 * period]))
+  settings = any_waiting_settings(edit rng)
+  (period, lead) = (frame_period(settings), lead_of(settings))
 
   // The second hitch may come at any stage of getting over the first.
   var costs = List<Nanoseconds>()
@@ -120,14 +120,13 @@ test "no hitch costs delay for good" {
     for _ in 0..frames_on_time { costs.push(up_to(edit rng, min(lead, period / 2))) }
   }
 
-  _ = audited_run(Settings { ..settings, lead }, costs)
-  _ = audited_run(with_margin(edit rng, Settings { ..settings, lead }), costs)
+  _ = audited_run(settings, costs)
 }
 
 test "no miss costs delay for good" {
   var rng = random.new(each(0..300))
   usual = waiting_settings(edit rng)
-  period = tick_time(usual.plan().frames, 1)
+  period = frame_period(usual)
   lead = Nanoseconds(period / 2 + up_to(edit rng, 3 * period))
   settings = with_margin(edit rng, Settings { ..usual, lead })
   light = up_to(edit rng, period / 4)
@@ -139,11 +138,11 @@ test "no miss costs delay for good" {
 
 test "the display stays on its beat while every frame is on time" {
   var rng = random.new(each(0..100))
-  settings = waiting_settings(edit rng)
-  period = tick_time(settings.plan().frames, 1)
-  lead = up_to(edit rng, one_of(edit rng, [0, period, 4 * period]))
-  costs = List.filled_by(250, _ => up_to(edit rng, min(lead, period)))
-  report = audited_run(Settings { ..settings, lead }, costs)
+  usual = waiting_settings(edit rng)
+  settings = with_lead(edit rng, usual, leads: [0, 100, 400])
+  lead = lead_of(settings)
+  costs = List.filled_by(250, _ => up_to(edit rng, min(lead, frame_period(settings))))
+  report = audited_run(settings, costs)
   for n, refresh in report.refreshes {
     expect refresh.at == lead + tick_time(report.plan.refreshes, n)
   }
@@ -151,10 +150,8 @@ test "the display stays on its beat while every frame is on time" {
 
 test "no refresh depends on how long an unfinished frame will take" {
   var rng = random.new(each(0..500))
-  usual = waiting_settings(edit rng)
-  period = tick_time(usual.plan().frames, 1)
-  var settings = Settings { ..usual, lead: up_to(edit rng, 2 * period) }
-  if each(false, true) { settings = with_margin(edit rng, settings) }
+  settings = any_waiting_settings(edit rng, leads: [200])
+  period = frame_period(settings)
 
   // The last frame comes among late ones, or at about the time when the display would fall back.
   frames_on_time = one_of(edit rng, [0, 195 + rng.below(15)])

@@ -1,11 +1,11 @@
 // Frames that are barely late mustn't spoil a display that waits for them.
 import pacer { Nanoseconds, Rate, Settings }
-import random { Rng }
+import random
 import /core/fixtures { hz, variable }
-import ./helpers/audit { slight_lateness, tick_time }
-import ./helpers/runs { audited_run, expect_shown_within, ms, steady }
+import ./helpers/audit { slight_lateness }
+import ./helpers/runs { audited_run, expect_shown_within, frame_period, ms, steady }
 import ./helpers/setups { nes_on_40_to_60, nes_on_48_to_60 }
-import ./helpers/drawn { costs_for, one_of, up_to, waiting_settings, with_margin }
+import ./helpers/drawn { any_waiting_settings, costs_for, one_of, slightly_late, up_to }
 
 fn in_turn(frames: Size, even: Nanoseconds, odd: Nanoseconds) -> List<Nanoseconds> {
   List.filled_by(frames, n => if n % 2 == 0 { even } else { odd })
@@ -66,24 +66,10 @@ test "a display that's almost a refresh behind gets back, though all frames are 
   expect report.figures.stutters == 1 and report.counts.dropped == 0
 }
 
-fn any_waiting_settings(edit rng: Rng) -> Settings {
-  usual = waiting_settings(edit rng)
-  period = tick_time(usual.plan().frames, 1)
-  lead = up_to(edit rng, one_of(edit rng, [0, period / 2, period, 4 * period]))
-  settings = Settings { ..usual, lead }
-  if each(false, true) { with_margin(edit rng, settings) } else { settings }
-}
-
-// Draws how late a slightly late frame is, and favors the least and the most.
-fn slightly_late(edit rng: Rng, most: Int) -> Int {
-  one_of(edit rng, [min(1, most), rng.below(most + 1), most])
-}
-
 test "no mix of slightly late frames stutters" {
   var rng = random.new(each(0..500))
   settings = any_waiting_settings(edit rng)
-  (period, slight) =
-    (tick_time(settings.plan().frames, 1), slight_lateness(settings, settings.plan()))
+  (period, slight) = (frame_period(settings), slight_lateness(settings, settings.plan()))
   latenesses = List.filled_by(60, n => {
     if n == 0 or rng.below(3) == 0 {
       -up_to(edit rng, one_of(edit rng, [0, period]))
@@ -120,8 +106,7 @@ test "slightly late frames don't count as being on time" {
 test "no mix of slightly late frames keeps a hitch's delay" {
   var rng = random.new(each(0..300))
   settings = any_waiting_settings(edit rng)
-  (period, slight) =
-    (tick_time(settings.plan().frames, 1), slight_lateness(settings, settings.plan()))
+  (period, slight) = (frame_period(settings), slight_lateness(settings, settings.plan()))
 
   // The hitch may be the first frame, which sets the display back even if it's only slightly late.
   var latenesses = List.filled(one_of(edit rng, [0, 3, 220]), 0)

@@ -2,7 +2,15 @@
 import pacer { Display, Nanoseconds, Pacer, Settings }
 import random { Rng }
 import /core/fixtures { with_period }
-import ./audit { Timetable, tick_time }
+import ./audit { Timetable }
+import ./runs { frame_period }
+
+// Draws a waiting display and a lead, and has the test run both with and without a margin.
+pub fn any_waiting_settings(edit rng: Rng, leads: [Int] = [0, 50, 100, 400]) -> Settings {
+  usual = waiting_settings(edit rng)
+  settings = with_lead(edit rng, usual, leads)
+  if each(false, true) { with_margin(edit rng, settings) } else { settings }
+}
 
 // Draws settings whose display waits for frames. It favors narrow ranges, and beats at their edges.
 // Periods are in thirds of a nanosecond, and the short ones make ties and rounding matter.
@@ -33,10 +41,20 @@ pub fn up_to(edit rng: Rng, longest: Int) -> Nanoseconds {
   Nanoseconds(if rng.below(5) == 0 { longest } else { rng.below(longest + 1) })
 }
 
+// Draws a lead of up to one of `leads`, which are percentages of a frame.
+pub fn with_lead(edit rng: Rng, settings: Settings, leads: [Int]) -> Settings {
+  longest = frame_period(settings) * one_of(edit rng, leads) / 100
+  Settings { ..settings, lead: up_to(edit rng, longest) }
+}
+
 pub fn with_margin(edit rng: Rng, settings: Settings) -> Settings {
-  period = tick_time(settings.plan().frames, 1)
-  margin = up_to(edit rng, one_of(edit rng, [0, period / 10]))
+  margin = up_to(edit rng, one_of(edit rng, [0, frame_period(settings) / 10]))
   Settings { ..settings, margin, stretch: one_of(edit rng, [1, 2, 20]) }
+}
+
+// Draws how late a slightly late frame is, and favors the least and the most.
+pub fn slightly_late(edit rng: Rng, most: Int) -> Int {
+  one_of(edit rng, [min(1, most), rng.below(most + 1), most])
 }
 
 // The costs that make each frame this late, or early if it's negative, as near as its start allows.

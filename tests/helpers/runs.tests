@@ -52,6 +52,11 @@ fn compare_with_no_margin(settings: Settings, costs: [Nanoseconds], report: Repo
   }
 }
 
+// The planned frame period, rounded down.
+pub fn frame_period(settings: Settings) -> Int { tick_time(settings.plan().frames, 1) }
+
+pub fn lead_of(settings: Settings) -> Int { settings.lead else frame_period(settings) }
+
 pub fn steady(frames: Size, cost: Nanoseconds) -> List<Nanoseconds> { List.filled(frames, cost) }
 
 // The same costs, except that one frame has this one.
