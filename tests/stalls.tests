@@ -1,5 +1,5 @@
 import pacer { Pacer, Settings }
-import /core/fixtures { fixed, game_boy, hz, nes }
+import /core/fixtures { fixed, game_boy, hz, nes, variable }
 import ./helpers/runs { audited_run, ms, sequence, steady, with_hitch }
 import ./helpers/setups { fifty_on_fifty }
 
@@ -85,4 +85,13 @@ test "the console is still in step with the display after a long stall" {
 test "a host that's always too slow still has every frame shown" {
   report = audited_run(fifty_on_fifty, steady(200, 30 * ms))
   expect report.counts.shown == 200 and report.time_lost > 1800 * ms
+}
+
+test "time is lost in whole frames, so a slightly slow machine needs some catching up" {
+  settings = Settings { console: hz(50), display: variable(40, 144), tolerance: 5000, lead: 0 }
+  costs = steady(3000, 20_001_000)
+  expect audited_run(Settings { ..settings, max_catch_up: 0 }, costs).time_lost == 30_000 * ms
+
+  report = audited_run(Settings { ..settings, max_catch_up: 1 }, costs)
+  expect report.time_lost == 0 and report.figures.stutters == 0
 }

@@ -76,6 +76,11 @@ pub fn expect_shown_within(delay: Int, report: Report, from: Int) {
   }
 }
 
+// When each refresh was.
+pub fn times_in_ms(report: Report) -> List<F64> {
+  report.refreshes.map(refresh => F64(refresh.at) / F64(ms))
+}
+
 // The displayed sequence, such as "- 0 0+1@64 1", where - is blank and 64 is a mix's weight.
 pub fn sequence(report: Report) -> Text {
   report.refreshes.map(refresh => describe(refresh.picture)).join(" ")
