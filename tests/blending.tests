@@ -65,3 +65,10 @@ test "allowing blending never adds judder, when frames are on time" {
   // The slack is for weights, which are rounded to a 256th of a refresh.
   expect blended.figures.mean_judder <= repeated.figures.mean_judder + 66_000
 }
+
+test "blending only prevents stutters if frames leave time to spare" {
+  (cost, stutters) = each((16 * ms, 0), (17 * ms, 600))
+  report = audited_run(Settings { ..blending(hz(50), 60), tolerance: 5000 }, steady(3000, cost))
+  expect report.figures.stutters == stutters
+  expect report.counts.dropped == 0 and report.time_lost == 0
+}

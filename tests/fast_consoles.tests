@@ -28,6 +28,16 @@ test "half the frames are only given up for even motion if the top rate is lower
   expect even.counts.dropped == 3600 and even.figures.stutters == 0
 }
 
+test "a slightly faster display can show more frames, and less evenly" {
+  even = audited_run(Settings { ..fast, display: variable(48, 75) }, steady(3001, ms))
+  expect even.plan.method == :exact and even.plan.refreshes.hertz() == 60.0
+  expect even.counts.dropped == 1500 and even.figures.stutters == 0
+
+  uneven = audited_run(Settings { ..fast, display: variable(48, 80) }, steady(3001, ms))
+  expect uneven.plan.method == :repeat and uneven.plan.refreshes.hertz() == 80.0
+  expect uneven.counts.dropped == 1000 and uneven.figures.stutters == 2000
+}
+
 test "a run's last frame counts in the judder like any other" {
   expect audited_run(Settings { ..fast, display: fixed(60) }, steady(120, ms)).figures.stutters == 1
 }

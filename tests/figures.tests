@@ -1,5 +1,5 @@
 import pacer { Figures, Nanoseconds, Settings }
-import /core/fixtures { fixed, game_boy, hz, nes }
+import /core/fixtures { fixed, game_boy, hz, nes, variable }
 import ./helpers/runs { audited_run, ms, sequence, steady }
 import ./helpers/setups { fifty_on_40_to_100, fifty_on_fifty }
 
@@ -78,4 +78,13 @@ test "a turn that isn't a whole number of nanoseconds adds no judder" {
   report = audited_run(settings, steady(121, ms))
   expect report.counts.shown == 61 and report.counts.dropped == 60
   expect report.figures.stutters == 0 and report.figures.worst_judder == 0
+}
+
+test "judder of exactly 30% is only a stutter on a display that doesn't wait" {
+  // 5 ms is 30% of a sixtieth of a second, and a nanosecond over 30% of the rounded period.
+  (display, stutters) = each((fixed(600), 2), (variable(40, 144), 0))
+  settings = Settings { console: hz(60), display, tolerance: 5000, lead: 6 * ms }
+  report = audited_run(settings, [3 * ms, 11 * ms, 3 * ms])
+  expect report.figures.worst_judder == 5 * ms and report.figures.stutters == stutters
+  expect report.counts.dropped == 0
 }

@@ -55,6 +55,15 @@ test "a variable display waits for a frame that misses" {
   expect report.misses == 1 and report.figures.stutters == 0
 }
 
+test "a display with two refreshes for each frame waits for one that misses" {
+  settings = Settings { ..stretches_of_two, display: variable(48, 144) }
+  report = audited_run(settings, with_hitch(ten_frames, 2, 9 * ms))
+  expect report.plan.refreshes.hertz() == 100.0
+  expect sequence(report) == "0 0 1 1 2 2 3 3 4 4 5 5 6 6 7 7 8 8 9 9"
+  expect appearances(report).get(2) == 65 * ms
+  expect report.misses == 1 and report.figures.stutters == 0 and report.next_head_start == 4 * ms
+}
+
 // A console whose first try at each frame fails.
 type Jamming { costs: List<Nanoseconds>, frames_tried: Int = 0 }
 

@@ -1,6 +1,6 @@
 // A Player is wiped as one game gives way to another, which draws a smaller picture.
 import pacer { Nanoseconds, Player, Refresh, Settings }
-import /core/fixtures { Jammed, fixed }
+import /core/fixtures { Jammed, fixed, hz }
 import ./helpers/runs { audited_run, ms, steady }
 import ./helpers/setups { fifty_on_fifty }
 
@@ -112,6 +112,22 @@ test "a wipe before the first refresh leaves the blank screen as zeros" {
   session.finish()
   expect session.lent[..3] == [[black, black], [black, black], [black, black]]
   expect session.refreshes[0].picture is :blank and session.screens[0] == [0, 0]
+}
+
+test "the old game's frames are still shown and mixed after a wipe" {
+  settings = Settings { console: hz(50), display: fixed(60), tolerance: 5000, may_blend: true }
+  var player = Player.new(settings, 2), screen = [u32(0xdead); 2], screens = List<[u32; 2]>()
+  for refresh in 0..=6 {
+    if refresh == 3 { player.wipe(0) }
+    _ = player.next_refresh(edit screen, (_, edit buffer) => {
+      if refresh < 3 { buffer.fill(200) } else { buffer[0] = 100 }
+      3 * ms
+    })
+
+    screens.push(screen)
+  }
+
+  expect screens == [[0, 0], [200, 200], [200, 200], [200, 200], [160, 120], [100, 0], [100, 0]]
 }
 
 test "it's harmless to wipe a Player that has no pixels" {

@@ -2,9 +2,9 @@
 import pacer { Nanoseconds, Rate, Settings }
 import random
 import /core/fixtures { hz, variable }
-import ../helpers/audit { slight_lateness }
+import ../helpers/audit { appearances, slight_lateness }
 import ../helpers/drawn { any_waiting_settings, costs_for, one_of, slightly_late, up_to }
-import ../helpers/runs { audited_run, frame_period, ms, sequence, steady, times_in_ms }
+import ../helpers/runs { audited_run, frame_period, ms, sequence, steady, times_in_ms, with_hitch }
 import ../helpers/setups { fifty_on_40_to_100, nes_on_48_to_60, thirty_with_no_lead }
 
 test "the display waits for a late frame, and then returns to its beat" {
@@ -101,6 +101,20 @@ test "a slightly late frame doesn't become a stutter, even at the display's top 
   report = audited_run(nes_on_48_to_60, costs)
   expect report.figures.stutters == 0 and report.counts.dropped == 0
   expect report.figures.worst_delay == 7 * ms
+}
+
+test "a PAL game has little room on 48-75 Hz, and more on 48-144 Hz" {
+  cramped = Settings { ..pal, display: variable(48, 75), lead: 6 * ms }
+  waited = audited_run(cramped, with_hitch(steady(5, 3 * ms), 1, 6_800_000))
+  expect sequence(waited) == "0 1 2 3 4" and waited.figures.stutters == 0
+  expect times_in_ms(waited) == [6.0, 26.8, 46.0, 66.0, 86.0]
+
+  costs = with_hitch(steady(5, 3 * ms), 1, 7 * ms)
+  repeated = audited_run(cramped, costs)
+  expect sequence(repeated) == "0 0 1 2 3 4" and repeated.figures.stutters == 3
+
+  roomy = audited_run(Settings { ..pal, lead: 6 * ms }, costs)
+  expect appearances(roomy).get(1) == 27 * ms and roomy.figures.stutters == 0
 }
 
 test "a film's frame that's a microsecond late doesn't stutter" {
