@@ -21,18 +21,13 @@ pub data Figures {
   stutters: Int,
 }
 
-// This stays clear of a quarter, a third and a half. Common displays make judder of exactly those
-// sizes, so a nanosecond's rounding would decide whether it counted.
-const stutter_percent = 30
-
 internal type Meter {
-  stutter_threshold: Int,
-  // How long a picture may stay up without judder.
+  stutter_limit: Int,
   turn: Int,
-  delay: Series,
-  judder: Series,
-  pub readonly stutters: Int,
-  pub readonly latest: Appearance?,
+  delay: Series = Series {},
+  judder: Series = Series {},
+  pub readonly stutters: Int = 0,
+  pub readonly latest: Appearance? = none,
 }
 
 internal data Appearance { at: Int, game_time: Int }
@@ -46,11 +41,11 @@ internal spec fn Meter.matches(self, ledger: Ledger) -> Bool {
 }
 
 spec fn Meter.has_terms(self, terms: Terms) -> Bool {
-  @turn == terms.turn() and 0 <= @stutter_threshold <= terms.longest_overstay()
+  @turn == terms.turn() and 0 <= @stutter_limit <= terms.longest_overstay()
 }
 
 // Two frames that appear further apart than this make a stutter.
-internal spec fn Meter.longest_gap(self) -> Int { @turn + @stutter_threshold }
+internal spec fn Meter.longest_gap(self) -> Int { @turn + @stutter_limit }
 
 internal spec fn count_gaps(times: [Offset], longer_than: Int) -> Int {
   last = times.size - 1
@@ -58,15 +53,8 @@ internal spec fn count_gaps(times: [Offset], longer_than: Int) -> Int {
   count_gaps(times[..last], longer_than) + Int(times[last] - times[last - 1] > longer_than)
 }
 
-internal fn Meter.new(plan: Plan, frame_period: Int, turn: Int) -> Meter {
-  // Rounding the period first can take a nanosecond off, and make a slightly late frame a stutter.
-  stutter_threshold = if plan.waits_for_frames {
-    plan.frames.percent_of_period(stutter_percent)
-  } else {
-    frame_period * stutter_percent / 100
-  }
-
-  Meter { stutter_threshold, turn, delay: Series {}, judder: Series {}, stutters: 0, latest: none }
+internal fn Meter.new(plan: Plan) -> Meter {
+  Meter { stutter_limit: plan.stutter_limit(), turn: plan.turn() }
 }
 
 internal fn Meter.record_appearance(edit self, frame: Times, at: Int) {
@@ -75,7 +63,7 @@ internal fn Meter.record_appearance(edit self, frame: Times, at: Int) {
   if @latest is some(previous) {
     judder = judder_of(at - previous.at, frame.game_time - previous.game_time, @turn)
     @judder.add(judder)
-    if judder > @stutter_threshold { @stutters += 1 }
+    if judder > @stutter_limit { @stutters += 1 }
   }
 
   @latest = Appearance { at, game_time: frame.game_time }
@@ -95,14 +83,14 @@ internal simd fn Meter.record_following(
     and @latest is some(after)
     and after.at - before.at == appearances[starts.size - 1] - appearances[0]
 
-  (turn, threshold) = (Offset(@turn), @stutter_threshold)
+  (turn, limit) = (Offset(@turn), @stutter_limit)
   var total_delay = 0, worst_delay = 0, total_judder = 0, worst_judder = 0, stutters = 0
   for i in 1..starts.size {
     delay = appearances[i] - starts[i]
     judder = judder_of(appearances[i] - appearances[i - 1], game_times[i] - game_times[i - 1], turn)
     (total_delay, worst_delay) = (total_delay + delay, max(worst_delay, delay))
     (total_judder, worst_judder) = (total_judder + judder, max(worst_judder, judder))
-    stutters += Int(judder > threshold)
+    stutters += Int(judder > limit)
   }
 
   count = starts.size - 1

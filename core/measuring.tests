@@ -7,7 +7,7 @@ test "a stutter is judder of over 30% of a frame, whether it's measured singly o
   (gap, stutters) = each((699, 1), (700, 0), (1300, 0), (1301, 1))
   display = each(fixed(1_000_000), variable(1, 1_000_000))
   plan = Settings { console: hz(1_000_000), display, tolerance: 0 }.plan()
-  var singly = Meter.new(plan, frame_period: 1000, turn: 1000)
+  var singly = Meter.new(plan)
   singly.record_appearance(frame_at(0), 0)
 
   var in_bulk = copy singly

@@ -79,6 +79,26 @@ pub data Plan {
   waits_for_frames: Bool,
 }
 
+// This stays clear of a quarter, a third and a half. Common displays make judder of exactly those
+// sizes, so a nanosecond's rounding would decide whether it counted.
+const stutter_percent = 30
+
+// The most judder that isn't a stutter. It's also how far behind its beat a display may stay, so
+// that waiting for a slightly late frame is never counted as a stutter.
+internal fn Plan.stutter_limit(self) -> Int {
+  // Rounding the period first can take a nanosecond off, which only matters if the display waits.
+  if @waits_for_frames {
+    @frames.percent_of_period(stutter_percent)
+  } else {
+    @frames.period_rounded_down() * stutter_percent / 100
+  }
+}
+
+// How long a picture may stay up without judder.
+internal fn Plan.turn(self) -> Int {
+  max(@frames.period_rounded_up(), @refreshes.period_rounded_up())
+}
+
 // A mix is never up for more than two frames, which bounds the console's wait for its buffers.
 internal spec fn Plan.suits_blending(self) -> Bool {
   not @waits_for_frames and @refreshes.longest_period() <= 2 * @frames.shortest_period()

@@ -26,11 +26,13 @@ internal fn Rate.pace(self, times: Factor = 1, over: Factor = 1) -> Pace {
   Pace { count: Int(@count) * times, seconds: Int(@seconds) * over }
 }
 
-internal fn Rate.period_rounded_down(self) -> Int {
-  Int(@seconds) * nanoseconds_per_second / @count
-}
-
 pub fn Pace.hertz(self) -> F64 { F64(@count) / F64(@seconds) }
+
+internal fn Pace.period_rounded_down(self) -> Int {
+  claim result == @shortest_period()
+
+  Int(i128(@seconds) * nanoseconds_per_second / @count)
+}
 
 internal fn Pace.period_rounded_up(self) -> Int {
   claim result == @longest_period()
@@ -221,11 +223,11 @@ internal type Ticker {
 internal fn Ticker.new(pace: Pace, first_tick: Int) -> Ticker {
   claim result.exact == ExactClock { pace, first: first_tick, ticks: 0 } and result.at == first_tick
 
-  nanoseconds = i128(pace.seconds) * nanoseconds_per_second
+  period = pace.period_rounded_down()
   Ticker {
     at: first_tick,
-    period: Int(nanoseconds / pace.count),
-    fraction: Int(nanoseconds % pace.count),
+    period,
+    fraction: Int(i128(pace.seconds) * nanoseconds_per_second - i128(period) * pace.count),
     denominator: pace.count,
     carry: 0,
     exact: proof_only(ExactClock { pace, first: first_tick, ticks: 0 }),

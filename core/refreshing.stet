@@ -4,11 +4,8 @@ import ./ledgers { Ledger }
 import ./planning { Display, Plan }
 import ./rates { Nanoseconds, Ticker }
 
-// How far behind its beat the display may stay for good, as a share of a frame.
-const lag_percent = 30
-
-// The display has 300 frames on time to get that near. It spends most of them trying to catch up,
-// since falling back costs a stutter. The rest are enough to fall back in, given a range of 1%.
+// The display has 300 frames on time to get near its beat. It spends most of them trying to catch
+// up, since falling back costs a stutter. The rest are enough to fall back in, given a range of 1%.
 const frames_to_catch_up = 200
 const frames_to_fall_back = 90
 
@@ -25,7 +22,7 @@ internal type Refresher {
   // The beat's period, rounded up.
   planned_gap: Nanoseconds,
   longest_gap: Nanoseconds,
-  // `lag_percent` of a frame.
+  // How far behind its beat it may stay for good, which is as far as isn't a stutter.
   longest_lag: Int,
   // A frame that's no later than this is slightly late, and can be waited for without a stutter.
   slight_lateness: Int,
@@ -68,24 +65,19 @@ spec fn Refresher.keeps_gap_after(self, at: Int) -> Bool {
     and (@waits_for_frames or @beat.period <= @beat.at - at <= @beat.exact.pace.longest_period())
 }
 
-internal fn Refresher.new(
-  display: Display,
-  plan: Plan,
-  frame_period: Int,
-  first_refresh: Int,
-) -> Refresher {
-  proved require display.allows(plan.refreshes) and frame_period == plan.frames.shortest_period()
+internal fn Refresher.new(display: Display, plan: Plan, first_refresh: Int) -> Refresher {
+  proved require display.allows(plan.refreshes)
 
   planned_gap = plan.refreshes.period_rounded_up()
   longest_gap = display.slowest.pace().period_rounded_up()
-  longest_lag = plan.frames.percent_of_period(lag_percent)
+  longest_lag = plan.stutter_limit()
   Refresher {
     beat: Ticker.new(plan.refreshes, first_refresh),
     waits_for_frames: plan.waits_for_frames,
     repeats_frames: not plan.refreshes.is_at_most(plan.frames),
-    frame_period,
+    frame_period: plan.frames.period_rounded_down(),
     // Rounding outward lets a beat at the very edge of the range be followed exactly.
-    shortest_gap: display.fastest.period_rounded_down(),
+    shortest_gap: display.fastest.pace().period_rounded_down(),
     planned_gap,
     longest_gap,
     longest_lag,

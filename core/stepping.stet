@@ -108,12 +108,11 @@ internal fn Stepper.new(settings: Settings) -> Stepper {
   lead: Nanoseconds = settings.lead else timetable.period
 
   // The display's first refresh is when the first frame is due, which keeps the two in step.
-  display = Refresher.new(settings.display, plan, timetable.period, first_refresh: lead)
+  display = Refresher.new(settings.display, plan, first_refresh: lead)
 
   // A fade of one refresh gives each frame exactly its share of the light, and mixes no more
   // pictures than that takes. It can't be longer than a frame, or three frames would overlap.
   fade = if plan.method is :blend { min(timetable.period, display.period()) } else { 0 }
-  turn = max(plan.frames.period_rounded_up(), plan.refreshes.period_rounded_up())
   Stepper {
     plan,
     lead,
@@ -123,7 +122,7 @@ internal fn Stepper.new(settings: Settings) -> Stepper {
     timetable,
     game: timetable,
     display,
-    meter: Meter.new(plan, timetable.period, turn),
+    meter: Meter.new(plan),
     starter: Starter.new(settings, lead),
     history: proof_only(History.new(Terms { settings, plan })),
   }
