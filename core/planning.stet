@@ -218,26 +218,32 @@ fn nearest_fit(console: Rate, display: Display) -> Fit {
   Display { slowest, fastest } = display
   if not console.pace().is_at_most(fastest.pace()) { return fit_by_dropping(console, display) }
 
-  // Find the fewest refreshes for each frame that aren't too slow for the display.
-  var refreshes = whole_times(console, into: slowest)
-  if refreshes == 0 or not slowest.pace().is_at_most(console.pace(times: refreshes)) {
-    refreshes += 1
-  }
-
-  if console.pace(times: refreshes).is_at_most(fastest.pace()) {
-    // Near its slowest rate, the display could hardly wait for a late frame.
-    is_cramped = not slowest.pace(times: 6, over: 5).is_at_most(console.pace(times: refreshes))
-    if is_cramped and console.pace(times: refreshes + 1).is_at_most(fastest.pace()) {
-      refreshes += 1
-    }
-
+  fewest = fewest_refreshes(console, slowest)
+  if console.pace(times: fewest).is_at_most(fastest.pace()) {
+    refreshes = if should_add_refresh(console, display, fewest) { fewest + 1 } else { fewest }
     return Fit { frames: console.pace(), refreshes: console.pace(times: refreshes) }
   }
 
   // The display's range lies between two multiples of the console's rate.
-  slower = Fit { frames: fastest.pace(over: refreshes), refreshes: fastest.pace() }
-  faster = Fit { frames: slowest.pace(over: refreshes - 1), refreshes: slowest.pace() }
+  slower = Fit { frames: fastest.pace(over: fewest), refreshes: fastest.pace() }
+  faster = Fit { frames: slowest.pace(over: fewest - 1), refreshes: slowest.pace() }
   nearer(slower, faster, console)
+}
+
+// The fewest refreshes for each frame that aren't too slow for the display.
+fn fewest_refreshes(console: Rate, slowest: Rate) -> Int {
+  n = whole_times(console, into: slowest)
+  if n > 0 and slowest.pace().is_at_most(console.pace(times: n)) { n } else { n + 1 }
+}
+
+// Below this percentage of its slowest rate, a display could hardly wait for a late frame.
+const roomy_percent = 120
+
+// Whether the display needs one more refresh for each frame to have room to wait, and can make it.
+fn should_add_refresh(console: Rate, display: Display, refreshes: Factor) -> Bool {
+  roomy = display.slowest.pace(times: roomy_percent, over: 100)
+  not roomy.is_at_most(console.pace(times: refreshes))
+    and console.pace(times: refreshes + 1).is_at_most(display.fastest.pace())
 }
 
 // Shows every nth frame of a console that's too fast for the display. The n is chosen at the top
