@@ -4,14 +4,35 @@ import ./ledgers { Ledger }
 import ./planning { Display, Plan }
 import ./rates { Nanoseconds, Ticker }
 
-// The display has 300 frames on time to get near its beat. It spends most of them trying to catch
-// up, since falling back costs a stutter. The rest are enough to fall back in, given a range of 1%.
-const frames_to_catch_up = 200
+// The display has 300 frames on time to get near its beat. It spends most of them trying to gain on
+// the beat, since falling back costs a stutter. The rest are enough to fall back in, given a range
+// of 1%.
+const frames_to_gain = 200
 const frames_to_fall_back = 90
 
-// Its planned refreshes are its beat. A fixed display never leaves the beat. A variable one leaves
-// it to wait for a late frame, and then catches up as fast as its limits allow. If that would take
-// too long, it falls back instead, until it meets the following beat.
+// Where a display that waits stands, after its latest refresh. Each new frame decides that afresh,
+// in `state_after_frame`. A repeat can only end a fall back, in `state_after_repeat`. Following a
+// forecast leaves it near its beat, in `record_beats`.
+type State =
+  // It's no more than `longest_lag` behind, and may stay that way for good.
+  | near_beat
+  // It was further behind than that, and gains on its beat as fast as its limits allow.
+  | gaining
+  // Gaining would take too long, so it stretches its gaps until it meets the following beat.
+  | falling_back
+
+// What a display that waits remembers of the frames so far, to get back to its beat.
+type Recovery {
+  state: State = :near_beat,
+  // The count since the last frame that was more than slightly late. It leaves out a forecast's
+  // frames, since it takes another such frame to put a display that's on its beat too far behind.
+  frames_on_time: Int = 0,
+  // How late it expects the next frame to be. Its repeats are timed by that, unless it's 0.
+  expected_lateness: Int = 0,
+}
+
+// Its planned refreshes are its beat. A display that waits leaves the beat for a late frame, and
+// then has to get back to it. Any other never leaves the beat, or its first state.
 internal type Refresher {
   pub readonly beat: Ticker,
   waits_for_frames: Bool,
@@ -29,21 +50,14 @@ internal type Refresher {
   // The next refresh has to be between these times.
   pub readonly earliest: Int,
   pub readonly latest: Int,
-  // How late it expects the next frame to be. Its repeats are timed by that, unless it's 0.
-  expected_lateness: Int = 0,
-  // The count since the last frame that was more than slightly late. It leaves out a forecast's
-  // frames, since it takes another such frame to put a display that's on its beat too far behind.
-  frames_on_time: Int = 0,
-  // Whether the latest frame that it was told of appeared more than `longest_lag` after it was due.
-  is_too_far_behind: Bool = false,
-  is_falling_back: Bool = false,
+  recovery: Recovery = Recovery {},
 }
   claim 0 < @shortest_gap <= @beat.period
   claim @beat.exact.pace.longest_period() == @planned_gap <= @longest_gap
   claim @frame_period >= 0 and @longest_lag >= 3 * @frame_period / 10
   claim 0 <= @slight_lateness <= @longest_gap - @planned_gap
   claim if @waits_for_frames { @earliest <= @latest } else { @earliest == @beat.at == @latest }
-  claim @expected_lateness == 0 or (@waits_for_frames and @repeats_frames)
+  claim @recovery.expected_lateness == 0 or (@waits_for_frames and @repeats_frames)
 
 // Whether it has the display's limits, and any time that it could choose next keeps to them.
 internal spec fn Refresher.matches(self, ledger: Ledger) -> Bool {
@@ -96,8 +110,9 @@ internal fn Refresher.next_time(self, now: Int, due: Int, ready: Int?) -> Int {
   if not @waits_for_frames { return @beat.at }
 
   arrival = max(due, ready else @latest)
-  wanted = if @expected_lateness > 0 {
-    min(arrival, @repeat_time(due + @expected_lateness))
+  lateness = @recovery.expected_lateness
+  wanted = if lateness > 0 {
+    min(arrival, @repeat_time(due + lateness))
   } else if due <= @beat.at {
     arrival
   } else {
@@ -131,8 +146,8 @@ fn Refresher.gaps_to_span(self, time: Int) -> Int {
   claim result >= 1 and time <= result * @longest_gap
 
   // Nor does it have to give up on a slightly late frame, while it's within 30% of a frame.
-  claim if @expected_lateness > 0 and not @is_too_far_behind {
-    time - @expected_lateness + @slight_lateness <= result * @longest_gap
+  claim if @recovery.state is :near_beat and @recovery.expected_lateness > 0 {
+    time - @recovery.expected_lateness + @slight_lateness <= result * @longest_gap
   }
 
   // Repeats only hold the frame up if the plan itself has that many in the time.
@@ -142,13 +157,16 @@ fn Refresher.gaps_to_span(self, time: Int) -> Int {
 
   if time <= @shortest_gap { return 1 }
   var spare = (@longest_gap - @shortest_gap) / 2
-  if not @is_too_far_behind { spare = max(spare, @slight_lateness - @expected_lateness) }
+  if @recovery.state is :near_beat {
+    spare = max(spare, @slight_lateness - @recovery.expected_lateness)
+  }
+
   gaps = (time + spare).ceil_div(@longest_gap)
   if gaps * @shortest_gap <= time { gaps } else { min(gaps, time.ceil_div(@planned_gap)) }
 }
 
 internal fn Refresher.can_keep_beat(self) -> Bool {
-  @expected_lateness == 0 and @earliest <= @beat.at <= @latest
+  @recovery.expected_lateness == 0 and @earliest <= @beat.at <= @latest
 }
 
 // Records a number of refreshes that were all on the beat, and returns the time of the last.
@@ -161,15 +179,18 @@ internal fn Refresher.record_beats(edit self, count: Int) -> Int {
 
   @beat.skip(count - 1)
   at = @beat.at
-  (@earliest, @latest) = (at, at)
-  @record_refresh(at, arrivals: [])
+  @move_past(at)
+
+  // Meeting the beat ends any fall back.
+  @recovery.state = :near_beat
   at
 }
 
-// Takes each finished frame in turn, as it's shown or dropped.
+// Takes each frame in turn, once it's known how late it was. That's at the refresh that shows it or
+// passes it over, unless it loses its buffer before then.
 internal inline fn Refresher.count_frame(edit self, frame: Times) {
-  if frame.lateness() == 0 { @frames_on_time += 1 }
-  if frame.lateness() > @slight_lateness { @frames_on_time = 0 }
+  if frame.lateness() == 0 { @recovery.frames_on_time += 1 }
+  if frame.lateness() > @slight_lateness { @recovery.frames_on_time = 0 }
 }
 
 // `arrivals` are the frames that have come since the last refresh. The newest is now on screen.
@@ -182,7 +203,7 @@ internal inline fn Refresher.record_refresh(edit self, at: Int, arrivals: [Slot]
     is_on_time = if debut is some(frame) {
       frame.ready <= frame.due and at == frame.due
     } else {
-      old @expected_lateness == 0
+      old @recovery.expected_lateness == 0
     }
 
     @beat.exact == (old @beat).exact.after(1) and if is_on_time { @can_keep_beat() }
@@ -195,35 +216,59 @@ internal inline fn Refresher.record_refresh(edit self, at: Int, arrivals: [Slot]
   }
 
   has_waited = at > @earliest
+  @move_past(at)
+  if not @waits_for_frames { return }
 
+  for arrival in arrivals { @count_frame(arrival.times) }
+  if arrivals.last()?.times is some(frame) {
+    @recovery.state = @state_after_frame(frame, at)
+    @recovery.expected_lateness = @lateness_after(frame)
+  } else if @recovery.state is :falling_back {
+    @recovery.state = @state_after_repeat(has_waited)
+  }
+
+  if @recovery.state is :falling_back { @earliest = @time_to_fall_back_to(at) }
+}
+
+// Moves the beat past a refresh, and sets the limits on the next one.
+inline fn Refresher.move_past(edit self, at: Int) {
   // One tick is enough, unless the display has waited past a whole beat.
   if @beat.at <= at { @beat.tick() }
   if @beat.at <= at { @beat.skip_to(at + 1) }
 
-  if not @waits_for_frames {
+  if @waits_for_frames {
+    (@earliest, @latest) = (at + @shortest_gap, at + @longest_gap)
+  } else {
     (@earliest, @latest) = (@beat.at, @beat.at)
-    return
   }
-
-  (@earliest, @latest) = (at + @shortest_gap, at + @longest_gap)
-  for arrival in arrivals { @count_frame(arrival.times) }
-
-  // Only a new frame starts it falling back, since a repeat may leave the beat to suit a late one.
-  if arrivals.last()?.times is some(frame) {
-    lag = at - frame.due
-    @is_too_far_behind = lag > @longest_lag
-    @is_falling_back = @is_too_far_behind and @should_fall_back(lag)
-    @expected_lateness = if @repeats_frames and not @is_falling_back { frame.lateness() } else { 0 }
-  } else if @is_falling_back {
-    @is_falling_back = not has_waited and @should_fall_back(lag: @earliest - @beat.at)
-  }
-
-  if @is_falling_back { @earliest = @time_to_fall_back_to(at) }
 }
 
-// Whether many frames have been on time, and catching up would still leave it too far behind.
+// A frame is due on a beat, so how long after that it appears is how far behind the display is.
+inline fn Refresher.state_after_frame(self, frame: Times, appeared: Int) -> State {
+  lag = appeared - frame.due
+  if lag <= @longest_lag { return :near_beat }
+  if @should_fall_back(lag) { :falling_back } else { :gaining }
+}
+
+// Whether a fall back goes on. A repeat never starts one, since it may have left the beat to suit a
+// late frame.
+inline fn Refresher.state_after_repeat(self, has_waited: Bool) -> State {
+  // The repeat came later than falling back called for, so the display was waiting for a late frame
+  // that still hasn't come. Stretching the next gap would only hold that frame up further.
+  if has_waited { return :gaining }
+
+  // A repeat has no time when it's due, so this asks how far the next refresh must miss its beat.
+  if @should_fall_back(lag: @earliest - @beat.at) { :falling_back } else { :gaining }
+}
+
+// It expects the next frame to be as late as this one, if it has repeats that it's free to time.
+inline fn Refresher.lateness_after(self, frame: Times) -> Int {
+  if @repeats_frames and @recovery.state is not :falling_back { frame.lateness() } else { 0 }
+}
+
+// Whether many frames have been on time, and gaining would still leave it too far behind.
 fn Refresher.should_fall_back(self, lag: Int) -> Bool {
-  if @frames_on_time < frames_to_catch_up { return false }
+  if @recovery.frames_on_time < frames_to_gain { return false }
 
   // The most that one refresh can gain on the beat, or lose.
   (gain, loss) = (@beat.period - @shortest_gap, @longest_gap - @beat.period)

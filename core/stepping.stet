@@ -225,6 +225,7 @@ internal fn Stepper.next_start(edit self) -> Start? {
       return none
     }
 
+    // No refresh will tell the display of this frame, and its recovery counts dropped ones too.
     @display.count_frame(@chain.times(@chain.showing))
     @chain.drop_oldest_waiting()
   }
