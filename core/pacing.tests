@@ -45,6 +45,34 @@ test "a display that's too fast to forecast is stepped through" {
   expect refreshes_followed(Settings { ..settings, display: fixed(20_001) }, 2000) == 0
 }
 
+test "a forecast can be made while the frame that lost time is still on screen" {
+  // The display has to be fast enough to show that frame before the next one is due.
+  settings = Settings {
+    console: hz(50),
+    display: each(fixed(100), fixed(144)),
+    tolerance: 0,
+    may_blend: each(false, true),
+    max_catch_up: 0,
+  }
+
+  var pacer = Pacer.new(settings), stepper = Stepper.new(settings), was_made = false
+  for _ in 0..400 {
+    while stepper.next_start() is some(start) {
+      stepper.record_drawing(start, stalling_cost(start.frame))
+    }
+
+    expect pacer.next_refresh(start => stalling_cost(start.frame)) == stepper.refresh()
+    expect pacer.counts() == stepper.counts() and pacer.figures() == stepper.meter.figures()
+    if pacer.is_following and pacer.forecast.schedule.first_frame == 40 { was_made = true }
+  }
+
+  expect was_made and pacer.time_lost() > 0
+}
+
+fn stalling_cost(frame: Int) -> Nanoseconds {
+  if frame == 40 { 101_000_000 } else { 3_000_000 }
+}
+
 test "a slow frame ends a forecast, even if it's ready in time" {
   settings = Settings { console: hz(50), display: fixed(60), tolerance: 0, lead: 60_000_000 }
 

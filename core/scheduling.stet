@@ -155,10 +155,9 @@ internal fn Schedule.make(edit self, stepper: Stepper) -> Bool {
   chain = stepper.chain
   (timetable, game) = (stepper.timetable.skipped(-chain.size), stepper.game.skipped(-chain.size))
 
-  // These differ if a frame was dropped, or time was lost, since the oldest one was started.
+  // These differ if a frame was dropped since the oldest one was started.
   @first_frame = chain.made - chain.size
   if chain.slots[0].source.frame != @first_frame { return false }
-  if chain.times(0).due != timetable.at + stepper.lead { return false }
 
   (@origin, @game_origin) = (stepper.display.beat.at, game.at)
   @beat = Ruler.new(stepper.display.beat, @origin) else return false
