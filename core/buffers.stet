@@ -126,6 +126,9 @@ internal fn Chain.buffers(self) -> [BufferIndex; buffer_count] {
   [@slots[0].source.buffer, @slots[1].source.buffer, @slots[2].source.buffer]
 }
 
+// Whether a frame has been dropped since the oldest one that it holds.
+internal fn Chain.has_gap(self) -> Bool { @slots[0].source.frame != @made - @size }
+
 internal fn Chain.was_oldest_alone(self) -> Bool { @slots[0].was_alone }
 
 internal spec fn Chain.is_showing_finished_frames(self, at: Int) -> Bool {

@@ -310,7 +310,7 @@ internal proof fn reads_row(schedule: Schedule, i: Int) {
 
   claim if chain.size <= i < horizon { schedule.has_start(i) }
   claim if chain.size <= i < schedule.end { schedule.has_budget(i) }
-  claim if 1 <= i < schedule.end { schedule.debuts[i - 1] < schedule.debuts[i] }
+  claim if 2 <= i < schedule.end { schedule.debuts[i - 1] < schedule.debuts[i] }
 
   reaches_moment(schedule.beat.exact, schedule.onset(i), schedule.debut_beat(i))
 }

@@ -26,6 +26,7 @@ internal type Schedule {
   pub readonly game_origin: Int = 0,
 
   pub readonly starts: [Offset; horizon] = [0; horizon],
+  // The most that each frame may cost. One that was already made has its real cost.
   pub readonly budgets: [Int; horizon] = [0; horizon],
   // The first refresh that shows each frame, and its weight there, which is 0 for a clean cut.
   pub readonly debuts: [Offset; horizon] = [0; horizon],
@@ -54,7 +55,7 @@ internal spec fn Schedule.is_sound(self) -> Bool {
     and (every i in chain.showing..horizon { @has_debut(i) })
     and (every i in chain.size..horizon { @has_start(i) })
     and (every i in chain.size..@end { @has_budget(i) })
-    and every i in 1..@end { @debuts[i - 1] < @debuts[i] }
+    and every i in 2..@end { @debuts[i - 1] < @debuts[i] }
 }
 
 internal spec fn Schedule.continues_stepper(self) -> Bool {
@@ -146,59 +147,79 @@ internal spec fn Schedule.fills(self, chain: Chain, from: Int, to: Int) -> Bool 
 
 internal fn Schedule.new(stepper: Stepper) -> Schedule { Schedule { stepper: proof_only(stepper) } }
 
+// What a schedule starts from, in the narrow ranges that vector code needs. The offsets are counted
+// from the stepper's next beat, and the rulers of frames begin with the oldest in a buffer.
+type Outset {
+  beat: Ruler,
+  due: Ruler,
+  game_origin: Int,
+  game: Ruler,
+  lead: ShortOffset,
+  fade: Period,
+  // How long after it's due a frame could first be seen, which is once it has faded in by a 256th.
+  onset: Period,
+  guess: BeatGuess,
+  now: Offset,
+  latest_appearance: Offset,
+}
+
+// Returns none if anything is too large or too fine for its range.
+inline fn Outset.new(stepper: Stepper) -> Outset? {
+  origin = stepper.display.beat.at
+  beat = try Ruler.new(stepper.display.beat, origin)
+  due = try Ruler.new(stepper.timetable.skipped(-stepper.chain.size), origin - stepper.lead)
+  game = stepper.game.skipped(-stepper.chain.size)
+  fade = Period(stepper.fade)
+  onset = Period(fade.ceil_div(256))
+  latest = try stepper.meter.latest
+  Outset {
+    beat,
+    due,
+    game_origin: game.at,
+    game: try Ruler.new(game, game.at),
+    lead: try ShortOffset.of(stepper.lead),
+    fade,
+    onset,
+    guess: try BeatGuess.new(due, beat, onset),
+    now: try Offset.of(stepper.now - origin),
+    latest_appearance: try Offset.of(latest.at - origin),
+  }
+}
+
+// Whether the next frame to be shown could have been seen by now, had it been ready.
+inline fn Outset.is_overdue(self, next: Position) -> Bool { @due.tick(next) + @onset <= @now }
+
 // Looks ahead from a stepper that's just refreshed and is on time. Returns false if it can't.
 internal fn Schedule.make(edit self, stepper: Stepper) -> Bool {
   claim if result { identical(@stepper, stepper) }
   claim if result and stepper.is_foreseeable() and stepper.has_just_refreshed() { @is_sound() }
 
-  @stepper = proof_only(stepper)
   chain = stepper.chain
-  (timetable, game) = (stepper.timetable.skipped(-chain.size), stepper.game.skipped(-chain.size))
+  if chain.has_gap() { return false }
+  outset = Outset.new(stepper) else return false
+  if outset.is_overdue(chain.showing) { return false }
 
-  // These differ if a frame was dropped since the oldest one was started.
-  @first_frame = chain.made - chain.size
-  if chain.slots[0].source.frame != @first_frame { return false }
+  // Whole tables are quickest to fill, so the frames that are already made are put right afterward.
+  @start_from(stepper, outset)
+  @find_game_times(outset.game)
+  @find_debuts(outset.guess, outset.onset, outset.fade)
+  @copy_picture(chain, outset)
+  @find_starts(outset.lead, chain.size, Offset(max(stepper.console_free - @origin, outset.now)))
+  @find_budgets()
+  @find_end()
+  chain.size < @end and @are_ready_for_debuts(chain) and @copy_made_frames(chain)
+}
 
-  (@origin, @game_origin) = (stepper.display.beat.at, game.at)
-  @beat = Ruler.new(stepper.display.beat, @origin) else return false
-  @due = Ruler.new(timetable, @origin - stepper.lead) else return false
-  game_times = Ruler.new(game, @game_origin) else return false
-  lead = ShortOffset.of(stepper.lead) else return false
-  fade = Period(stepper.fade)
+inline fn Schedule.start_from(edit self, stepper: Stepper, outset: Outset) {
+  @stepper = proof_only(stepper)
+  (@origin, @game_origin) = (stepper.display.beat.at, outset.game_origin)
+  (@beat, @due) = (outset.beat, outset.due)
+  @first_frame = stepper.chain.made - stepper.chain.size
+  @buffers = stepper.chain.buffers()
+}
 
-  // A frame is first seen once it has faded in by a 256th.
-  onset = Period(fade.ceil_div(256))
-  if @origin + @due.tick(chain.showing) + onset <= stepper.now { return false }
-  guess = BeatGuess.new(@due, @beat, onset) else return false
-
-  @buffers = chain.buffers()
-
-  @find_debuts(guess, onset, fade)
-
-  now = Offset(stepper.now - @origin)
-  (@debuts[0], @takeovers[0]) = (now - 1, now)
-  if chain.picture() is :mix(mix) {
-    (@debuts[1], @takeovers[1], @weights[1]) = (now, 0, mix.weight)
-  }
-
-  latest = stepper.meter.latest else return false
-  @appearances[chain.showing - 1] = Offset.of(latest.at - @origin) else return false
-
-  @find_starts(game_times, lead, chain.size, Offset(max(stepper.console_free - @origin, now)))
-
-  // The frames that are already waiting have to be on time too.
-  for i in chain.showing..chain.size {
-    times = chain.times(i)
-    if times.ready > @origin + @debuts[i] { return false }
-  }
-
-  for i in 0..chain.size {
-    times = chain.times(i)
-    @starts[i] = Offset.of(times.started - @origin) else return false
-    @budgets[i] = times.ready - times.started
-  }
-
-  chain.size < @end
+simd fn Schedule.find_game_times(edit self, game: Ruler) {
+  for i in 0..horizon { @game_times[i] = game.tick(i) }
 }
 
 simd fn Schedule.find_debuts(edit self, guess: BeatGuess, onset: Period, fade: Period) {
@@ -232,33 +253,74 @@ simd fn Schedule.find_debuts(edit self, guess: BeatGuess, onset: Period, fade: P
   }
 }
 
-simd fn Schedule.find_starts(
-  edit self,
-  game_times: Ruler,
-  lead: ShortOffset,
-  next: Position,
-  console_free: Offset,
-) {
+// Fills in what has really happened to the frames on screen. The oldest has taken over by now.
+inline fn Schedule.copy_picture(edit self, chain: Chain, outset: Outset) {
+  @takeovers[0] = outset.now
+  @appearances[chain.showing - 1] = outset.latest_appearance
+
+  // A mix is only up for one refresh, so its newer frame has just had its debut, and takes over at
+  // the next beat.
+  if chain.picture() is :mix(mix) {
+    (@debuts[1], @weights[1]) = (outset.now, mix.weight)
+    @takeovers[1] = @beat.tick(0)
+  }
+}
+
+// A frame starts by the timetable, once it has a buffer. The budgets see to it that the console is
+// free by then, so only the next frame can have to wait for that.
+simd fn Schedule.find_starts(edit self, lead: ShortOffset, next: Position, console_free: Offset) {
   proved require lead == @stepper.lead and next == @stepper.chain.size and next > 0
   proved require console_free == max(@stepper.console_free, @stepper.now) - @origin
   claim every i in next..horizon { @has_start(i) }
-  claim every i in 1..@end { @has_budget(i) and @debuts[i - 1] < @debuts[i] }
-
-  for i in 0..horizon { @game_times[i] = game_times.tick(i) }
 
   dues = @due
   @starts[1] = Offset(dues.tick(1) - lead)
   for i in 2..horizon { @starts[i] = max(dues.tick(i) - lead, @takeovers[i - 2]) }
   @starts[next] = max(@starts[next], console_free)
+}
 
-  // A frame is on time if it isn't slow, is ready for its debut, and doesn't hold up the next one.
-  var end: Position = horizon - 1
+// A frame is on time if it isn't slow, is ready for its debut, and doesn't hold up the next one.
+simd fn Schedule.find_budgets(edit self) {
+  claim every i in 1..horizon - 1 { @has_budget(i) }
+
+  period = @due.period
   for i in 1..horizon - 1 {
-    @budgets[i] = min(min(@debuts[i], @starts[i + 1]) - @starts[i], dues.period)
+    @budgets[i] = min(min(@debuts[i], @starts[i + 1]) - @starts[i], period)
+  }
+}
+
+// It ends at the first frame that has no refresh of its own for its debut. Frame 0 is on screen
+// already, so it can't be in the way of frame 1.
+simd fn Schedule.find_end(edit self) {
+  claim every i in 2..@end { @debuts[i - 1] < @debuts[i] }
+
+  var end: Position = horizon - 1
+  for i in 2..horizon - 1 {
     end = min(end, if @debuts[i] > @debuts[i - 1] { horizon - 1 } else { i })
   }
 
   @end = end
+}
+
+// Whether the frames that are already waiting are on time too.
+inline fn Schedule.are_ready_for_debuts(self, chain: Chain) -> Bool {
+  for i in chain.showing..chain.size {
+    if chain.times(i).ready > @origin + @debuts[i] { return false }
+  }
+
+  true
+}
+
+// Gives the frames in buffers their real starts, or returns false if one is too long ago. `times`
+// takes a frame to use all of its budget, so each of these has just what it really cost.
+inline fn Schedule.copy_made_frames(edit self, chain: Chain) -> Bool {
+  for i in 0..chain.size {
+    times = chain.times(i)
+    @starts[i] = Offset.of(times.started - @origin) else return false
+    @budgets[i] = times.ready - times.started
+  }
+
+  true
 }
 
 internal inline fn Schedule.source(self, position: Position) -> Source {
