@@ -177,8 +177,11 @@ internal fn Refresher.record_beats(edit self, count: Int) -> Int {
     and @beat.exact == (old @beat).exact.after(count)
   claim @can_keep_beat() and @keeps_gap_after(result)
 
+  // Skip to just before the last. The limits go along, since a display that doesn't wait has to
+  // have them on its beat at all times.
   @beat.skip(count - 1)
   at = @beat.at
+  (@earliest, @latest) = (at, at)
   @move_past(at)
 
   // Meeting the beat ends any fall back.
