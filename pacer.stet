@@ -12,8 +12,10 @@ import ./core/rules
 import ./core/stepping
 import ./core/history
 
+// These two are for a caller's own claims, and don't exist at run time. `Terms` is the settings and
+// the plan that a run is held to, with methods such as `due(frame)` and `is_kept_up_with(costs)`.
+// `History` is all that a Pacer has done so far, as `Pacer.history()` gives it.
 pub type Terms = rules.Terms
-
 pub type History = history.History
 
 pub type Nanoseconds = rates.Nanoseconds

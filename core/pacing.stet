@@ -12,8 +12,12 @@ import ./stepping { Refresh, Start, Stepper }
 // A forecast costs about as much as stepping through this many frames.
 const break_even = 16
 
-// The most refreshes to step through before trying another forecast.
-const max_patience = 1024
+// A run begins by stepping for as long as a forecast would take, so that a very short one doesn't
+// pay for a forecast that it has no use for.
+const first_pause = break_even
+
+// The most refreshes from one try at a forecast to the next.
+const max_retry_interval = 1024
 
 pub type Pacer {
   pub readonly plan: Plan,
@@ -21,10 +25,11 @@ pub type Pacer {
   stepper: Stepper,
   forecast: Forecast,
   is_following: Bool = false,
-  // The refreshes until the next forecast. That pause doubles each time that one isn't worth
-  // making.
-  pause: Int = break_even,
-  patience: Int = 1,
+  // How many more refreshes to step through before trying a forecast.
+  pause: Int = first_pause,
+  // How many refreshes that try will be from the one after it. This doubles at every try, until a
+  // forecast is followed far enough to pay for itself.
+  retry_interval: Int = 1,
 }
   claim @stepper.is_sound() and @plan == @stepper.plan
   claim if @is_following {
@@ -223,8 +228,8 @@ fn Pacer.look_ahead(edit self) {
   claim never allocates
 
   @is_following = @forecast.make(@stepper)
-  @pause = @patience - 1
-  @patience = min(2 * @patience, max_patience)
+  @pause = @retry_interval - 1
+  @retry_interval = min(2 * @retry_interval, max_retry_interval)
 }
 
 fn Pacer.stop_following(edit self) {
@@ -236,9 +241,9 @@ fn Pacer.stop_following(edit self) {
 
   claim never allocates
 
-  @stepper.catch_up(@forecast)
+  @stepper.resume_after(@forecast)
   @is_following = false
-  if @forecast.next >= break_even { (@pause, @patience) = (0, 1) }
+  if @forecast.next >= break_even { (@pause, @retry_interval) = (0, 1) }
 }
 
 // What's on screen now.

@@ -1,5 +1,8 @@
-// The rules in NOTES.md, as they look from outside. They only speak of the starts that `draw` was
-// given, the costs that it returned, and the refreshes that came out.
+// The rules that are proved of a whole run, as they look from outside. They only speak of the
+// starts that `draw` was given, the costs that it returned, and the refreshes that came out.
+//
+// Those on plans and pixels are claims in planning.stet, playing.stet and pixels.stet. README.md
+// lists the rules that are only tested, which aren't here.
 import ./buffers { Counts, Picture, Source }
 import ./planning { Plan, Settings }
 import ./rates { Nanoseconds }

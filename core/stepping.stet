@@ -1,6 +1,7 @@
 // Runs the console, the buffers and the display together, on a simulated clock that counts
-// nanoseconds from the start of the first frame. It takes one event at a time, and holds all the
-// rules of pacing.
+// nanoseconds from the start of the first frame. It takes one event at a time, and decides when a
+// frame starts, what a refresh shows and when time is lost. It gets the rates from planning.stet,
+// the head starts from starting.stet and the times of refreshes from refreshing.stet.
 import ./buffers { BufferIndex, Chain, Counts, Picture, Times, buffer_count }
 import ./forecasting { Forecast }
 import ./history { History }
@@ -155,7 +156,7 @@ internal spec fn Stepper.has_just_refreshed(self) -> Bool {
 }
 
 // Takes all the steps that a forecast has been followed for, since it was made from this stepper.
-internal fn Stepper.catch_up(edit self, forecast: Forecast) {
+internal fn Stepper.resume_after(edit self, forecast: Forecast) {
   proved require forecast.is_sound() and identical(forecast.schedule.stepper, self)
   proved require forecast.is_start_next()
   claim @is_sound() and @history == forecast.history

@@ -1,5 +1,5 @@
-// Checks a report against the rules in NOTES.md. It works from the starts and refreshes alone, and
-// calls none of the package's code.
+// Checks a report against the rules that one run can show. It works from the starts and refreshes
+// alone, and calls none of the package's code.
 import pacer { Figures, Nanoseconds, Pace, Picture, Plan, Report, Settings, Source }
 
 pub fn audit(settings: Settings, costs: [Nanoseconds], report: Report) {

@@ -69,7 +69,7 @@ test "a frame is only dropped to make up more than 30% of a frame" {
   expect audited_run(nes_on_40_to_60, with_hitch(quick_frames, 100, 11 * ms)).counts.dropped == 0
 }
 
-test "no frame is dropped if the display can catch up in time" {
+test "no frame is dropped if the display can regain its beat in time" {
   // The hitch is 55% of a frame late, and the display gains 0.1% at each refresh.
   settings = Settings {
     ..nes_on_48_to_60,
@@ -80,7 +80,8 @@ test "no frame is dropped if the display can catch up in time" {
   expect audited_run(settings, with_hitch(quick_frames, 100, 15_200_000)).counts.dropped == 0
 }
 
-test "no frame is dropped while late ones keep coming" {
+test "no frame is dropped while ones that are more than slightly late keep coming" {
+  // They're 42% of a frame late, so each starts the count of frames on time again.
   interval = each(1, 2, 150)
   costs = List.filled_by(900, n => Nanoseconds(if n % interval == 0 { 13 * ms } else { 3 * ms }))
   report = audited_run(nes_on_40_to_60, steady(1, 0) + costs)
@@ -117,7 +118,7 @@ test "slightly late frames don't keep a hitch's delay" {
 }
 
 test "slightly late frames don't count as being on time" {
-  // The hitch is 42% of a frame late, and the display can wait for it but can't catch up.
+  // The hitch is 42% of a frame late, and the display can wait for it but can't gain on its beat.
   costs = steady(100, 3 * ms) + [13 * ms] + steady(150, 3 * ms) + steady(600, 7 * ms)
   expect audited_run(nes_on_40_to_60, costs).counts.dropped == 0
   expect audited_run(nes_on_40_to_60, costs + steady(150, 3 * ms)).counts.dropped == 1
