@@ -170,7 +170,7 @@ internal fn Refresher.can_keep_beat(self) -> Bool {
 }
 
 // Records a number of refreshes that were all on the beat, and returns the time of the last.
-internal fn Refresher.record_beats(edit self, count: Int) -> Int {
+internal inline fn Refresher.record_beats(edit self, count: Int) -> Int {
   require count >= 1
   proved require @can_keep_beat()
   claim result == (old @beat).exact.time(count - 1)
@@ -218,10 +218,13 @@ internal inline fn Refresher.record_refresh(edit self, at: Int, arrivals: [Slot]
     10 * behind > 3 * @frame_period
   }
 
+  if not @waits_for_frames {
+    @move_past(at)
+    return
+  }
+
   has_waited = at > @earliest
   @move_past(at)
-  if not @waits_for_frames { return }
-
   for arrival in arrivals { @count_frame(arrival.times) }
   if arrivals.last()?.times is some(frame) {
     @recovery.state = @state_after_frame(frame, at)

@@ -190,7 +190,7 @@ inline fn Outset.new(stepper: Stepper) -> Outset? {
 inline fn Outset.is_overdue(self, next: Position) -> Bool { @due.tick(next) + @onset <= @now }
 
 // Looks ahead from a stepper that's just refreshed and is on time. Returns false if it can't.
-internal fn Schedule.make(edit self, stepper: Stepper) -> Bool {
+internal simd fn Schedule.make(edit self, stepper: Stepper) -> Bool {
   claim if result { identical(@stepper, stepper) }
   claim if result and stepper.is_foreseeable() and stepper.has_just_refreshed() { @is_sound() }
 
@@ -218,11 +218,11 @@ inline fn Schedule.start_from(edit self, stepper: Stepper, outset: Outset) {
   @buffers = stepper.chain.buffers()
 }
 
-simd fn Schedule.find_game_times(edit self, game: Ruler) {
+inline fn Schedule.find_game_times(edit self, game: Ruler) {
   for i in 0..horizon { @game_times[i] = game.tick(i) }
 }
 
-simd fn Schedule.find_debuts(edit self, guess: BeatGuess, onset: Period, fade: Period) {
+inline fn Schedule.find_debuts(edit self, guess: BeatGuess, onset: Period, fade: Period) {
   proved require guess.suits(@due.exact, @beat.exact, onset)
   proved require fade == @stepper.fade and onset == fade.ceil_div(256)
   claim every i in 0..horizon { @has_debut(i) }
@@ -268,7 +268,7 @@ inline fn Schedule.copy_picture(edit self, chain: Chain, outset: Outset) {
 
 // A frame starts by the timetable, once it has a buffer. The budgets see to it that the console is
 // free by then, so only the next frame can have to wait for that.
-simd fn Schedule.find_starts(edit self, lead: ShortOffset, next: Position, console_free: Offset) {
+inline fn Schedule.find_starts(edit self, lead: ShortOffset, next: Position, console_free: Offset) {
   proved require lead == @stepper.lead and next == @stepper.chain.size and next > 0
   proved require console_free == max(@stepper.console_free, @stepper.now) - @origin
   claim every i in next..horizon { @has_start(i) }
@@ -280,7 +280,7 @@ simd fn Schedule.find_starts(edit self, lead: ShortOffset, next: Position, conso
 }
 
 // A frame is on time if it isn't slow, is ready for its debut, and doesn't hold up the next one.
-simd fn Schedule.find_budgets(edit self) {
+inline fn Schedule.find_budgets(edit self) {
   claim every i in 1..horizon - 1 { @has_budget(i) }
 
   period = @due.period
@@ -291,7 +291,7 @@ simd fn Schedule.find_budgets(edit self) {
 
 // It ends at the first frame that has no refresh of its own for its debut. Frame 0 is on screen
 // already, so it can't be in the way of frame 1.
-simd fn Schedule.find_end(edit self) {
+inline fn Schedule.find_end(edit self) {
   claim every i in 2..@end { @debuts[i - 1] < @debuts[i] }
 
   var end: Position = horizon - 1
@@ -303,7 +303,7 @@ simd fn Schedule.find_end(edit self) {
 }
 
 // Whether the frames that are already waiting are on time too.
-inline fn Schedule.are_ready_for_debuts(self, chain: Chain) -> Bool {
+fn Schedule.are_ready_for_debuts(self, chain: Chain) -> Bool {
   for i in chain.showing..chain.size {
     if chain.times(i).ready > @origin + @debuts[i] { return false }
   }
@@ -313,7 +313,7 @@ inline fn Schedule.are_ready_for_debuts(self, chain: Chain) -> Bool {
 
 // Gives the frames in buffers their real starts, or returns false if one is too long ago. `times`
 // takes a frame to use all of its budget, so each of these has just what it really cost.
-inline fn Schedule.copy_made_frames(edit self, chain: Chain) -> Bool {
+fn Schedule.copy_made_frames(edit self, chain: Chain) -> Bool {
   for i in 0..chain.size {
     times = chain.times(i)
     @starts[i] = Offset.of(times.started - @origin) else return false
