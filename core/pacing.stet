@@ -160,6 +160,8 @@ pub fn run_to_end(
       invariant if pacer.stepper.has_ended { starts.size == costs.size }
       invariant pacer.history().terms() == (old pacer).history().terms()
 
+      // Importers prove this again without our saved proofs, and need this step to do it quickly.
+      prove start.frame == starts.size
       drawn = costs.get(start.frame)
       if drawn is not none { starts.push(start) }
       pacer.record_drawing(start, drawn)
