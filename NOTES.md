@@ -20,28 +20,30 @@ They hold with or without a margin.
 16. On a display that waits, if my first frame is on time and none is more than slightly late, I see no stutter and lose no frame. A late frame is slightly late if it's late by no more than 30% of a frame, and no more than the display's room, which is the period of its slowest rate less the planned refresh period.
 
 ## Other rules
-- Rates are from 1 Hz to 1 MHz, and a cost, a lead or a margin is at most 36 years, since times are 64-bit counts of nanoseconds. A run that passes 292 years panics. A time is its exact value rounded down, so a gap between refreshes can miss the display's limit by less than a nanosecond.
-- Time 0 is the first frame's start, and the first refresh is one `lead` later. The screen is blank until a frame arrives, so a blended run always starts with a blank refresh.
-- A run ends when the last frame has had the screen to itself, so that frame is never dropped. It counts in the judder like any other, even if it breaks a pattern. The pacer only learns that there are no more frames when it would start the next, so with a margin a run may end with extra repeats.
-- Frames are counted off in stretches, from frame 0. The first has the length that I set, from 1 to 1,000,000 frames. A stretch with any misses is followed by one twice as long, up to 16 times that length, and any other by one of the same length.
-- A frame's head start is the lead in the first stretch, or with no margin. After that, it's the margin plus the longest cost among the earlier frames of its own stretch and all of the stretch before, up to the lead. Dropped frames count too.
-- A frame is started one head start before it's due, unless it has to wait for the frame before or for a buffer.
-- A miss is a frame whose head start is less than the lead, and whose cost is more than its head start. Whether it was really late doesn't matter.
-- A frame counts as shown if it ever has the screen to itself, as blended if it only appears in mixes, and otherwise as dropped.
-- A display that doesn't wait takes its stutter limit from the frame period rounded down, and one that waits takes it from the exact period, as rule 16 needs. So at 60 Hz, judder of exactly 5 ms is a stutter only on the first. The two limits differ by a nanosecond at most.
-- Two frames that appear one after the other give one judder and at most one stutter, however long the screen froze between them. A frame that fades in appears when a clean cut would have given it the same light.
-- A mix is made as the display reads its two buffers, so both count as being shown. The console may then have to wait for a refresh to get a buffer, and a frame that needs most of its period can be too late to fade in. It then appears with a clean cut.
-- Waiting for a mix's buffers loses no time, and is made up even with a catch-up limit of 0. It leaves the console less than a frame late.
-- Time is lost when a frame takes longer than the planned frame period, and ends more than the catch-up limit after the next one was due on screen, even if a mix delayed its start. The timetable then moves by whole frames, even on a variable display, and the next frame starts without waiting for it, so that one frame can have more than its head start. The loss is reported once that frame is made, so a run's last frame never loses any.
-- A waiting frame is only overwritten if the next refresh is sure to pass it over. Otherwise the console waits.
+These add to the rules in README.md, and use its terms.
+
+### Times and limits
+- Rates are from 1 Hz to 1 MHz, and a cost, a lead or a margin is at most 36 years, since times are 64-bit counts of nanoseconds. A run that passes 292 years panics.
+- Time 0 is the first frame's start. A time is its exact value rounded down.
+
+### Plans
 - Of two equal speed changes, the slower speed is chosen.
-- While a late frame is on screen, a waiting display with several refreshes for each frame expects the next to be just as late, and times its repeats so as to be free then. It may use a refresh more or fewer than planned, and a frame that comes sooner may wait until the expected time. If the frame on screen appeared within 30% of a frame of when it was due, the display keeps enough repeats to wait for any slightly late one.
-- A display waits for a late frame even at its top rate, so that a slightly late frame doesn't become a stutter.
-- A display that's behind first tries to catch up at its top rate. If after 200 frames on time it can't expect to get within 30% of a frame, it slows down until it meets its next planned refresh. The delay grows meanwhile, and getting back costs one stutter. A frame that's more than slightly late starts the count again, even if it's dropped. The room is worked out from rounded periods, so a frame that's a nanosecond past it may pass as slightly late.
-- No frame is dropped to get delay back when frames are always late, as they are with no lead.
-- A console that's faster than the display can be fitted to the nearest multiple of the display's top rate, and then only every second or third frame may be shown, which isn't judder. Where that would speed the game up, a variable display slows down instead, as far as it can.
-- A variable display that can't be put in step with the console runs as a fixed one, at its top rate. Even motion isn't worth half the frames, so 120 Hz on 48-100 Hz isn't shown at 60 Hz.
-- If `draw` fails, the failure is passed on, and the same frame is asked for by the next call. The misses and the next head start don't change.
-- After a wipe, each buffer has its color in every pixel the first time that it's lent, or the latest color if I wiped more than once. From then on it keeps what I draw, even in a try that fails, until I wipe again.
-- A wipe doesn't reach the screen by itself. Frames that were made before it are shown and mixed as they were drawn, and the blank screen is still zeros.
+- Where showing every second or third frame of a fast console at the top rate would speed the game up, a variable display slows down instead, as far as it can.
+
+### Buffers and blending
+- A waiting frame is only overwritten if the next refresh is sure to pass it over. Otherwise the console waits.
+- Waiting for a mix's buffers leaves the console less than a frame late. That loses no time, and is made up even with a catch-up limit of 0.
+- A blended run always starts with a blank refresh.
 - Channels are blended as they're stored, with no gamma correction.
+
+### Lost time
+- A slow frame loses time if it ends more than the catch-up limit after the next one was due, even if a mix delayed its start. The timetable then moves by whole frames, even on a variable display, and the next frame starts without waiting for it, so that one frame can have more than its head start. The loss is reported once that frame is made, so a run's last frame never loses any.
+
+### Judder
+- Two frames that appear one after the other give one judder and at most one stutter, however long the screen froze between them. That goes for a run's last frame too, even if it breaks a pattern. A frame that fades in appears when a clean cut would have given it the same light.
+- A display that doesn't wait takes its stutter limit from the frame period rounded down, and one that waits takes it from the exact period, as rule 16 needs. So at 60 Hz, judder of exactly 5 ms is a stutter only on the first. The two limits differ by a nanosecond at most.
+
+### A display that waits
+- While a late frame is on screen, a display with several refreshes for each frame expects the next to be just as late, and times its repeats so as to be free then. It may use a refresh more or fewer than planned, and a frame that comes sooner may wait until the expected time. If the frame on screen appeared within 30% of a frame of when it was due, the display keeps enough repeats to wait for any slightly late one.
+- It waits even if it's planned at its top rate, and afterward tries to gain on its planned refreshes at that rate. If after 200 frames on time it can't expect to get within 30% of a frame, it slows down until it meets its next planned refresh. The delay grows meanwhile, and getting back costs one stutter. A frame that's more than slightly late starts the count again, even if it's dropped.
+- The room is worked out from rounded periods, so a frame that's a nanosecond past it may pass as slightly late.
